@@ -1,30 +1,68 @@
 // Who is calling, and which rows they may reach. A statement takes each table from one of these
 // functions, so a handler can't forget whose rows they are.
 
+import error
 import keys
-import sql
+import sql { Row }
 import server/auth
-import server/http { Staff }
+import server/db { Tx }
+import server/http { MaybeStaff, SignedIn, Staff }
 import server/row_ids
 import server/tables
+import server/verbs
 
 // ## Callers
 
 // In order of rank, since the library knows a role by its number.
 pub type Role = director | illustrator
 
-pub type Illustrator = Staff<Text>
+data TokenOwner is Row { id: Int }
 
-// The illustrator's token is a setting.
+// The illustrator's token is a setting. An art director's is stored, as its hash.
 pub fn sign_in(request: http.SignInRequest, illustrator_token: keys.Key) -> auth.SignIn<Text> {
   proof = auth.verify_key("ILLUSTRATOR_TOKEN", request.bearer(), illustrator_token) catch e {
     return auth.key_unavailable(e)
   }
 
-  auth.by_proof_lookup(proof, _ => :found("illustrator", Int(Role.illustrator)))
+  if proof is not none {
+    return auth.by_proof_lookup(proof, _ => :found("illustrator", Int(Role.illustrator)))
+  }
+
+  auth.by_hash(request.bearer(), hash => {
+    owner = Directors.whole().find_by_token<TokenOwner>("token_hash", hash) else return :unknown
+    :found("{owner.id}", Int(Role.director))
+  })
 }
 
-// ## Clients
+// Anyone who is signed in: one client's art director, or the illustrator, who has no client.
+pub check Party { pub readonly client_id: Int? }
+
+pub Party is verbs.Caller<Text> {
+  checks = ["party"]
+  fn admit(take by: MaybeStaff<Text>, _: (), edit tx: Tx) -> Party {
+    if by.staff is not none { return Party { client_id: none } }
+    Party { client_id: employer_of(edit tx, by.caller) }
+  }
+}
+
+pub check Illustrator { pub readonly party: Party }
+
+pub Illustrator is verbs.Caller<Text> {
+  checks = ["illustrator"]
+  fn admit(take _by: Staff<Text>, _: (), edit _tx: Tx) -> Illustrator {
+    Illustrator { party: Party { client_id: none } }
+  }
+}
+
+fn employer_of(edit tx: Tx, director: SignedIn<Text>) -> Int {
+  id = director.id.to_int() else panic("sign_in gives an art director their row's id")
+  tx.one<Int>("select client_id from {Directors.rows()} where id = {id} and token_hash is not null")
+    else fail error.new(401, "that token has been revoked")
+}
+
+// ## Tables
+
+pub type Rows<T> = sql.Writable<T, sql.Everyone>
 
 pub type Clients {}
 Clients is tables.Shared { name = "client" }
@@ -34,4 +72,21 @@ pub Clients is row_ids.Table {
   fn column() -> row_ids.Column { Clients.whole().ids_in("id") }
 }
 
-pub fn clients(_: Illustrator) -> sql.Writable<Clients, sql.Everyone> { Clients.rows() }
+pub fn clients(party: Party) -> Rows<Clients> {
+  client_id = party.client_id else return Clients.rows()
+  Clients.rows().where("id = {client_id}")
+}
+
+pub type Directors {}
+
+Directors is tables.Shared {
+  name = "director"
+  fixed = ["client_id"]
+}
+
+pub Directors is row_ids.Table {
+  Key = Int
+  fn column() -> row_ids.Column { Directors.whole().ids_in("id") }
+}
+
+pub fn directors(_: Illustrator) -> Rows<Directors> { Directors.rows() }

@@ -1,6 +1,6 @@
 import keys
 import server/scenarios { anonymous }
-import ./studio { illustrator, with_server, with_token }
+import ./studio { new_client, illustrator, with_server, with_token }
 
 with scenarios
 with Keys, keys.KeyChecks = studio.secrets()
@@ -11,5 +11,29 @@ test "only the illustrator adds a client" {
     expect illustrator().post("/clients", `{"name":" "}`).status() == 400
     expect anonymous().post("/clients", `{"name":"Ash"}`).status() == 401
     expect with_token("eve", "a guess").post("/clients", `{"name":"Ash"}`).status() == 401
+  })
+}
+
+test "an art director sees only their own client" {
+  with_server(() => {
+    (_, birch) = (new_client("Ash"), new_client("Birch"))
+    expect illustrator().get("/clients").int_at("items.size") == 2
+    expect illustrator().get("/directors").int_at("items.1.client_id") == birch.id
+    seen = birch.director.get("/clients")
+    expect seen.int_at("items.size") == 1 and seen.text_at("items.0.name") == "Birch"
+    expect birch.director.get("/directors").status() == 403
+    expect illustrator().post("/directors", `{"client_id":9,"name":"Cy"}`).status() == 404
+  })
+}
+
+test "a token stops working once it's replaced or revoked" {
+  with_server(() => {
+    ash = new_client("Ash")
+    expect ash.director.post("/directors/1/token", "").status() == 403
+    renewed = with_token("Ash", illustrator().post("/directors/1/token", "").text_at("token"))
+    expect ash.director.get("/clients").status() == 401
+    expect renewed.get("/clients").status() == 200
+    expect illustrator().delete("/directors/1/token").status() == 204
+    expect renewed.get("/clients").status() == 401
   })
 }

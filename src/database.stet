@@ -20,5 +20,15 @@ pub Migrations is db.Schema {
           days_to_pay integer not null check (days_to_pay >= 0))
         """,
     ),
+    db.step(
+      "create_director",
+      """
+        create table director (
+          id bigserial primary key,
+          client_id bigint not null references client,
+          name text not null,
+          token_hash bytea unique)
+        """,
+    ),
   ]
 }

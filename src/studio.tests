@@ -1,5 +1,6 @@
 // What the scenes share. A scene runs the real server beside an empty database, on a simulated
 // network and clock. The clock starts on 2027-03-01.
+import json
 import keys { FakeKeys }
 import server/db { Schema }
 import server/scenarios { TestClient, as_user }
@@ -21,3 +22,14 @@ pub fn with_token(name: Str, token: Str) -> TestClient {
 }
 
 pub fn illustrator() -> TestClient { with_token("illustrator", illustrator_token) }
+
+// A client, and the art director who acts for it.
+pub data Client { id: Int, director: TestClient }
+
+pub fn new_client(name: Str) -> Client {
+  id = illustrator().post("/clients", json.object().put("name", name).finish()).int_at("id")
+  director = json.object().put("client_id", id).put("name", "{name}'s director").finish()
+  director_id = illustrator().post("/directors", director).int_at("id")
+  token = illustrator().post("/directors/{director_id}/token", "").text_at("token")
+  Client { id, director: with_token(name, token) }
+}
