@@ -37,6 +37,8 @@ pub fn sign_in(request: http.SignInRequest, illustrator_token: keys.Key) -> auth
 // Anyone who is signed in: one client's art director, or the illustrator, who has no client.
 pub check Party { pub readonly client_id: Int? }
 
+pub fn Party.is_illustrator(self) -> Bool { @client_id is none }
+
 pub Party is verbs.Caller<Text> {
   checks = ["party"]
   fn admit(take by: MaybeStaff<Text>, _: (), edit tx: Tx) -> Party {
@@ -90,3 +92,18 @@ pub Directors is row_ids.Table {
 }
 
 pub fn directors(_: Illustrator) -> Rows<Directors> { Directors.rows() }
+
+pub type Media {}
+Media is tables.Shared { name = "medium" }
+
+pub fn media(_: Party) -> Rows<Media> { Media.rows() }
+
+pub type Pictures {}
+Pictures is tables.Shared { name = "picture" }
+
+pub Pictures is row_ids.Table {
+  Key = Int
+  fn column() -> row_ids.Column { Pictures.whole().ids_in("id") }
+}
+
+pub fn pictures(_: Party) -> Rows<Pictures> { Pictures.rows() }

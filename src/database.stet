@@ -30,5 +30,15 @@ pub Migrations is db.Schema {
           token_hash bytea unique)
         """,
     ),
+    db.step(
+      "create_catalog",
+      """
+        create table picture (id bigserial primary key, title text not null);
+        create table medium (
+          name text primary key,
+          country_year numeric(15, 2) not null check (country_year >= 0),
+          world_year numeric(15, 2) not null check (world_year >= 0))
+        """,
+    ),
   ]
 }

@@ -9,11 +9,13 @@ import server/config
 import server/db { Db }
 import server/http
 import ./access { Role }
+import ./catalog
 import ./clients
 import ./database
 
 fn add_routes(edit router: http.Router<Text>) {
   clients.add_routes(edit router)
+  catalog.add_routes(edit router)
   router.health("/healthz", () => true)
 }
 

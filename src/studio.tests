@@ -33,3 +33,7 @@ pub fn new_client(name: Str) -> Client {
   token = illustrator().post("/directors/{director_id}/token", "").text_at("token")
   Client { id, director: with_token(name, token) }
 }
+
+pub fn new_picture(title: Str) -> Int {
+  illustrator().post("/pictures", json.object().put("title", title).finish()).int_at("id")
+}

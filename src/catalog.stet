@@ -1,0 +1,71 @@
+// What the illustrator sells: pictures, and the media that they can be licensed for.
+import json { Json }
+import sql { Row }
+import server/db { Page, Tx }
+import server/http { Created }
+import server/owned
+import server/row
+import server/row_ids { Id }
+import server/verbs { Verbs }
+import ./access { Illustrator, Party, Pictures }
+import ./money { Total }
+import ./scope { Medium }
+
+pub fn add_routes(edit router: http.Router<Text>) {
+  router.change("POST /pictures", add_picture)
+  router.query("GET /pictures", list_pictures)
+  router.change("PUT /media/:name", set_medium)
+  router.query("GET /media", list_media)
+}
+
+type Title = Text where not it.is_blank() and it.char_count() <= 200
+
+data NewPicture is Json { title: Title }
+data Picture is Json, Row { id: Id<Pictures>, title: Text }
+
+fn add_picture(illustrator: Illustrator, edit tx: Tx, new: NewPicture) -> Created<Picture> {
+  Created(
+    row.required(
+      tx.execute_one<Picture>(
+        "insert into {access.pictures(illustrator.party)} (title) values ({new.title}) returning *"
+      )
+    )
+  )
+}
+
+fn list_pictures(
+  illustrator: Illustrator,
+  edit tx: Tx,
+  paging: owned.Wanted<100>,
+) -> Page<Picture> {
+  tx.page<Picture>(access.pictures(illustrator.party), "id", paging.page())
+}
+
+// The longest scope lasts under 10,000 years, so its price at this rate is still an Amount.
+type YearlyFee = Total where 0 <= it <= 1_000_000
+
+// What a year in one medium costs, in one country and in the whole world.
+data Rates is Json, Row { country_year: YearlyFee, world_year: YearlyFee }
+
+fn set_medium(illustrator: Illustrator, edit tx: Tx, name: Medium, rates: Rates) {
+  tx.execute("""
+    insert into {access.media(illustrator.party)} (name, country_year, world_year)
+    values ({name}, {rates.country_year}, {rates.world_year})
+    on conflict (name) do update
+    set country_year = excluded.country_year, world_year = excluded.world_year
+    """)
+}
+
+data MediumRow is Row { name: Text, rates: Rates }
+data MediumView is Json { name: Text, rates: Rates? }
+
+// Art directors need the names, but the rates are the illustrator's own business.
+fn list_media(party: Party, edit tx: Tx, paging: owned.Wanted<100>) -> Page<MediumView> {
+  page = tx.page<MediumRow>(access.media(party), "name", paging.page())
+  items = page.items.map(medium => MediumView {
+    name: medium.name,
+    rates: if party.is_illustrator() { medium.rates } else { none },
+  })
+
+  Page { items, next: page.next }
+}
