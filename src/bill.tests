@@ -1,0 +1,40 @@
+import ./terms { Percents }
+
+// A quarter of the fee is billed at first, and another with the sketch.
+fn commissioned(fee: Amount) -> Bill {
+  billed_percent = Percents { commissioned: 25, sketch_approved: 25, final_approved: 50 }
+  canceled_percent = Percents { commissioned: 10, sketch_approved: 60, final_approved: 100 }
+  Bill.open(Terms { fee, billed_percent, canceled_percent }, Day(1))
+}
+
+fn Bill.due_dates(self) -> List<Int?> { @lines.map(line => line.due_on.map(due_on => Int(due_on))) }
+
+test "each stage is billed as it's approved, and permissions with the final" {
+  var bill = commissioned(1000)
+  bill.add_permission(7, 300, Day(1))
+  expect bill.lines.map(line => line.amount) == [250, 250, 500, 300]
+  expect bill.due_dates() == [1, none, none, none]
+
+  bill.approve(:sketch_approved, Day(2))
+  expect bill.due_dates() == [1, 2, none, none]
+
+  bill.approve(:final_approved, Day(3))
+  bill.add_permission(8, 50, Day(4))
+  expect bill.due_dates() == [1, 2, 3, 3, 4]
+}
+
+test "a stage can't be skipped or approved twice" {
+  var bill = commissioned(1000)
+  expect bill.approve(:final_approved, Day(2)) fails :out_of_order
+  bill.approve(:sketch_approved, Day(2))
+  expect bill.approve(:sketch_approved, Day(3)) fails :out_of_order
+}
+
+test "a license alone is billed at once, and has nothing to approve" {
+  var bill = Bill.open(none, Day(1))
+  bill.add_permission(7, 300, Day(1))
+  expect bill.due_dates() == [1]
+  expect bill.approve(:sketch_approved, Day(2)) fails :not_commissioned
+}
+
+expect commissioned(0.03).lines.map(line => line.amount) == [0.01, 0.01, 0.01]
