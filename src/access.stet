@@ -56,6 +56,19 @@ pub Illustrator is verbs.Caller<Text> {
   }
 }
 
+pub check Director { pub readonly party: Party }
+
+pub Director is verbs.Caller<Text> {
+  checks = ["director"]
+  fn admit(take by: MaybeStaff<Text>, _: (), edit tx: Tx) -> Director {
+    if by.staff is not none {
+      fail error.forbidden("only the client's art director can do that")
+    }
+
+    Director { party: Party { client_id: employer_of(edit tx, by.caller) } }
+  }
+}
+
 fn employer_of(edit tx: Tx, director: SignedIn<Text>) -> Int {
   id = director.id.to_int() else panic("sign_in gives an art director their row's id")
   tx.one<Int>("select client_id from {Directors.rows()} where id = {id} and token_hash is not null")
@@ -106,4 +119,33 @@ pub Pictures is row_ids.Table {
   fn column() -> row_ids.Column { Pictures.whole().ids_in("id") }
 }
 
-pub fn pictures(_: Party) -> Rows<Pictures> { Pictures.rows() }
+// A client sees the pictures that they've been sent a quote for.
+pub fn pictures(party: Party) -> Rows<Pictures> {
+  if party.is_illustrator() { return Pictures.rows() }
+  Pictures.rows().where("id in (select quote.picture_id from {quotes(party)})")
+}
+
+pub type Quotes {}
+
+Quotes is tables.Shared {
+  name = "quote"
+  fixed = ["picture_id", "client_id"]
+}
+
+pub Quotes is row_ids.Table {
+  Key = Int
+  fn column() -> row_ids.Column { Quotes.whole().ids_in("id") }
+}
+
+pub fn quotes(party: Party) -> Rows<Quotes> {
+  client_id = party.client_id else return Quotes.rows()
+  Quotes.rows().where("client_id = {client_id} and status <> 'draft'")
+}
+
+pub type Permissions {}
+Permissions is tables.Shared { name = "permission" }
+
+pub fn permissions(party: Party) -> Rows<Permissions> {
+  if party.is_illustrator() { return Permissions.rows() }
+  Permissions.rows().where("quote_id in (select quote.id from {quotes(party)})")
+}

@@ -1,4 +1,5 @@
 // What the illustrator sells: pictures, and the media that they can be licensed for.
+import error
 import json { Json }
 import sql { Row }
 import server/db { Page, Tx }
@@ -33,12 +34,13 @@ fn add_picture(illustrator: Illustrator, edit tx: Tx, new: NewPicture) -> Create
   )
 }
 
-fn list_pictures(
-  illustrator: Illustrator,
-  edit tx: Tx,
-  paging: owned.Wanted<100>,
-) -> Page<Picture> {
-  tx.page<Picture>(access.pictures(illustrator.party), "id", paging.page())
+fn list_pictures(party: Party, edit tx: Tx, paging: owned.Wanted<100>) -> Page<Picture> {
+  tx.page<Picture>(access.pictures(party), "id", paging.page())
+}
+
+// Fails with 404 unless there's such a picture, and the party may see it.
+pub fn check_picture(edit tx: Tx, party: Party, id: Int) {
+  _ = error.found(tx.find<Picture>(access.pictures(party), id))
 }
 
 // The longest scope lasts under 10,000 years, so its price at this rate is still an Amount.
@@ -68,4 +70,11 @@ fn list_media(party: Party, edit tx: Tx, paging: owned.Wanted<100>) -> Page<Medi
   })
 
   Page { items, next: page.next }
+}
+
+pub fn check_media(edit tx: Tx, party: Party, names: [Text]) {
+  known = tx.all<Text>("select name from {access.media(party)} where name = any({names})")
+  if not names.all(name => known.has(name)) {
+    fail error.bad_request("that isn't one of the illustrator's media", code: "unknown_medium")
+  }
 }

@@ -39,14 +39,19 @@ fn list_clients(party: Party, edit tx: Tx, paging: owned.Wanted<100>) -> Page<Cl
   tx.page<Client>(access.clients(party), "id", paging.page())
 }
 
+// Fails with 404 unless there's such a client, and the party may see it.
+pub fn check_client(edit tx: Tx, party: Party, id: Int) {
+  _ = error.found(tx.find<Client>(access.clients(party), id))
+}
+
 data NewDirector is Json { client_id: Int, name: Name }
 data ArtDirector is Json, Row { id: Id<Directors>, client_id: Int, name: Text }
 
 fn add_director(illustrator: Illustrator, edit tx: Tx, new: NewDirector) -> Created<ArtDirector> {
-  client = error.found(tx.find<Client>(access.clients(illustrator.party), new.client_id))
+  check_client(edit tx, illustrator.party, new.client_id)
   Created(row.required(tx.execute_one<ArtDirector>("""
     insert into {access.directors(illustrator)} (client_id, name)
-    values ({client.id}, {new.name}) returning *
+    values ({new.client_id}, {new.name}) returning *
     """)))
 }
 

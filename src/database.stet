@@ -1,5 +1,6 @@
 // The tables, and the rules that the database keeps whichever route writes.
 import server/db
+import server/db_rules
 import server/idempotency_sql
 
 pub type Migrations {}
@@ -38,6 +39,51 @@ pub Migrations is db.Schema {
           name text primary key,
           country_year numeric(15, 2) not null check (country_year >= 0),
           world_year numeric(15, 2) not null check (world_year >= 0))
+        """,
+    ),
+    db.step(
+      "create_quote",
+      """
+        create table quote (
+          id bigserial primary key,
+          picture_id bigint not null references picture,
+          client_id bigint not null references client,
+          status text not null default 'draft',
+          creation jsonb);
+        create index on quote (picture_id, client_id);
+        create index on quote (client_id, id);
+        create table permission (
+          id bigserial primary key,
+          quote_id bigint not null references quote on delete cascade,
+          medium text not null references medium,
+          territory text not null,
+          starts_on date not null,
+          ends_on date not null check (starts_on <= ends_on),
+          is_exclusive boolean not null,
+          fee numeric(15, 2) not null check (fee >= 0));
+        create index on permission (quote_id)
+        """,
+    ),
+
+    // A client accepts exactly what they were sent.
+    db_rules.on_update("permission_is_fixed", "permission", "false"),
+    db_rules.on_insert(
+      "permission_joins_a_draft",
+      "permission",
+      "exists (select 1 from quote where id = new.quote_id and status = 'draft')",
+    ),
+    db_rules.on_delete(
+      "permission_leaves_a_draft",
+      "permission",
+      "not exists (select 1 from quote where id = old.quote_id and status <> 'draft')",
+    ),
+    db_rules.on_update(
+      "sent_quote_is_fixed",
+      "quote",
+      """
+        old.status = 'draft'
+        or old.status = 'sent' and new.status <> 'draft'
+          and new.creation is not distinct from old.creation
         """,
     ),
   ]

@@ -12,10 +12,12 @@ import ./access { Role }
 import ./catalog
 import ./clients
 import ./database
+import ./quotes
 
 fn add_routes(edit router: http.Router<Text>) {
   clients.add_routes(edit router)
   catalog.add_routes(edit router)
+  quotes.add_routes(edit router)
   router.health("/healthz", () => true)
 }
 
@@ -30,7 +32,7 @@ pub fn main() {
     fail config.invalid("ILLUSTRATOR_TOKEN", "it's under 16 bytes, so it could be guessed")
   }
 
-  http_config = http.Config { max_body: 65_536, staff_role: Int(Role.illustrator) }
+  http_config = http.Config { max_body: 512 << 10, staff_role: Int(Role.illustrator) }
 
   // Check the settings first, since a migration can't be undone.
   http_config.validate(host)

@@ -2,8 +2,9 @@
 // network and clock. The clock starts on 2027-03-01.
 import json
 import keys { FakeKeys }
+import sql
 import server/db { Schema }
-import server/scenarios { TestClient, as_user }
+import server/scenarios { Reply, TestClient, as_user }
 import server/test_db
 import ./database
 import ./main
@@ -36,4 +37,64 @@ pub fn new_client(name: Str) -> Client {
 
 pub fn new_picture(title: Str) -> Int {
   illustrator().post("/pictures", json.object().put("title", title).finish()).int_at("id")
+}
+
+// Adds the client Ash, one picture and the medium book_cover.
+pub fn open_studio() -> (Client, Int) {
+  rates = `{"country_year":100,"world_year":250}`
+  expect illustrator().put("/media/book_cover", rates).status() == 204
+  (new_client("Ash"), new_picture("Fox"))
+}
+
+// A book cover's scope, as JSON.
+pub fn cover(territory: Str, starts_on: Str = "2028-01-01", ends_on: Str = "2032-12-31") -> Text {
+  json.object()
+    .put("medium", "book_cover")
+    .put("territory", territory)
+    .put("starts_on", starts_on)
+    .put("ends_on", ends_on)
+    .finish()
+}
+
+pub fn permission(scope: Str, fee: Int = 300, is_exclusive: Bool = false) -> Text {
+  "\{\"scope\":{scope},\"is_exclusive\":{is_exclusive},\"fee\":{fee}}"
+}
+
+pub const usual_terms: Str = """
+  \{"fee":1000,
+   "billed_percent":\{"commissioned":25,"sketch_approved":25,"final_approved":50},
+   "canceled_percent":\{"commissioned":10,"sketch_approved":60,"final_approved":100}}
+  """
+
+pub fn draft_quote(
+  client: Client,
+  picture: Int,
+  permissions: [Text],
+  terms: Str = "null",
+) -> Reply {
+  illustrator().post(
+    "/quotes",
+    """
+      \{"picture_id":{picture},"client_id":{client.id},"creation":{terms},
+       "permissions":[{permissions.join(",")}]}
+      """,
+  )
+}
+
+// Returns the quote's id.
+pub fn send_quote(client: Client, picture: Int, permissions: [Text], terms: Str = "null") -> Int {
+  id = draft_quote(client, picture, permissions, terms).int_at("id")
+  expect illustrator().post("/quotes/{id}/send", "").status() == 200
+  id
+}
+
+// Sends the database a statement that no route would, and returns the rule that refuses it.
+pub fn rule_against(statement: sql.Sql) -> Text? {
+  with db.Pool = db.new_pool(), db.Db = test_db.of_scene() {
+    _ = db.execute(db.unchecked(statement)) catch e {
+      return Text("{e}".trim_prefix("it broke the rule "))
+    }
+  }
+
+  none
 }

@@ -1,0 +1,79 @@
+import keys
+import server/scenarios
+import ./studio {
+  cover, rule_against, draft_quote, illustrator, new_client, open_studio, permission, send_quote,
+  usual_terms, with_server,
+}
+
+with scenarios
+with Keys, keys.KeyChecks = studio.secrets()
+
+test "a client sees a quote and its picture only once it's sent to them" {
+  with_server(() => {
+    ((ash, fox), birch) = (open_studio(), new_client("Birch"))
+    id = draft_quote(ash, fox, [permission(cover("IE,GB"))], usual_terms).int_at("id")
+    expect ash.director.get("/quotes/{id}").status() == 404
+    expect ash.director.get("/pictures").int_at("items.size") == 0
+
+    expect illustrator().post("/quotes/{id}/send", "").text_at("status") == "sent"
+    seen = ash.director.get("/quotes/{id}")
+    expect seen.json_at("creation.fee") == "1000.00"
+    expect seen.json_at("permissions.0.scope") == cover("GB,IE")
+    expect ash.director.get("/quotes?status=sent&picture_id={fox}").int_at("items.size") == 1
+    expect ash.director.get("/pictures").int_at("items.size") == 1
+    expect birch.director.get("/quotes/{id}").status() == 404
+    expect birch.director.get("/pictures").int_at("items.size") == 0
+  })
+}
+
+test "only a draft can be revised or discarded" {
+  with_server(() => {
+    (ash, fox) = open_studio()
+    draft = draft_quote(ash, fox, [permission(cover("GB"))], usual_terms).int_at("id")
+    offer = "\{\"permissions\":[{permission(cover("FR"), fee: 80)}]}"
+    revised = illustrator().put("/quotes/{draft}", offer)
+    expect revised.int_at("permissions.size") == 1 and not revised.contains("creation")
+    expect illustrator().get("/quotes/{draft}").body == revised.body
+    expect illustrator().delete("/quotes/{draft}").status() == 204
+
+    sent = send_quote(ash, fox, [permission(cover("GB"))], usual_terms)
+    expect illustrator().put("/quotes/{sent}", offer).status() == 409
+    expect illustrator().delete("/quotes/{sent}").status() == 409
+    expect rule_against("update permission set fee = 1") == "permission_is_fixed"
+    expect rule_against("delete from permission") == "permission_leaves_a_draft"
+    expect rule_against("update quote set creation = null") == "sent_quote_is_fixed"
+  })
+}
+
+test "a sent quote is declined or withdrawn once" {
+  with_server(() => {
+    (ash, fox) = open_studio()
+    (first, second) = (send_quote(ash, fox, [], usual_terms), send_quote(ash, fox, [], usual_terms))
+    expect illustrator().post("/quotes/{first}/decline", "").status() == 403
+    expect ash.director.post("/quotes/{first}/decline", "").text_at("status") == "declined"
+    expect illustrator().post("/quotes/{first}/withdraw", "").status() == 409
+    expect illustrator().post("/quotes/{second}/withdraw", "").text_at("status") == "withdrawn"
+    expect ash.director.post("/quotes/{second}/decline", "").status() == 409
+  })
+}
+
+test "a quote that makes no sense is refused" {
+  with_server(() => {
+    (ash, fox) = open_studio()
+    for bad in [
+      permission(cover("UK")),
+      permission(cover("GB", "2028-01-02", "2028-01-01")),
+      permission(cover("GB").replace("book_cover", "mural")),
+      permission(cover("GB"), fee: -1),
+    ] {
+      expect draft_quote(ash, fox, [bad]).status() == 400
+    }
+
+    expect draft_quote(ash, fox, []).text_at("code") == "empty_quote"
+    expect draft_quote(ash, fox, [], usual_terms.replace("50", "49")).status() == 400
+    expect draft_quote(ash, fox + 1, [], usual_terms).status() == 404
+    too_many = List.filled(max_permissions + 1, permission(cover("GB")))
+    expect draft_quote(ash, fox, too_many).text_at("code") == "too_many_permissions"
+    expect illustrator().get("/quotes").int_at("items.size") == 0
+  })
+}
