@@ -149,3 +149,35 @@ pub fn permissions(party: Party) -> Rows<Permissions> {
   if party.is_illustrator() { return Permissions.rows() }
   Permissions.rows().where("quote_id in (select quote.id from {quotes(party)})")
 }
+
+pub type Bills {}
+
+Bills is tables.Shared {
+  name = "bill"
+  fixed = ["picture_id", "client_id", "terms"]
+}
+
+pub fn bills(party: Party) -> Rows<Bills> {
+  client_id = party.client_id else return Bills.rows()
+  Bills.rows().where("client_id = {client_id}")
+}
+
+pub type Lines {}
+
+Lines is tables.Shared {
+  name = "line"
+  fixed = ["bill_id", "kind", "permission_id", "amount"]
+}
+
+pub fn lines(party: Party) -> Rows<Lines> {
+  if party.is_illustrator() { return Lines.rows() }
+  Lines.rows().where("bill_id in (select bill.id from {bills(party)})")
+}
+
+// ## Questions that cross clients
+// An art director may be told that these stand in their way, but never whose they are.
+
+pub fn is_commissioned(edit tx: Tx, picture_id: Int) -> Bool {
+  tx.one<Int>("select id from {Bills.rows()} where picture_id = {picture_id} and terms is not null")
+    is not none
+}

@@ -10,6 +10,7 @@ import server/row
 import server/row_ids { Id }
 import server/verbs { Verbs }
 import ./access { Clients, Directors, Illustrator, Party }
+import ./day { Day }
 
 pub fn add_routes(edit router: http.Router<Text>) {
   router.change("POST /clients", add_client)
@@ -42,6 +43,11 @@ fn list_clients(party: Party, edit tx: Tx, paging: owned.Wanted<100>) -> Page<Cl
 // Fails with 404 unless there's such a client, and the party may see it.
 pub fn check_client(edit tx: Tx, party: Party, id: Int) {
   _ = error.found(tx.find<Client>(access.clients(party), id))
+}
+
+// When a line that's billed to this client today has to be paid.
+pub fn due_date(edit tx: Tx, party: Party, id: Int) -> Day {
+  day.today() + Day(error.found(tx.find<Client>(access.clients(party), id)).days_to_pay)
 }
 
 data NewDirector is Json { client_id: Int, name: Name }

@@ -86,5 +86,27 @@ pub Migrations is db.Schema {
           and new.creation is not distinct from old.creation
         """,
     ),
+    db.step(
+      "create_bill",
+      """
+        create table bill (
+          id bigserial primary key,
+          picture_id bigint not null references picture,
+          client_id bigint not null references client,
+          terms jsonb,
+          stage text check ((stage is null) = (terms is null)),
+          unique (picture_id, client_id));
+        create unique index one_commission on bill (picture_id) where terms is not null;
+        create index on bill (client_id, id);
+        create table line (
+          bill_id bigint not null references bill,
+          number integer not null,
+          kind text not null,
+          permission_id bigint unique references permission,
+          amount numeric(15, 2) not null check (amount >= 0),
+          due_on date,
+          primary key (bill_id, number))
+        """,
+    ),
   ]
 }

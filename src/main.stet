@@ -9,6 +9,7 @@ import server/config
 import server/db { Db }
 import server/http
 import ./access { Role }
+import ./billing
 import ./catalog
 import ./clients
 import ./database
@@ -18,6 +19,7 @@ fn add_routes(edit router: http.Router<Text>) {
   clients.add_routes(edit router)
   catalog.add_routes(edit router)
   quotes.add_routes(edit router)
+  billing.add_routes(edit router)
   router.health("/healthz", () => true)
 }
 

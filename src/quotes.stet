@@ -9,6 +9,7 @@ import server/row
 import server/row_ids { Id }
 import server/verbs { Verbs }
 import ./access { Director, Illustrator, Party, Quotes }
+import ./billing { Statement }
 import ./catalog
 import ./clients
 import ./money { Amount }
@@ -24,6 +25,7 @@ pub fn add_routes(edit router: http.Router<Text>) {
   router.change("POST /quotes/:id/send", send)
   router.change("POST /quotes/:id/withdraw", withdraw)
   router.change("POST /quotes/:id/decline", decline)
+  router.change("POST /quotes/:id/accept", accept)
 }
 
 // For one picture and client, in quotes that are open or accepted.
@@ -33,7 +35,8 @@ type Status = draft | sent | accepted | declined | withdrawn
 Status is Json
 Status is Row
 
-data Permission is Json, Row { scope: Scope, is_exclusive: Bool, fee: Amount }
+data NewPermission is Json, Row { scope: Scope, is_exclusive: Bool, fee: Amount }
+data Permission is Json, Row { id: Int, scope: Scope, is_exclusive: Bool, fee: Amount }
 
 data Summary is Json, Row { id: Id<Quotes>, picture_id: Int, client_id: Int, status: Status }
 data Saved is Row { summary: Summary, creation: AsText<Terms>? }
@@ -94,13 +97,13 @@ fn set_status(edit tx: Tx, party: Party, take quote: Quote, status: Status) -> Q
 
 // ## Drafts
 
-data Offer is Json { creation: Terms? = none, permissions: List<Permission> = [] }
+data Offer is Json { creation: Terms? = none, permissions: List<NewPermission> = [] }
 
 data NewQuote is Json {
   picture_id: Int,
   client_id: Int,
   creation: Terms? = none,
-  permissions: List<Permission> = [],
+  permissions: List<NewPermission> = [],
 }
 
 fn add_quote(illustrator: Illustrator, edit tx: Tx, new: NewQuote) -> Created<Quote> {
@@ -116,7 +119,7 @@ fn add_quote(illustrator: Illustrator, edit tx: Tx, new: NewQuote) -> Created<Qu
   }))
 }
 
-data Offered is Row { quote_id: Int, permission: Permission }
+data Offered is Row { quote_id: Int, permission: NewPermission }
 
 // Replaces all that a draft offers.
 fn revise(illustrator: Illustrator, edit tx: Tx, id: Int, offer: Offer) -> Quote {
@@ -145,7 +148,7 @@ fn revise(illustrator: Illustrator, edit tx: Tx, id: Int, offer: Offer) -> Quote
 
   rows = offer.permissions.map(permission => Offered { quote_id: id, permission })
   _ = tx.insert_all(access.permissions(party), rows)
-  Quote { ..draft, creation: offer.creation, permissions: offer.permissions }
+  show_quote(party, edit tx, id)
 }
 
 fn discard(illustrator: Illustrator, edit tx: Tx, id: Int) {
@@ -155,8 +158,21 @@ fn discard(illustrator: Illustrator, edit tx: Tx, id: Int) {
 
 // ## Sending and answering
 
+// Sending a quote reserves nothing, so this is checked again when it's accepted.
+fn check_available(edit tx: Tx, party: Party, quote: Quote) {
+  if quote.creation is none { return }
+  if access.is_commissioned(edit tx, quote.picture_id) {
+    fail error.conflict("the picture has been commissioned already", code: "already_commissioned")
+  }
+
+  if billing.find(edit tx, party, quote.picture_id, quote.client_id) is not none {
+    fail error.conflict("this client already has a bill for the picture", code: "already_billed")
+  }
+}
+
 fn send(illustrator: Illustrator, edit tx: Tx, id: Int) -> Quote {
   quote = find_when(edit tx, illustrator.party, id, :draft)
+  check_available(edit tx, illustrator.party, quote)
   set_status(edit tx, illustrator.party, quote, :sent)
 }
 
@@ -168,4 +184,34 @@ fn withdraw(illustrator: Illustrator, edit tx: Tx, id: Int) -> Quote {
 fn decline(director: Director, edit tx: Tx, id: Int) -> Quote {
   quote = find_when(edit tx, director.party, id, :sent)
   set_status(edit tx, director.party, quote, :declined)
+}
+
+// Puts the quote on the client's bill for the picture, and returns that.
+fn accept(director: Director, edit tx: Tx, id: Int) -> Statement {
+  party = director.party
+  quote = find_when(edit tx, party, id, :sent)
+  check_available(edit tx, party, quote)
+  _ = set_status(edit tx, party, quote, :accepted)
+
+  bill_id = billing.find(edit tx, party, quote.picture_id, quote.client_id)
+    else open_bill(edit tx, party, quote)
+  billing.change(edit tx, party, bill_id, (bill, due_on) => {
+    for permission in quote.permissions {
+      bill.add_permission(permission.id, permission.fee, due_on)
+    }
+  })
+}
+
+// A commission has to open its bill, so permissions mustn't get in ahead of one that's on offer.
+fn open_bill(edit tx: Tx, party: Party, quote: Quote) -> Int {
+  commissions_on_offer = row.required(tx.one<Int>("""
+    select count(*) from {access.quotes(party)}
+    where picture_id = {quote.picture_id} and client_id = {quote.client_id}
+      and status = 'sent' and creation is not null
+    """))
+  if quote.creation is none and commissions_on_offer > 0 {
+    fail error.conflict("answer the quote with the creation fee first", code: "commission_first")
+  }
+
+  billing.open(edit tx, party, quote.picture_id, quote.client_id, quote.creation)
 }

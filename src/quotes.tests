@@ -1,8 +1,8 @@
 import keys
 import server/scenarios
 import ./studio {
-  cover, rule_against, draft_quote, illustrator, new_client, open_studio, permission, send_quote,
-  usual_terms, with_server,
+  accept_quote, agree, cover, draft_quote, illustrator, new_client, open_studio, permission,
+  rule_against, send_quote, usual_terms, with_server,
 }
 
 with scenarios
@@ -75,5 +75,33 @@ test "a quote that makes no sense is refused" {
     too_many = List.filled(max_permissions + 1, permission(cover("GB")))
     expect draft_quote(ash, fox, too_many).text_at("code") == "too_many_permissions"
     expect illustrator().get("/quotes").int_at("items.size") == 0
+  })
+}
+
+test "a picture is commissioned once" {
+  with_server(() => {
+    ((ash, fox), birch) = (open_studio(), new_client("Birch"))
+    (for_ash, for_birch) =
+      (send_quote(ash, fox, [], usual_terms), send_quote(birch, fox, [], usual_terms))
+    expect accept_quote(birch, for_ash).status() == 404
+    expect accept_quote(ash, for_ash).text_at("stage") == "commissioned"
+    expect accept_quote(ash, for_ash).text_at("code") == "wrong_status"
+    expect accept_quote(birch, for_birch).text_at("code") == "already_commissioned"
+  })
+}
+
+test "a client's commission comes before their other permissions" {
+  with_server(() => {
+    (ash, fox) = open_studio()
+    commission = send_quote(ash, fox, [], usual_terms)
+    extra = send_quote(ash, fox, [permission(cover("FR"))])
+    expect accept_quote(ash, extra).text_at("code") == "commission_first"
+    expect accept_quote(ash, commission).int_at("lines.size") == 3
+    expect accept_quote(ash, extra).int_at("lines.size") == 4
+
+    owl = studio.new_picture("Owl")
+    _ = agree(ash, owl, [permission(cover("FR"))])
+    late = draft_quote(ash, owl, [], usual_terms).int_at("id")
+    expect illustrator().post("/quotes/{late}/send", "").text_at("code") == "already_billed"
   })
 }

@@ -88,6 +88,15 @@ pub fn send_quote(client: Client, picture: Int, permissions: [Text], terms: Str 
   id
 }
 
+pub fn accept_quote(client: Client, quote: Int) -> Reply {
+  client.director.post("/quotes/{quote}/accept", "")
+}
+
+// Has the client accept a new quote, and returns their bill's id.
+pub fn agree(client: Client, picture: Int, permissions: [Text], terms: Str = "null") -> Int {
+  accept_quote(client, send_quote(client, picture, permissions, terms)).int_at("id")
+}
+
 // Sends the database a statement that no route would, and returns the rule that refuses it.
 pub fn rule_against(statement: sql.Sql) -> Text? {
   with db.Pool = db.new_pool(), db.Db = test_db.of_scene() {

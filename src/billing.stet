@@ -1,0 +1,163 @@
+// Loads and saves bills, and has the routes that show them and move a commission along.
+import error
+import json { AsText, Json }
+import sql { Row }
+import server/db { Page, Tx }
+import server/http
+import server/owned
+import server/row
+import server/verbs { Verbs }
+import ./access { Director, Party }
+import ./bill { Bill, Commission, Kind, Line, Refusal }
+import ./clients
+import ./day { Day }
+import ./money { Amount, Total }
+import ./terms { Stage, Terms }
+
+pub fn add_routes(edit router: http.Router<Text>) {
+  router.query("GET /bills", list_bills)
+  router.query("GET /bills/:id", show_bill)
+  router.change("POST /bills/:id/approve_sketch", approve_sketch)
+  router.change("POST /bills/:id/approve_final", approve_final)
+}
+
+// ## Loading and saving
+
+data Summary is Json, Row { id: Int, picture_id: Int, client_id: Int, stage: Stage? }
+data BillRow is Row { summary: Summary, terms: AsText<Terms>? }
+
+// A bill's lines are numbered from 1.
+data LineRow { bill_id: Int, number: Int, line: Line }
+LineRow is Row { keyed_by = ["bill_id", "number"] }
+
+fn load(edit tx: Tx, party: Party, id: Int) -> (Summary, Bill) {
+  saved = error.found(tx.find<BillRow>(access.bills(party), id))
+  commission = saved.terms.map(terms => Commission {
+    terms: terms.value,
+    stage: saved.summary.stage else panic("the table has a stage wherever it has terms"),
+  })
+
+  lines = tx.all<Line>("select * from {access.lines(party)} where bill_id = {id} order by number")
+  (saved.summary, Bill.restore(commission, lines))
+}
+
+fn save_lines(edit tx: Tx, party: Party, bill_id: Int, before: [Line], after: [Line]) {
+  var added = List<LineRow>()
+  for at, line in after {
+    now = LineRow { bill_id, number: at + 1, line }
+    if before.get(at) is some(was) {
+      tx.save(access.lines(party), LineRow { ..now, line: was }, now)
+    } else {
+      added.push(now)
+    }
+  }
+
+  _ = tx.insert_all(access.lines(party), added)
+}
+
+// Applies `action` to a bill and saves the result. It's given the due date for what it bills.
+pub fn change(
+  edit tx: Tx,
+  party: Party,
+  id: Int,
+  action: pure fn(edit Bill, Day) fails Refusal,
+) -> Statement {
+  (summary, before) = load(edit tx, party, id)
+  var after = copy before
+  due_on = clients.due_date(edit tx, party, summary.client_id)
+  action(edit after, due_on) catch refusal { fail as_error(refusal) }
+
+  tx.must_change(
+    "update {access.bills(party)} set stage = {after.commission?.stage} where id = {id}"
+  )
+  save_lines(edit tx, party, id, before.lines, after.lines)
+  statement(summary, after)
+}
+
+fn as_error(refusal: Refusal) -> error.Error {
+  reason: error.Sentence = match refusal {
+    :not_commissioned => "this client didn't commission the picture"
+    :out_of_order => "the sketch is approved once, and then the final"
+  }
+
+  error.conflict(reason, code: "{refusal}")
+}
+
+// Returns the id of the client's bill for a picture, if they have one.
+pub fn find(edit tx: Tx, party: Party, picture_id: Int, client_id: Int) -> Int? {
+  tx.one<Int>(
+    "select id from {access.bills(party)} where picture_id = {picture_id} and client_id = {client_id}"
+  )
+}
+
+// Returns the new bill's id.
+pub fn open(edit tx: Tx, party: Party, picture_id: Int, client_id: Int, terms: Terms?) -> Int {
+  opened = Bill.open(terms, clients.due_date(edit tx, party, client_id))
+  id = row.required(tx.execute_one<Int>("""
+    insert into {access.bills(party)} (picture_id, client_id, terms, stage)
+    values ({picture_id}, {client_id}, {terms.map(agreed => AsText(agreed))}, {opened.commission?.stage})
+    returning id
+    """))
+  save_lines(edit tx, party, id, [], opened.lines)
+  id
+}
+
+// ## Showing
+
+pub data LineView { number: Int, kind: Kind, permission_id: Int?, amount: Amount, due_on: Day? }
+
+pub data Statement {
+  id: Int,
+  picture_id: Int,
+  client_id: Int,
+  stage: Stage?,
+  total: Total,  // All that's agreed, whether or not it has been billed yet.
+  lines: List<LineView>,
+}
+
+pub Statement is Json
+
+fn statement(summary: Summary, bill: Bill) -> Statement {
+  var lines = List<LineView>()
+  for at, line in bill.lines {
+    Line { kind, permission_id, amount, due_on } = line
+    lines.push(LineView { number: at + 1, kind, permission_id, amount, due_on })
+  }
+
+  Statement {
+    id: summary.id,
+    picture_id: summary.picture_id,
+    client_id: summary.client_id,
+    stage: bill.commission?.stage,
+    total: bill.lines.sum(line => line.amount),
+    lines,
+  }
+}
+
+fn show_bill(party: Party, edit tx: Tx, id: Int) -> Statement {
+  (summary, bill) = load(edit tx, party, id)
+  statement(summary, bill)
+}
+
+data Filter is http.Query { picture_id: Int? = none }
+
+fn list_bills(
+  party: Party,
+  edit tx: Tx,
+  filter: Filter,
+  paging: owned.Wanted<100>,
+) -> Page<Summary> {
+  var rows = access.bills(party)
+  if filter.picture_id is some(picture_id) { rows = rows.where("picture_id = {picture_id}") }
+  tx.page<Summary>(rows, "id", paging.page())
+}
+
+// ## Stages
+
+fn approve_sketch(director: Director, edit tx: Tx, id: Int) -> Statement {
+  change(edit tx, director.party, id, (bill, due_on) => bill.approve(:sketch_approved, due_on))
+}
+
+fn approve_final(director: Director, edit tx: Tx, id: Int) -> Statement {
+  change(edit tx, director.party, id, (bill, due_on) => bill.approve(:final_approved, due_on))
+}
