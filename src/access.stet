@@ -10,6 +10,7 @@ import server/http { MaybeStaff, SignedIn, Staff }
 import server/row_ids
 import server/tables
 import server/verbs
+import ./rights { Right }
 
 // ## Callers
 
@@ -180,4 +181,14 @@ pub fn lines(party: Party) -> Rows<Lines> {
 pub fn is_commissioned(edit tx: Tx, picture_id: Int) -> Bool {
   tx.one<Int>("select id from {Bills.rows()} where picture_id = {picture_id} and terms is not null")
     is not none
+}
+
+pub fn rights_held(edit tx: Tx, picture_id: Int) -> List<Right> {
+  tx.all<Right>("""
+    select client_id, medium, territory, starts_on, ends_on, is_exclusive
+    from {Bills.rows()}
+      join {Lines.rows()} on bill_id = bill.id
+      join {Permissions.rows()} on permission.id = permission_id
+    where picture_id = {picture_id}
+    """)
 }

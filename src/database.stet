@@ -108,5 +108,38 @@ pub Migrations is db.Schema {
           primary key (bill_id, number))
         """,
     ),
+
+    // A territory is the countries that are listed, or else the world without them.
+    db.step(
+      "split_territory",
+      """
+        alter table permission
+          add is_worldwide boolean generated always as (territory like 'world%') stored,
+          add listed text[] generated always as (
+            string_to_array(regexp_replace(territory, '^world( except )?', ''), ',')) stored
+        """,
+    ),
+    db_rules.on_insert(
+      "exclusive_rights",
+      "line",
+      """
+        not exists (
+          select 1
+          from bill own_bill
+            join permission own on own.id = new.permission_id
+            join bill other_bill on other_bill.picture_id = own_bill.picture_id
+            join line other_line on other_line.bill_id = other_bill.id
+            join permission other on other.id = other_line.permission_id
+          where own_bill.id = new.bill_id and other_bill.client_id <> own_bill.client_id
+            and (own.is_exclusive or other.is_exclusive) and own.medium = other.medium
+            and own.starts_on <= other.ends_on and other.starts_on <= own.ends_on
+            and case
+              when own.is_worldwide and other.is_worldwide then true
+              when own.is_worldwide then not other.listed <@ own.listed
+              when other.is_worldwide then not own.listed <@ other.listed
+              else own.listed && other.listed
+            end)
+        """,
+    ),
   ]
 }

@@ -13,6 +13,7 @@ import ./billing { Statement }
 import ./catalog
 import ./clients
 import ./money { Amount }
+import ./rights { Right }
 import ./scope { Scope }
 import ./terms { Terms }
 
@@ -160,6 +161,16 @@ fn discard(illustrator: Illustrator, edit tx: Tx, id: Int) {
 
 // Sending a quote reserves nothing, so this is checked again when it's accepted.
 fn check_available(edit tx: Tx, party: Party, quote: Quote) {
+  wanted = quote.permissions.map(permission => Right {
+    client_id: quote.client_id,
+    scope: permission.scope,
+    is_exclusive: permission.is_exclusive,
+  })
+
+  if not rights.can_grant(wanted, access.rights_held(edit tx, quote.picture_id)) {
+    fail error.conflict("some of those rights are no longer available", code: "rights_taken")
+  }
+
   if quote.creation is none { return }
   if access.is_commissioned(edit tx, quote.picture_id) {
     fail error.conflict("the picture has been commissioned already", code: "already_commissioned")

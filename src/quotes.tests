@@ -1,7 +1,8 @@
 import keys
+import tasks
 import server/scenarios
 import ./studio {
-  accept_quote, agree, cover, draft_quote, illustrator, new_client, open_studio, permission,
+  Client, accept_quote, agree, cover, draft_quote, illustrator, new_client, open_studio, permission,
   rule_against, send_quote, usual_terms, with_server,
 }
 
@@ -103,5 +104,74 @@ test "a client's commission comes before their other permissions" {
     _ = agree(ash, owl, [permission(cover("FR"))])
     late = draft_quote(ash, owl, [], usual_terms).int_at("id")
     expect illustrator().post("/quotes/{late}/send", "").text_at("code") == "already_billed"
+  })
+}
+
+// Ash takes `first` after Birch was sent `second`. Returns whether Birch can still accept it.
+fn can_both_accept(ash: Client, birch: Client, first: Text, second: Text) -> Bool {
+  picture = studio.new_picture("Owl")
+  quote = send_quote(birch, picture, [second])
+  _ = agree(ash, picture, [first])
+  reply = accept_quote(birch, quote)
+  if reply.status() == 200 { return true }
+
+  // The database refuses it too, if the route's check is skipped.
+  expect reply.text_at("code") == "rights_taken"
+  expect rule_against("""
+    with added as (
+      insert into bill (picture_id, client_id) values ({picture}, {birch.id}) returning id)
+    insert into line (bill_id, number, kind, permission_id, amount, due_on)
+    select added.id, 1, 'permission', permission.id, fee, '2027-03-31'
+    from added, permission where quote_id = {quote}
+    """)
+    == "exclusive_rights"
+  false
+}
+
+test "two clients' rights can't overlap if either is exclusive" {
+  with_server(() => {
+    ((ash, _), birch) = (open_studio(), new_client("Birch"))
+    _ = illustrator().put("/media/poster", `{"country_year":1,"world_year":1}`)
+    for (first, second, do_overlap) in [
+      (cover("GB,IE"), cover("FR,IE"), true),
+      (cover("GB"), cover("FR"), false),
+      (cover("world"), cover("FR"), true),
+      (cover("FR,GB"), cover("world except GB"), true),
+      (cover("world except GB"), cover("GB"), false),
+      (cover("GB"), cover("world except GB"), false),
+      (cover("world except GB"), cover("world except FR"), true),
+      (cover("GB"), cover("GB", "2032-12-31", "2040-01-01"), true),
+      (cover("GB"), cover("GB", "2033-01-01", "2040-01-01"), false),
+      (cover("GB"), cover("GB").replace("book_cover", "poster"), false),
+    ] {
+      for (is_first_exclusive, is_second_exclusive) in [(true, false), (false, true)] {
+        for_ash = permission(first, is_exclusive: is_first_exclusive)
+        for_birch = permission(second, is_exclusive: is_second_exclusive)
+        expect can_both_accept(ash, birch, for_ash, for_birch) == not do_overlap
+      }
+    }
+
+    expect can_both_accept(ash, birch, permission(cover("GB")), permission(cover("GB")))
+  })
+}
+
+test "an exclusive right stops a quote being sent to others, but not to its holder" {
+  with_server(() => {
+    ((ash, fox), birch) = (open_studio(), new_client("Birch"))
+    _ = agree(ash, fox, [permission(cover("GB"), is_exclusive: true)], usual_terms)
+    _ = agree(ash, fox, [permission(cover("world"))])
+    draft = draft_quote(birch, fox, [permission(cover("GB"))]).int_at("id")
+    expect illustrator().post("/quotes/{draft}/send", "").text_at("code") == "rights_taken"
+  })
+}
+
+test "when three clients accept an exclusive right at once, one gets it" {
+  with_server(() => {
+    (ash, fox) = open_studio()
+    rivals = [ash, new_client("Birch"), new_client("Cedar")]
+    sent =
+      rivals.map(rival => send_quote(rival, fox, [permission(cover("GB"), is_exclusive: true)]))
+    statuses = tasks.map_index(3, at => accept_quote(rivals[at], sent[at]).status())
+    expect statuses.sorted() == [200, 409, 409]
   })
 }

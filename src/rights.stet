@@ -1,0 +1,46 @@
+// Which rights in a picture can be held side by side.
+import sql { Row }
+import ./scope { Scope, Spot }
+
+// A client holds a right from when they accept its quote, whether or not they've paid yet.
+pub data Right { client_id: Int, scope: Scope, is_exclusive: Bool }
+pub Right is Row
+
+fn Right.clashes_with(self, other: Right) -> Bool {
+  @client_id != other.client_id
+    and (@is_exclusive or other.is_exclusive)
+    and @scope.overlaps(other.scope)
+}
+
+pub fn can_grant(wanted: [Right], held: [Right]) -> Bool {
+  // It's refused exactly when another client's right shares a spot, and either is exclusive.
+  claim result == every new in wanted {
+    every other in held {
+      if new.client_id != other.client_id and (new.is_exclusive or other.is_exclusive) {
+        every spot: Spot {
+          not (new.scope.includes(spot) and other.scope.includes(spot))
+        }
+      }
+    }
+  }
+
+  wanted.all(new => not held.any(other => new.clashes_with(other)))
+}
+
+// Whoever has a spot exclusively is the only client who has it.
+spec fn respects_exclusives(rights: [Right]) -> Bool {
+  every owner in rights {
+    every other in rights {
+      every spot: Spot {
+        if owner.is_exclusive and owner.scope.includes(spot) and other.scope.includes(spot) {
+          other.client_id == owner.client_id
+        }
+      }
+    }
+  }
+}
+
+pub proof fn granting_respects_exclusives(client_id: Int, wanted: List<Right>, held: List<Right>) {
+  require respects_exclusives(held), every new in wanted { new.client_id == client_id }
+  claim if can_grant(wanted, held) { respects_exclusives(held + wanted) }
+}
