@@ -175,6 +175,23 @@ pub fn lines(party: Party) -> Rows<Lines> {
   Lines.rows().where("bill_id in (select bill.id from {bills(party)})")
 }
 
+pub type Payments {}
+
+Payments is tables.Shared {
+  name = "payment"
+  fixed = ["bill_id", "line", "amount"]
+}
+
+pub Payments is row_ids.Table {
+  Key = Int
+  fn column() -> row_ids.Column { Payments.whole().ids_in("id") }
+}
+
+pub fn payments(party: Party) -> Rows<Payments> {
+  if party.is_illustrator() { return Payments.rows() }
+  Payments.rows().where("bill_id in (select bill.id from {bills(party)})")
+}
+
 // ## Questions that cross clients
 // An art director may be told that these stand in their way, but never whose they are.
 

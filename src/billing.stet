@@ -23,14 +23,14 @@ pub fn add_routes(edit router: http.Router<Text>) {
 
 // ## Loading and saving
 
-data Summary is Json, Row { id: Int, picture_id: Int, client_id: Int, stage: Stage? }
+pub data Summary is Json, Row { id: Int, picture_id: Int, client_id: Int, stage: Stage? }
 data BillRow is Row { summary: Summary, terms: AsText<Terms>? }
 
 // A bill's lines are numbered from 1.
 data LineRow { bill_id: Int, number: Int, line: Line }
 LineRow is Row { keyed_by = ["bill_id", "number"] }
 
-fn load(edit tx: Tx, party: Party, id: Int) -> (Summary, Bill) {
+pub fn load(edit tx: Tx, party: Party, id: Int) -> (Summary, Bill) {
   saved = error.found(tx.find<BillRow>(access.bills(party), id))
   commission = saved.terms.map(terms => Commission {
     terms: terms.value,
@@ -74,10 +74,12 @@ pub fn change(
   statement(summary, after)
 }
 
-fn as_error(refusal: Refusal) -> error.Error {
+pub fn as_error(refusal: Refusal) -> error.Error {
   reason: error.Sentence = match refusal {
     :not_commissioned => "this client didn't commission the picture"
     :out_of_order => "the sketch is approved once, and then the final"
+    :more_than_owed => "that's more than is owed on the line"
+    :more_than_paid => "that's more than the client has paid"
   }
 
   error.conflict(reason, code: "{refusal}")
@@ -104,7 +106,14 @@ pub fn open(edit tx: Tx, party: Party, picture_id: Int, client_id: Int, terms: T
 
 // ## Showing
 
-pub data LineView { number: Int, kind: Kind, permission_id: Int?, amount: Amount, due_on: Day? }
+pub data LineView {
+  number: Int,
+  kind: Kind,
+  permission_id: Int?,
+  amount: Amount,
+  paid: Amount,
+  due_on: Day?,
+}
 
 pub data Statement {
   id: Int,
@@ -112,6 +121,8 @@ pub data Statement {
   client_id: Int,
   stage: Stage?,
   total: Total,  // All that's agreed, whether or not it has been billed yet.
+  paid: Total,
+  owed: Total,  // What has been billed and not paid.
   lines: List<LineView>,
 }
 
@@ -120,8 +131,8 @@ pub Statement is Json
 fn statement(summary: Summary, bill: Bill) -> Statement {
   var lines = List<LineView>()
   for at, line in bill.lines {
-    Line { kind, permission_id, amount, due_on } = line
-    lines.push(LineView { number: at + 1, kind, permission_id, amount, due_on })
+    Line { kind, permission_id, amount, paid, due_on } = line
+    lines.push(LineView { number: at + 1, kind, permission_id, amount, paid, due_on })
   }
 
   Statement {
@@ -130,6 +141,8 @@ fn statement(summary: Summary, bill: Bill) -> Statement {
     client_id: summary.client_id,
     stage: bill.commission?.stage,
     total: bill.lines.sum(line => line.amount),
+    paid: bill.lines.sum(line => line.paid),
+    owed: bill.lines.sum(line => line.owed()),
     lines,
   }
 }

@@ -141,5 +141,30 @@ pub Migrations is db.Schema {
             end)
         """,
     ),
+    db.step(
+      "create_payment",
+      """
+        alter table line add paid numeric(15, 2) not null default 0 check (paid between 0 and amount);
+        create table payment (
+          id bigserial primary key,
+          bill_id bigint not null,
+          line integer not null,
+          amount numeric(15, 2) not null check (amount > 0),
+          reference text,
+          status text not null default 'reported',
+          reported_on date not null,
+          foreign key (bill_id, line) references line (bill_id, number));
+        create index on payment (bill_id, id);
+        create index on payment (status, id)
+        """,
+    ),
+    db_rules.always(
+      "money_adds_up",
+      "bill",
+      """
+        (select coalesce(sum(paid), 0) from line where bill_id = bill.id)
+        = (select coalesce(sum(amount), 0) from payment where bill_id = bill.id and status = 'confirmed')
+        """,
+    ),
   ]
 }

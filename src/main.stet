@@ -13,6 +13,7 @@ import ./billing
 import ./catalog
 import ./clients
 import ./database
+import ./payments
 import ./quotes
 
 fn add_routes(edit router: http.Router<Text>) {
@@ -20,6 +21,7 @@ fn add_routes(edit router: http.Router<Text>) {
   catalog.add_routes(edit router)
   quotes.add_routes(edit router)
   billing.add_routes(edit router)
+  payments.add_routes(edit router)
   router.health("/healthz", () => true)
 }
 

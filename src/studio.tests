@@ -97,6 +97,17 @@ pub fn agree(client: Client, picture: Int, permissions: [Text], terms: Str = "nu
   accept_quote(client, send_quote(client, picture, permissions, terms)).int_at("id")
 }
 
+pub fn report_payment(payer: TestClient, bill: Int, line: Int, amount: Str) -> Reply {
+  payer.post("/bills/{bill}/payments", "\{\"line\":{line},\"amount\":{amount}}")
+}
+
+// The client reports a payment and the illustrator confirms it. Returns its id.
+pub fn pay(client: Client, bill: Int, line: Int, amount: Str) -> Int {
+  id = report_payment(client.director, bill, line, amount).int_at("id")
+  expect illustrator().post("/payments/{id}/confirm", "").status() == 200
+  id
+}
+
 // Sends the database a statement that no route would, and returns the rule that refuses it.
 pub fn rule_against(statement: sql.Sql) -> Text? {
   with db.Pool = db.new_pool(), db.Db = test_db.of_scene() {

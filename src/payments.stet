@@ -1,0 +1,125 @@
+// The service moves no money. An art director reports a payment, and it counts once the illustrator
+// confirms that it has arrived, so that nobody can clear a use just by saying that they've paid.
+import error
+import json { Json }
+import sql { Row }
+import server/db { Page, Tx }
+import server/http { Created }
+import server/owned
+import server/row
+import server/row_ids { Id }
+import server/verbs { Verbs }
+import ./access { Illustrator, Party, Payments }
+import ./billing
+import ./day { Day }
+import ./money { Amount, Total }
+
+pub fn add_routes(edit router: http.Router<Text>) {
+  router.change("POST /bills/:id/payments", add_payment)
+  router.query("GET /payments", list_payments)
+  router.change("POST /payments/:id/confirm", confirm)
+  router.change("POST /payments/:id/reject", reject)
+}
+
+// For one line.
+const max_unconfirmed = 100
+
+type Status = reported | confirmed | rejected
+Status is Json
+Status is Row
+
+type LineNumber = Int where it >= 1
+type Part = Amount where it > 0
+type Reference = Text where it.char_count() <= 200
+
+data NewPayment is Json { line: LineNumber, amount: Part, reference: Reference? = none }
+
+data Payment is Json, Row {
+  id: Id<Payments>,
+  bill_id: Int,
+  line: LineNumber,
+  amount: Amount,
+  reference: Text?,
+  status: Status,
+  reported_on: Day,
+}
+
+// The illustrator can record a payment too, and that needs no confirming.
+fn add_payment(party: Party, edit tx: Tx, id: Int, new: NewPayment) -> Created<Payment> {
+  (_, bill) = billing.load(edit tx, party, id)
+  line = error.found(bill.lines.get(new.line - 1))
+  unconfirmed = tx.all<Total>("""
+    select amount from {access.payments(party)}
+    where bill_id = {id} and line = {new.line} and status = 'reported'
+    """)
+  if unconfirmed.sum() + new.amount > line.owed() { fail billing.as_error(:more_than_owed) }
+  if unconfirmed.size >= max_unconfirmed {
+    fail error.conflict("too many payments are waiting to be confirmed", code: "too_many_payments")
+  }
+
+  payment = row.required(tx.execute_one<Payment>("""
+    insert into {access.payments(party)} (bill_id, line, amount, reference, reported_on)
+    values ({id}, {new.line}, {new.amount}, {new.reference}, {day.today()}) returning *
+    """))
+  Created(if party.is_illustrator() { count(edit tx, party, payment) } else { payment })
+}
+
+fn confirm(illustrator: Illustrator, edit tx: Tx, id: Int) -> Payment {
+  payment = error.found(tx.find<Payment>(access.payments(illustrator.party), id))
+  if payment.status != :reported { fail already(payment.status) }
+  count(edit tx, illustrator.party, payment)
+}
+
+fn count(edit tx: Tx, party: Party, payment: Payment) -> Payment {
+  _ = billing.change(
+    edit tx,
+    party,
+    payment.bill_id,
+    (bill, _) => bill.receive(payment.line - 1, payment.amount),
+  )
+  set_status(edit tx, party, payment, :confirmed)
+}
+
+// This is for a payment that never arrived, and for one that was confirmed and then bounced.
+fn reject(illustrator: Illustrator, edit tx: Tx, id: Int) -> Payment {
+  party = illustrator.party
+  payment = error.found(tx.find<Payment>(access.payments(party), id))
+  match payment.status {
+    :reported => {}
+    :confirmed => {
+      _ = billing.change(
+        edit tx,
+        party,
+        payment.bill_id,
+        (bill, _) => bill.take_back(payment.line - 1, payment.amount),
+      )
+    }
+    :rejected => fail already(payment.status)
+  }
+
+  set_status(edit tx, party, payment, :rejected)
+}
+
+fn already(status: Status) -> error.Error {
+  error.conflict("the payment has been {status} already", code: "wrong_status")
+}
+
+fn set_status(edit tx: Tx, party: Party, payment: Payment, status: Status) -> Payment {
+  changed = Payment { ..payment, status }
+  tx.save(access.payments(party), payment, changed)
+  changed
+}
+
+data Filter is http.Query { bill_id: Int? = none, status: Status? = none }
+
+fn list_payments(
+  party: Party,
+  edit tx: Tx,
+  filter: Filter,
+  paging: owned.Wanted<100>,
+) -> Page<Payment> {
+  var rows = access.payments(party)
+  if filter.bill_id is some(bill_id) { rows = rows.where("bill_id = {bill_id}") }
+  if filter.status is some(status) { rows = rows.where("status = {status}") }
+  tx.page<Payment>(rows, "id", paging.page())
+}

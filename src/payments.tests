@@ -1,0 +1,78 @@
+import keys
+import tasks
+import server/scenarios
+import ./studio {
+  agree, illustrator, open_studio, pay, report_payment, rule_against, usual_terms, with_server,
+}
+
+with scenarios
+with Keys, keys.KeyChecks = studio.secrets()
+
+fn owed(bill: Int) -> Text { illustrator().get("/bills/{bill}").json_at("owed") }
+
+test "a line is paid in parts, each of which counts once it's confirmed" {
+  with_server(() => {
+    (ash, fox) = open_studio()
+    bill = agree(ash, fox, [], usual_terms)
+    first = report_payment(ash.director, bill, 1, "100.50").int_at("id")
+    expect owed(bill) == "250.00"
+    expect illustrator().get("/payments?status=reported").int_at("items.0.id") == first
+    expect ash.director.post("/payments/{first}/confirm", "").status() == 403
+    expect illustrator().post("/payments/{first}/confirm", "").text_at("status") == "confirmed"
+    expect illustrator().post("/payments/{first}/confirm", "").status() == 409
+    expect owed(bill) == "149.50"
+
+    expect report_payment(illustrator(), bill, 1, "149.50").text_at("status") == "confirmed"
+    expect owed(bill) == "0.00"
+    expect ash.director.get("/payments?bill_id={bill}").int_at("items.size") == 2
+    expect rule_against("update line set paid = 0") == "money_adds_up"
+  })
+}
+
+test "nobody pays more than is owed, counting what they've reported" {
+  with_server(() => {
+    (ash, fox) = open_studio()
+    bill = agree(ash, fox, [], usual_terms)
+    expect report_payment(ash.director, bill, 1, "200").status() == 201
+    expect report_payment(ash.director, bill, 1, "50.01").text_at("code") == "more_than_owed"
+    expect report_payment(ash.director, bill, 2, "1").text_at("code") == "more_than_owed"
+    expect report_payment(ash.director, bill, 4, "1").status() == 404
+    for bad in ["0", "-1", "0.001"] {
+      expect report_payment(ash.director, bill, 1, bad).status() == 400
+    }
+  })
+}
+
+test "a rejected payment doesn't count, even if it had been confirmed" {
+  with_server(() => {
+    (ash, fox) = open_studio()
+    bill = agree(ash, fox, [], usual_terms)
+    for id in [pay(ash, bill, 1, "200"), report_payment(ash.director, bill, 1, "50").int_at("id")] {
+      expect illustrator().post("/payments/{id}/reject", "").text_at("status") == "rejected"
+      expect illustrator().post("/payments/{id}/reject", "").status() == 409
+      expect illustrator().post("/payments/{id}/confirm", "").status() == 409
+      expect owed(bill) == "250.00"
+    }
+  })
+}
+
+test "payments at the same time can't overpay a line" {
+  with_server(() => {
+    (ash, fox) = open_studio()
+    bill = agree(ash, fox, [], usual_terms)
+    statuses = tasks.map_index(3, _ => report_payment(illustrator(), bill, 1, "100").status())
+    expect statuses.sorted() == [201, 201, 409]
+    expect owed(bill) == "50.00"
+  })
+}
+
+test "a retry doesn't pay twice, even if a reply is lost" {
+  with_server(() => {
+    (ash, fox) = open_studio()
+    (bill, payer) =
+      (agree(ash, fox, [], usual_terms), illustrator().with_header("idempotency-key", "k"))
+    _ = simulate(only: [:lost_reply], () => report_payment(payer, bill, 1, "100"))
+    expect report_payment(payer, bill, 1, "100").status() == 201
+    expect owed(bill) == "150.00"
+  })
+}
