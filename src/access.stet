@@ -196,8 +196,11 @@ pub fn payments(party: Party) -> Rows<Payments> {
 // An art director may be told that these stand in their way, but never whose they are.
 
 pub fn is_commissioned(edit tx: Tx, picture_id: Int) -> Bool {
-  tx.one<Int>("select id from {Bills.rows()} where picture_id = {picture_id} and terms is not null")
-    is not none
+  commission = tx.one<Int>("""
+    select id from {Bills.rows()}
+    where picture_id = {picture_id} and terms is not null and canceled_on is null
+    """)
+  commission is not none
 }
 
 pub fn rights_held(edit tx: Tx, picture_id: Int) -> List<Right> {
@@ -206,6 +209,6 @@ pub fn rights_held(edit tx: Tx, picture_id: Int) -> List<Right> {
     from {Bills.rows()}
       join {Lines.rows()} on bill_id = bill.id
       join {Permissions.rows()} on permission.id = permission_id
-    where picture_id = {picture_id}
+    where picture_id = {picture_id} and not is_void
     """)
 }

@@ -6,11 +6,13 @@ import ./day { Day }
 import ./money { Amount, Total }
 import ./terms { Stage, Terms }
 
-pub table Kind | billed_at: Stage | is_creation: Bool {
-  deposit      | :commissioned    | true
-  sketch       | :sketch_approved | true
-  final        | :final_approved  | true
-  permission   | :final_approved  | false
+// A cancellation's line has no stage, since it's billed when it's added.
+pub table Kind | billed_at: Stage? | is_creation: Bool {
+  deposit      | :commissioned     | true
+  sketch       | :sketch_approved  | true
+  final        | :final_approved   | true
+  permission   | :final_approved   | false
+  cancellation | none              | false
 }
 
 pub Kind is Json
@@ -21,51 +23,102 @@ pub data Line {
   kind: Kind,
   permission_id: Int? = none,
   amount: Amount,
+  credited: Amount = 0,  // What a cancellation took off the amount.
   paid: Amount = 0,
   due_on: Day? = none,
+  is_void: Bool = false,  // A cancellation struck it out, so it grants nothing.
 }
 
 pub Line is Row
 
+pub fn Line.charge(self) -> Total { @amount - @credited }
+
 pub fn Line.owed(self) -> Total {
-  if @due_on is none { 0 } else { @amount - @paid }
+  if @due_on is none { 0 } else { @charge() - @paid }
 }
 
-pub data Commission { terms: Terms, stage: Stage }
+pub fn Line.is_fully_paid(self) -> Bool {
+  not @is_void and @due_on is not none and @paid == @amount
+}
 
-pub type Refusal = not_commissioned | out_of_order | more_than_owed | more_than_paid
+pub data Commission { terms: Terms, stage: Stage, canceled_on: Day? = none }
+
+pub type Refusal =
+  | not_commissioned
+  | out_of_order
+  | canceled
+  | in_use
+  | more_than_owed
+  | more_than_paid
 
 // A client who only licenses a picture has no commission.
-pub type Bill { pub readonly commission: Commission?, pub readonly lines: List<Line> }
+pub type Bill {
+  pub readonly commission: Commission?,
+  pub readonly lines: List<Line>,
+  pub readonly refund_due: Total = 0,
+}
   // The stages add up to the creation fee.
   claim if @commission is some(agreed) {
     @lines.sum(line => line.for_creation()) == agreed.terms.fee
   }
 
-  // A line is billed when its stage has been reached, and not before. It's never overpaid.
+  // A canceled picture's total charge is exactly the agreed share for the stage it reached.
+  claim if @commission is some(agreed) and agreed.canceled_on is not none {
+    @lines.sum(line => line.charge()) == agreed.terms.cancellation_total(agreed.stage)
+  }
+
   claim every line in @lines { line.fits(@commission) }
+  claim is_refund_fair(@commission, @lines, @refund_due)
 
 fn Line.for_creation(self) -> Total {
   if @kind.is_creation { @amount } else { 0 }
 }
 
+// A line is never overpaid. It's billed when its stage has been reached, and not before. Only a
+// cancellation takes anything off it.
 fn Line.fits(self, commission: Commission?) -> Bool {
-  if @paid > @amount or (@due_on is none and @paid > 0) { return false }
+  if @paid > @charge() or (@due_on is none and @paid > 0) { return false }
+  if commission?.canceled_on is not none { return @is_closed_out() }
+  if @is_void or @credited > 0 { return false }
   agreed = commission else return @due_on is not none and @kind == :permission
-  (@due_on is not none) == (Int(@kind.billed_at) <= Int(agreed.stage))
+  @kind.billed_at is some(stage) and (@due_on is not none) == (Int(stage) <= Int(agreed.stage))
 }
 
-pub spec fn Bill.received(self) -> Total { @lines.sum(line => line.paid) }
+// A cancellation voids every permission, and each stage that hadn't been billed.
+fn Line.is_closed_out(self) -> Bool {
+  if @kind == :permission or @due_on is none {
+    @is_void and @charge() == 0
+  } else {
+    not @is_void and @charge() >= 0
+  }
+}
+
+// Money is only owed back after a cancellation, and never while the client owes some.
+fn is_refund_fair(commission: Commission?, lines: [Line], refund_due: Total) -> Bool {
+  refund_due == 0
+    or (refund_due > 0
+      and commission?.canceled_on is not none
+      and lines.all(line => line.owed() == 0))
+}
+
+pub fn Bill.is_canceled(self) -> Bool { @commission?.canceled_on is not none }
+
+pub spec fn Bill.received(self) -> Total { @lines.sum(line => line.paid) + @refund_due }
 
 // Makes a Bill from its saved parts. It panics if another program has made them break a rule.
-pub fn Bill.restore(commission: Commission?, take lines: List<Line>) -> Bill {
+pub fn Bill.restore(commission: Commission?, take lines: List<Line>, refund_due: Total) -> Bill {
   require if commission is some(agreed) {
     lines.sum(line => line.for_creation()) == agreed.terms.fee
   }
 
-  require every line in lines { line.fits(commission) }
+  require if commission is some(agreed) and agreed.canceled_on is not none {
+    lines.sum(line => line.charge()) == agreed.terms.cancellation_total(agreed.stage)
+  }
 
-  Bill { commission, lines }
+  require every line in lines { line.fits(commission) }
+  require is_refund_fair(commission, lines, refund_due)
+
+  Bill { commission, lines, refund_due }
 }
 
 // Opens a bill, with `terms` if the client is commissioning the picture. That bills the deposit.
@@ -89,6 +142,7 @@ pub fn Bill.open(terms: Terms?, due_on: Day) -> Bill {
 pub fn Bill.add_permission(edit self, permission_id: Int, fee: Amount, due_on: Day) {
   claim @received() == (old self).received()
 
+  if @is_canceled() { fail Refusal.canceled }
   is_waiting = @commission is some(agreed) and agreed.stage != :final_approved
   @lines.push(Line {
     kind: :permission,
@@ -100,7 +154,10 @@ pub fn Bill.add_permission(edit self, permission_id: Int, fee: Amount, due_on: D
 
 // Moves on to `stage`, which has to be the next one, and bills its lines.
 pub fn Bill.approve(edit self, stage: Stage, due_on: Day) {
-  claim succeeds == (old @commission is some(agreed) and Int(stage) == Int(agreed.stage) + 1)
+  claim succeeds
+    == (old @commission is some(agreed)
+      and agreed.canceled_on is none
+      and Int(stage) == Int(agreed.stage) + 1)
   claim if succeeds { @commission?.stage == stage }
   claim @received() == (old self).received()
 
@@ -111,6 +168,7 @@ pub fn Bill.approve(edit self, stage: Stage, due_on: Day) {
   }
 
   agreed = @commission else fail Refusal.not_commissioned
+  if @is_canceled() { fail Refusal.canceled }
   if Int(stage) != Int(agreed.stage) + 1 { fail Refusal.out_of_order }
 
   @commission = Commission { ..agreed, stage }
@@ -119,27 +177,115 @@ pub fn Bill.approve(edit self, stage: Stage, due_on: Day) {
   }
 }
 
-// Puts a payment on the line at this position.
+// Puts a payment on the line at this position. Once the picture is canceled that line may be void,
+// so the payment goes to whatever is still charged.
 pub fn Bill.receive(edit self, at: Size, amount: Amount) {
   require at < @lines.size
-  claim succeeds == (amount <= (old @lines)[at].owed())
+  claim succeeds == (@is_canceled() or amount <= (old @lines)[at].owed())
   claim @received() == (old self).received() + if succeeds { amount } else { 0 }
+
   claim every other, line in old @lines {
-    if other != at { @lines[other] == line }
+    if other != at and not @is_canceled() { @lines[other] == line }
   }
 
-  if amount > @lines[at].owed() { fail Refusal.more_than_owed }
-  @lines[at].paid += amount
+  if @is_canceled() {
+    @refund_due = spread(edit @lines, @kept() + amount)
+  } else {
+    if amount > @lines[at].owed() { fail Refusal.more_than_owed }
+    @lines[at].paid += amount
+  }
 }
 
 // Undoes `receive`, for a payment that has bounced.
 pub fn Bill.take_back(edit self, at: Size, amount: Amount) {
   require at < @lines.size
   claim @received() == (old self).received() - if succeeds { amount } else { 0 }
+
   claim every other, line in old @lines {
-    if other != at { @lines[other] == line }
+    if other != at and not @is_canceled() { @lines[other] == line }
   }
 
-  if amount > @lines[at].paid { fail Refusal.more_than_paid }
-  @lines[at].paid -= amount
+  if @is_canceled() {
+    if amount > @kept() { fail Refusal.more_than_paid }
+    @refund_due = spread(edit @lines, @kept() - amount)
+  } else {
+    if amount > @lines[at].paid { fail Refusal.more_than_paid }
+    @lines[at].paid -= amount
+  }
+}
+
+// Brings the total charge to the agreed share. `started` has the permissions whose first day has
+// come.
+pub fn Bill.cancel(edit self, started: [Int], today: Day, due_on: Day) {
+  claim succeeds
+    == (old @commission is some(agreed)
+      and agreed.canceled_on is none
+      and not (old self).is_in_use(started))
+  claim if succeeds {
+    @commission == (old @commission).map(was => Commission { ..was, canceled_on: today })
+  }
+
+  claim @received() == (old self).received()
+
+  agreed = @commission else fail Refusal.not_commissioned
+  if @is_canceled() { fail Refusal.canceled }
+  if @is_in_use(started) { fail Refusal.in_use }
+
+  kept = @kept()
+  fee = credit_beyond(edit @lines, agreed.terms.cancellation_total(agreed.stage))
+  if fee > 0 {
+    @lines.push(Line { kind: :cancellation, amount: fee, due_on })
+  }
+
+  @refund_due = spread(edit @lines, kept)
+  @commission = Commission { ..agreed, canceled_on: today }
+}
+
+fn Bill.is_in_use(self, started: [Int]) -> Bool {
+  @lines.any(line => line.is_fully_paid() and line.permission_id is some(id) and started.has(id))
+}
+
+// The client's money that the illustrator has.
+fn Bill.kept(self) -> Total { @lines.sum(line => line.paid) + @refund_due }
+
+// Keeps the stages that were billed, up to `share`, and credits everything else. They keep their
+// due dates, so canceling doesn't put off a debt. Returns the part of `share` that they don't
+// reach.
+fn credit_beyond(edit lines: List<Line>, share: Amount) -> Amount {
+  claim lines.sum(line => line.charge()) + result == share
+  claim lines.size == old lines.size
+  claim every at, line in lines {
+    line == Line { ..(old lines)[at], credited: line.credited, is_void: line.is_void }
+      and line.is_closed_out()
+  }
+
+  var left = share
+  for edit line in lines {
+    line.is_void = line.kind == :permission or line.due_on is none
+    charge: Amount = if line.is_void { 0 } else { min(line.amount, left) }
+    line.credited = line.amount - charge
+    left -= charge
+  }
+
+  left
+}
+
+// Pays the lines afresh from `kept`, oldest first, and returns what's left over.
+fn spread(edit lines: List<Line>, kept: Total) -> Total {
+  claim lines.sum(line => line.paid) + result == kept
+  claim lines.sum(line => line.charge()) == (old lines).sum(line => line.charge())
+  claim lines.size == old lines.size
+  claim every at, line in lines {
+    line == Line { ..(old lines)[at], paid: line.paid }
+      and line.paid <= line.charge()
+      and (result == 0 or line.paid == line.charge())
+  }
+
+  var left = kept
+  for edit line in lines {
+    line.paid = min(line.charge(), left)
+    left -= line.paid
+  }
+
+  left
 }

@@ -38,3 +38,38 @@ test "a license alone is billed at once, and has nothing to approve" {
 }
 
 expect commissioned(0.03).lines.map(line => line.amount) == [0.01, 0.01, 0.01]
+
+fn Bill.charges(self) -> List<Total> { @lines.map(line => line.charge()) }
+
+test "canceling bills the part of the share that the stages haven't" {
+  var bill = commissioned(1000)
+  bill.add_permission(7, 300, Day(1))
+  bill.approve(:sketch_approved, Day(2))
+  bill.cancel([], Day(3), Day(4))
+  expect bill.charges() == [250, 250, 0, 0, 100]
+  expect bill.due_dates() == [1, 2, none, none, 4]
+  expect bill.cancel([], Day(3), Day(4)) fails :canceled
+  expect bill.approve(:final_approved, Day(5)) fails :canceled
+  expect bill.add_permission(8, 1, Day(5)) fails :canceled
+}
+
+test "canceling credits what was billed beyond the share, and owes back what was paid" {
+  var bill = commissioned(1000)
+  bill.receive(0, 180)
+  bill.cancel([], Day(3), Day(4))
+  expect bill.charges() == [100, 0, 0] and bill.refund_due == 80
+
+  bill.take_back(0, 180)
+  expect bill.lines[0].owed() == 100 and bill.refund_due == 0
+}
+
+test "what was paid for a permission goes toward the share" {
+  var bill = commissioned(1000)
+  bill.add_permission(7, 300, Day(1))
+  bill.approve(:sketch_approved, Day(2))
+  bill.approve(:final_approved, Day(3))
+  bill.receive(3, 300)
+  expect bill.cancel([7], Day(3), Day(4)) fails :in_use
+  bill.cancel([], Day(3), Day(4))
+  expect bill.lines.map(line => line.paid) == [250, 50, 0, 0]
+}

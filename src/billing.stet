@@ -19,12 +19,20 @@ pub fn add_routes(edit router: http.Router<Text>) {
   router.query("GET /bills/:id", show_bill)
   router.change("POST /bills/:id/approve_sketch", approve_sketch)
   router.change("POST /bills/:id/approve_final", approve_final)
+  router.change("POST /bills/:id/cancel", cancel)
 }
 
 // ## Loading and saving
 
-pub data Summary is Json, Row { id: Int, picture_id: Int, client_id: Int, stage: Stage? }
-data BillRow is Row { summary: Summary, terms: AsText<Terms>? }
+pub data Summary is Json, Row {
+  id: Int,
+  picture_id: Int,
+  client_id: Int,
+  stage: Stage?,
+  canceled_on: Day?,
+}
+
+data BillRow is Row { summary: Summary, terms: AsText<Terms>?, refund_due: Total }
 
 // A bill's lines are numbered from 1.
 data LineRow { bill_id: Int, number: Int, line: Line }
@@ -35,10 +43,11 @@ pub fn load(edit tx: Tx, party: Party, id: Int) -> (Summary, Bill) {
   commission = saved.terms.map(terms => Commission {
     terms: terms.value,
     stage: saved.summary.stage else panic("the table has a stage wherever it has terms"),
+    canceled_on: saved.summary.canceled_on,
   })
 
   lines = tx.all<Line>("select * from {access.lines(party)} where bill_id = {id} order by number")
-  (saved.summary, Bill.restore(commission, lines))
+  (saved.summary, Bill.restore(commission, lines, saved.refund_due))
 }
 
 fn save_lines(edit tx: Tx, party: Party, bill_id: Int, before: [Line], after: [Line]) {
@@ -67,9 +76,12 @@ pub fn change(
   due_on = clients.due_date(edit tx, party, summary.client_id)
   action(edit after, due_on) catch refusal { fail as_error(refusal) }
 
-  tx.must_change(
-    "update {access.bills(party)} set stage = {after.commission?.stage} where id = {id}"
-  )
+  tx.must_change("""
+    update {access.bills(party)}
+    set stage = {after.commission?.stage}, canceled_on = {after.commission?.canceled_on},
+      refund_due = {after.refund_due}
+    where id = {id}
+    """)
   save_lines(edit tx, party, id, before.lines, after.lines)
   statement(summary, after)
 }
@@ -78,6 +90,8 @@ pub fn as_error(refusal: Refusal) -> error.Error {
   reason: error.Sentence = match refusal {
     :not_commissioned => "this client didn't commission the picture"
     :out_of_order => "the sketch is approved once, and then the final"
+    :canceled => "this client has canceled the picture"
+    :in_use => "a permission that's paid for has started, so it's too late to cancel"
     :more_than_owed => "that's more than is owed on the line"
     :more_than_paid => "that's more than the client has paid"
   }
@@ -90,6 +104,11 @@ pub fn find(edit tx: Tx, party: Party, picture_id: Int, client_id: Int) -> Int? 
   tx.one<Int>(
     "select id from {access.bills(party)} where picture_id = {picture_id} and client_id = {client_id}"
   )
+}
+
+pub fn has_canceled(edit tx: Tx, party: Party, picture_id: Int, client_id: Int) -> Bool {
+  id = find(edit tx, party, picture_id, client_id) else return false
+  row.required(tx.find<Summary>(access.bills(party), id)).canceled_on is not none
 }
 
 // Returns the new bill's id.
@@ -111,8 +130,10 @@ pub data LineView {
   kind: Kind,
   permission_id: Int?,
   amount: Amount,
+  credited: Amount,
   paid: Amount,
   due_on: Day?,
+  is_void: Bool,
 }
 
 pub data Statement {
@@ -120,9 +141,11 @@ pub data Statement {
   picture_id: Int,
   client_id: Int,
   stage: Stage?,
+  canceled_on: Day?,
   total: Total,  // All that's agreed, whether or not it has been billed yet.
   paid: Total,
   owed: Total,  // What has been billed and not paid.
+  refund_due: Total,
   lines: List<LineView>,
 }
 
@@ -131,8 +154,17 @@ pub Statement is Json
 fn statement(summary: Summary, bill: Bill) -> Statement {
   var lines = List<LineView>()
   for at, line in bill.lines {
-    Line { kind, permission_id, amount, paid, due_on } = line
-    lines.push(LineView { number: at + 1, kind, permission_id, amount, paid, due_on })
+    Line { kind, permission_id, amount, credited, paid, due_on, is_void } = line
+    lines.push(LineView {
+      number: at + 1,
+      kind,
+      permission_id,
+      amount,
+      credited,
+      paid,
+      due_on,
+      is_void,
+    })
   }
 
   Statement {
@@ -140,9 +172,11 @@ fn statement(summary: Summary, bill: Bill) -> Statement {
     picture_id: summary.picture_id,
     client_id: summary.client_id,
     stage: bill.commission?.stage,
-    total: bill.lines.sum(line => line.amount),
+    canceled_on: bill.commission?.canceled_on,
+    total: bill.lines.sum(line => line.charge()),
     paid: bill.lines.sum(line => line.paid),
     owed: bill.lines.sum(line => line.owed()),
+    refund_due: bill.refund_due,
     lines,
   }
 }
@@ -173,4 +207,14 @@ fn approve_sketch(director: Director, edit tx: Tx, id: Int) -> Statement {
 
 fn approve_final(director: Director, edit tx: Tx, id: Int) -> Statement {
   change(edit tx, director.party, id, (bill, due_on) => bill.approve(:final_approved, due_on))
+}
+
+fn cancel(director: Director, edit tx: Tx, id: Int) -> Statement {
+  (party, today) = (director.party, day.today())
+  started = tx.all<Int>("""
+    select permission.id
+    from {access.lines(party)} join {access.permissions(party)} on permission.id = permission_id
+    where bill_id = {id} and starts_on <= {today}
+    """)
+  change(edit tx, party, id, (bill, due_on) => bill.cancel(started, today, due_on))
 }

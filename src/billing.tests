@@ -1,7 +1,9 @@
 import keys
+import tasks
 import server/scenarios { wait }
 import ./studio {
-  agree, cover, illustrator, new_client, open_studio, permission, usual_terms, with_server,
+  accept_quote, agree, cover, illustrator, new_client, open_studio, pay, permission, report_payment,
+  rule_against, send_quote, usual_terms, with_server,
 }
 
 with scenarios
@@ -27,5 +29,62 @@ test "each approval bills its stage" {
     expect finished.text_at("lines.3.due_on") == "2027-04-01"
     expect illustrator().get(path).body == finished.body
     expect ash.director.get("/bills?picture_id={fox}").text_at("items.0.stage") == "final_approved"
+  })
+}
+
+test "a cancellation charges the share, and a payment that was on its way still counts" {
+  with_server(() => {
+    (ash, fox) = open_studio()
+    bill = agree(ash, fox, [permission(cover("GB"))], usual_terms)
+    late = report_payment(ash.director, bill, 1, "250").int_at("id")
+    canceled = ash.director.post("/bills/{bill}/cancel", "")
+    expect canceled.json_at("total") == "100.00" and canceled.text_at("canceled_on") == "2027-03-01"
+    expect ash.director.post("/bills/{bill}/cancel", "").text_at("code") == "canceled"
+    expect rule_against("update line set credited = 0") == "canceled_total"
+
+    expect illustrator().post("/payments/{late}/confirm", "").status() == 200
+    settled = ash.director.get("/bills/{bill}")
+    expect settled.json_at("owed") == "0.00" and settled.json_at("refund_due") == "150.00"
+  })
+}
+
+test "a cancellation frees the picture for other clients, and closes the bill" {
+  with_server(() => {
+    ((ash, fox), birch) = (open_studio(), new_client("Birch"))
+    exclusive = permission(cover("GB"), is_exclusive: true)
+    bill = agree(ash, fox, [exclusive], usual_terms)
+    extra = send_quote(ash, fox, [permission(cover("FR"))])
+    expect ash.director.post("/bills/{bill}/cancel", "").status() == 200
+    expect accept_quote(ash, extra).text_at("code") == "canceled"
+    expect agree(birch, fox, [exclusive], usual_terms) != bill
+  })
+}
+
+test "a picture can't be canceled from the day that a paid permission starts" {
+  with_server(() => {
+    (ash, fox) = open_studio()
+    for (picture, starts_on, status) in [
+      (fox, "2027-03-01", 409),
+      (studio.new_picture("Owl"), "2027-03-02", 200),
+    ] {
+      bill = agree(ash, picture, [permission(cover("GB", starts_on))], usual_terms)
+      studio.finish(ash, bill)
+      _ = pay(ash, bill, 4, "300")
+      expect ash.director.post("/bills/{bill}/cancel", "").status() == status
+    }
+  })
+}
+
+test "an approval and a cancellation at once charge the share for one stage or the other" {
+  with_server(() => {
+    (ash, fox) = open_studio()
+    path = "/bills/{agree(ash, fox, [], usual_terms)}"
+    statuses = tasks.map(
+      ["approve_sketch", "cancel"],
+      step => ash.director.post("{path}/{step}", "").status(),
+    )
+    total = ash.director.get(path).json_at("total")
+    expect (statuses == [200, 200] and total == "600.00")
+      or (statuses == [409, 200] and total == "100.00")
   })
 }

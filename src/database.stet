@@ -95,8 +95,11 @@ pub Migrations is db.Schema {
           client_id bigint not null references client,
           terms jsonb,
           stage text check ((stage is null) = (terms is null)),
+          canceled_on date check (canceled_on is null or terms is not null),
+          refund_due numeric(18, 2) not null default 0 check (refund_due >= 0),
           unique (picture_id, client_id));
-        create unique index one_commission on bill (picture_id) where terms is not null;
+        create unique index one_commission on bill (picture_id)
+          where terms is not null and canceled_on is null;
         create index on bill (client_id, id);
         create table line (
           bill_id bigint not null references bill,
@@ -104,7 +107,9 @@ pub Migrations is db.Schema {
           kind text not null,
           permission_id bigint unique references permission,
           amount numeric(15, 2) not null check (amount >= 0),
+          credited numeric(15, 2) not null default 0 check (credited between 0 and amount),
           due_on date,
+          is_void boolean not null default false,
           primary key (bill_id, number))
         """,
     ),
@@ -131,6 +136,7 @@ pub Migrations is db.Schema {
             join line other_line on other_line.bill_id = other_bill.id
             join permission other on other.id = other_line.permission_id
           where own_bill.id = new.bill_id and other_bill.client_id <> own_bill.client_id
+            and not other_line.is_void
             and (own.is_exclusive or other.is_exclusive) and own.medium = other.medium
             and own.starts_on <= other.ends_on and other.starts_on <= own.ends_on
             and case
@@ -144,7 +150,8 @@ pub Migrations is db.Schema {
     db.step(
       "create_payment",
       """
-        alter table line add paid numeric(15, 2) not null default 0 check (paid between 0 and amount);
+        alter table line
+          add paid numeric(15, 2) not null default 0 check (paid between 0 and amount - credited);
         create table payment (
           id bigserial primary key,
           bill_id bigint not null,
@@ -162,8 +169,18 @@ pub Migrations is db.Schema {
       "money_adds_up",
       "bill",
       """
-        (select coalesce(sum(paid), 0) from line where bill_id = bill.id)
-        = (select coalesce(sum(amount), 0) from payment where bill_id = bill.id and status = 'confirmed')
+        refund_due + (select coalesce(sum(paid), 0) from line where bill_id = bill.id)
+        = (select coalesce(sum(amount), 0) from payment
+          where bill_id = bill.id and status = 'confirmed')
+        """,
+    ),
+    db_rules.always(
+      "canceled_total",
+      "bill",
+      """
+        canceled_on is null
+        or (select sum(amount - credited) from line where bill_id = bill.id)
+          = round((terms ->> 'fee')::numeric * (terms -> 'canceled_percent' ->> stage)::numeric * 0.01, 2)
         """,
     ),
   ]

@@ -161,6 +161,10 @@ fn discard(illustrator: Illustrator, edit tx: Tx, id: Int) {
 
 // Sending a quote reserves nothing, so this is checked again when it's accepted.
 fn check_available(edit tx: Tx, party: Party, quote: Quote) {
+  if billing.has_canceled(edit tx, party, quote.picture_id, quote.client_id) {
+    fail billing.as_error(:canceled)
+  }
+
   wanted = quote.permissions.map(permission => Right {
     client_id: quote.client_id,
     scope: permission.scope,

@@ -97,6 +97,13 @@ pub fn agree(client: Client, picture: Int, permissions: [Text], terms: Str = "nu
   accept_quote(client, send_quote(client, picture, permissions, terms)).int_at("id")
 }
 
+// Approves the sketch and the final.
+pub fn finish(client: Client, bill: Int) {
+  for step in ["approve_sketch", "approve_final"] {
+    expect client.director.post("/bills/{bill}/{step}", "").status() == 200
+  }
+}
+
 pub fn report_payment(payer: TestClient, bill: Int, line: Int, amount: Str) -> Reply {
   payer.post("/bills/{bill}/payments", "\{\"line\":{line},\"amount\":{amount}}")
 }

@@ -39,3 +39,14 @@ pub fn Terms.installments(self) -> (Amount, Amount, Amount) {
   by_sketch = money.share(@fee, @billed_percent.commissioned + @billed_percent.sketch_approved)
   (deposit, by_sketch - deposit, @fee - by_sketch)
 }
+
+// All that the client is charged if they cancel at this stage.
+pub fn Terms.cancellation_total(self, stage: Stage) -> Amount {
+  claim result == money.share(@fee, match stage {
+    :commissioned => @canceled_percent.commissioned
+    :sketch_approved => @canceled_percent.sketch_approved
+    :final_approved => @canceled_percent.final_approved
+  })
+
+  money.share(@fee, @canceled_percent.at(stage))
+}
