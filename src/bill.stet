@@ -50,12 +50,14 @@ pub type Refusal =
   | in_use
   | more_than_owed
   | more_than_paid
+  | more_than_refund_due
 
 // A client who only licenses a picture has no commission.
 pub type Bill {
   pub readonly commission: Commission?,
   pub readonly lines: List<Line>,
   pub readonly refund_due: Total = 0,
+  pub readonly refunded: Total = 0,
 }
   // The stages add up to the creation fee.
   claim if @commission is some(agreed) {
@@ -103,10 +105,16 @@ fn is_refund_fair(commission: Commission?, lines: [Line], refund_due: Total) -> 
 
 pub fn Bill.is_canceled(self) -> Bool { @commission?.canceled_on is not none }
 
-pub spec fn Bill.received(self) -> Total { @lines.sum(line => line.paid) + @refund_due }
+// Each function below says how it moves this, so no money is made up or lost.
+pub spec fn Bill.received(self) -> Total { @lines.sum(line => line.paid) + @refund_due + @refunded }
 
 // Makes a Bill from its saved parts. It panics if another program has made them break a rule.
-pub fn Bill.restore(commission: Commission?, take lines: List<Line>, refund_due: Total) -> Bill {
+pub fn Bill.restore(
+  commission: Commission?,
+  take lines: List<Line>,
+  refund_due: Total,
+  refunded: Total,
+) -> Bill {
   require if commission is some(agreed) {
     lines.sum(line => line.for_creation()) == agreed.terms.fee
   }
@@ -118,7 +126,7 @@ pub fn Bill.restore(commission: Commission?, take lines: List<Line>, refund_due:
   require every line in lines { line.fits(commission) }
   require is_refund_fair(commission, lines, refund_due)
 
-  Bill { commission, lines, refund_due }
+  Bill { commission, lines, refund_due, refunded }
 }
 
 // Opens a bill, with `terms` if the client is commissioning the picture. That bills the deposit.
@@ -212,6 +220,17 @@ pub fn Bill.take_back(edit self, at: Size, amount: Amount) {
     if amount > @lines[at].paid { fail Refusal.more_than_paid }
     @lines[at].paid -= amount
   }
+}
+
+// Records that the illustrator has paid back some of what a cancellation left over.
+pub fn Bill.refund(edit self, amount: Amount) {
+  claim succeeds == (amount <= old @refund_due)
+  claim if succeeds { @refunded == old @refunded + amount }
+  claim @received() == (old self).received()
+
+  if amount > @refund_due { fail Refusal.more_than_refund_due }
+  @refund_due -= amount
+  @refunded += amount
 }
 
 // Brings the total charge to the agreed share. `started` has the permissions whose first day has

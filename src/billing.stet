@@ -32,7 +32,7 @@ pub data Summary is Json, Row {
   canceled_on: Day?,
 }
 
-data BillRow is Row { summary: Summary, terms: AsText<Terms>?, refund_due: Total }
+data BillRow is Row { summary: Summary, terms: AsText<Terms>?, refund_due: Total, refunded: Total }
 
 // A bill's lines are numbered from 1.
 data LineRow { bill_id: Int, number: Int, line: Line }
@@ -47,7 +47,7 @@ pub fn load(edit tx: Tx, party: Party, id: Int) -> (Summary, Bill) {
   })
 
   lines = tx.all<Line>("select * from {access.lines(party)} where bill_id = {id} order by number")
-  (saved.summary, Bill.restore(commission, lines, saved.refund_due))
+  (saved.summary, Bill.restore(commission, lines, saved.refund_due, saved.refunded))
 }
 
 fn save_lines(edit tx: Tx, party: Party, bill_id: Int, before: [Line], after: [Line]) {
@@ -79,7 +79,7 @@ pub fn change(
   tx.must_change("""
     update {access.bills(party)}
     set stage = {after.commission?.stage}, canceled_on = {after.commission?.canceled_on},
-      refund_due = {after.refund_due}
+      refund_due = {after.refund_due}, refunded = {after.refunded}
     where id = {id}
     """)
   save_lines(edit tx, party, id, before.lines, after.lines)
@@ -93,7 +93,8 @@ pub fn as_error(refusal: Refusal) -> error.Error {
     :canceled => "this client has canceled the picture"
     :in_use => "a permission that's paid for has started, so it's too late to cancel"
     :more_than_owed => "that's more than is owed on the line"
-    :more_than_paid => "that's more than the client has paid"
+    :more_than_paid => "that's more than the illustrator has kept of the client's money"
+    :more_than_refund_due => "that's more than is owed back"
   }
 
   error.conflict(reason, code: "{refusal}")
@@ -146,6 +147,7 @@ pub data Statement {
   paid: Total,
   owed: Total,  // What has been billed and not paid.
   refund_due: Total,
+  refunded: Total,
   lines: List<LineView>,
 }
 
@@ -177,6 +179,7 @@ fn statement(summary: Summary, bill: Bill) -> Statement {
     paid: bill.lines.sum(line => line.paid),
     owed: bill.lines.sum(line => line.owed()),
     refund_due: bill.refund_due,
+    refunded: bill.refunded,
     lines,
   }
 }

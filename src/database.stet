@@ -97,6 +97,7 @@ pub Migrations is db.Schema {
           stage text check ((stage is null) = (terms is null)),
           canceled_on date check (canceled_on is null or terms is not null),
           refund_due numeric(18, 2) not null default 0 check (refund_due >= 0),
+          refunded numeric(18, 2) not null default 0 check (refunded >= 0),
           unique (picture_id, client_id));
         create unique index one_commission on bill (picture_id)
           where terms is not null and canceled_on is null;
@@ -169,7 +170,7 @@ pub Migrations is db.Schema {
       "money_adds_up",
       "bill",
       """
-        refund_due + (select coalesce(sum(paid), 0) from line where bill_id = bill.id)
+        refund_due + refunded + (select coalesce(sum(paid), 0) from line where bill_id = bill.id)
         = (select coalesce(sum(amount), 0) from payment
           where bill_id = bill.id and status = 'confirmed')
         """,

@@ -10,7 +10,7 @@ import server/row
 import server/row_ids { Id }
 import server/verbs { Verbs }
 import ./access { Illustrator, Party, Payments }
-import ./billing
+import ./billing { Statement }
 import ./day { Day }
 import ./money { Amount, Total }
 
@@ -19,6 +19,7 @@ pub fn add_routes(edit router: http.Router<Text>) {
   router.query("GET /payments", list_payments)
   router.change("POST /payments/:id/confirm", confirm)
   router.change("POST /payments/:id/reject", reject)
+  router.change("POST /bills/:id/refunds", refund)
 }
 
 // For one line.
@@ -122,4 +123,10 @@ fn list_payments(
   if filter.bill_id is some(bill_id) { rows = rows.where("bill_id = {bill_id}") }
   if filter.status is some(status) { rows = rows.where("status = {status}") }
   tx.page<Payment>(rows, "id", paging.page())
+}
+
+data Refund is Json { amount: Part }
+
+fn refund(illustrator: Illustrator, edit tx: Tx, id: Int, paid_back: Refund) -> Statement {
+  billing.change(edit tx, illustrator.party, id, (bill, _) => bill.refund(paid_back.amount))
 }

@@ -76,3 +76,19 @@ test "a retry doesn't pay twice, even if a reply is lost" {
     expect owed(bill) == "150.00"
   })
 }
+
+test "what a cancellation leaves over is refunded once" {
+  with_server(() => {
+    (ash, fox) = open_studio()
+    bill = agree(ash, fox, [], usual_terms)
+    (payment, path) = (pay(ash, bill, 1, "250"), "/bills/{bill}/refunds")
+    expect illustrator().post(path, `{"amount":1}`).text_at("code") == "more_than_refund_due"
+    expect ash.director.post("/bills/{bill}/cancel", "").json_at("refund_due") == "150.00"
+
+    expect ash.director.post(path, `{"amount":100}`).status() == 403
+    partly = illustrator().post(path, `{"amount":100}`)
+    expect partly.json_at("refund_due") == "50.00" and partly.json_at("refunded") == "100.00"
+    expect illustrator().post(path, `{"amount":50.01}`).status() == 409
+    expect illustrator().post("/payments/{payment}/reject", "").text_at("code") == "more_than_paid"
+  })
+}
