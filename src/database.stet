@@ -184,5 +184,9 @@ pub Migrations is db.Schema {
           = round((terms ->> 'fee')::numeric * (terms -> 'canceled_percent' ->> stage)::numeric * 0.01, 2)
         """,
     ),
+    db.step(
+      "index_unpaid_lines",
+      "create index on line (due_on, bill_id, number) where paid < amount - credited",
+    ),
   ]
 }

@@ -13,6 +13,7 @@ import ./billing
 import ./catalog
 import ./clients
 import ./database
+import ./overdue
 import ./payments
 import ./quotes
 
@@ -22,6 +23,7 @@ fn add_routes(edit router: http.Router<Text>) {
   quotes.add_routes(edit router)
   billing.add_routes(edit router)
   payments.add_routes(edit router)
+  overdue.add_routes(edit router)
   router.health("/healthz", () => true)
 }
 

@@ -125,3 +125,10 @@ pub fn rule_against(statement: sql.Sql) -> Text? {
 
   none
 }
+
+// Time passes quickest while the server is off.
+pub fn skip_days(count: Int) {
+  scenarios.kill()
+  scenarios.wait(24h * count)
+  scenarios.start([])
+}
