@@ -192,6 +192,23 @@ pub fn payments(party: Party) -> Rows<Payments> {
   Payments.rows().where("bill_id in (select bill.id from {bills(party)})")
 }
 
+pub type Uses {}
+
+Uses is tables.Shared {
+  name = "declared_use"
+  fixed = ["picture_id", "client_id"]
+}
+
+pub Uses is row_ids.Table {
+  Key = Int
+  fn column() -> row_ids.Column { Uses.whole().ids_in("id") }
+}
+
+pub fn uses(party: Party) -> Rows<Uses> {
+  client_id = party.client_id else return Uses.rows()
+  Uses.rows().where("client_id = {client_id}")
+}
+
 // ## Questions that cross clients
 // An art director may be told that these stand in their way, but never whose they are.
 

@@ -188,5 +188,22 @@ pub Migrations is db.Schema {
       "index_unpaid_lines",
       "create index on line (due_on, bill_id, number) where paid < amount - credited",
     ),
+    db.step(
+      "create_declared_use",
+      """
+        create table declared_use (
+          id bigserial primary key,
+          picture_id bigint not null references picture,
+          client_id bigint not null references client,
+          description text,
+          medium text not null references medium,
+          territory text not null,
+          starts_on date not null,
+          ends_on date not null check (starts_on <= ends_on),
+          withdrawn_on date);
+        create index on declared_use (picture_id, client_id);
+        create index on declared_use (client_id, id)
+        """,
+    ),
   ]
 }

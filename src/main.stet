@@ -16,6 +16,7 @@ import ./database
 import ./overdue
 import ./payments
 import ./quotes
+import ./uses
 
 fn add_routes(edit router: http.Router<Text>) {
   clients.add_routes(edit router)
@@ -24,6 +25,7 @@ fn add_routes(edit router: http.Router<Text>) {
   billing.add_routes(edit router)
   payments.add_routes(edit router)
   overdue.add_routes(edit router)
+  uses.add_routes(edit router)
   router.health("/healthz", () => true)
 }
 

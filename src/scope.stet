@@ -22,6 +22,11 @@ pub spec fn Scope.includes(self, spot: Spot) -> Bool {
   @medium == spot.medium and @territory.has(spot.place) and @starts_on <= spot.day <= @ends_on
 }
 
+// This shows that a scope is never empty.
+pub spec fn Scope.first_spot(self) -> Spot {
+  Spot { medium: @medium, place: @territory.first_place(), day: @starts_on }
+}
+
 pub spec fn covers(scopes: [Scope], spot: Spot) -> Bool {
   any scope in scopes { scope.includes(spot) }
 }

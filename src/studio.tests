@@ -115,6 +115,10 @@ pub fn pay(client: Client, bill: Int, line: Int, amount: Str) -> Int {
   id
 }
 
+pub fn declare_use(client: Client, picture: Int, scope: Str) -> Reply {
+  client.director.post("/uses", "\{\"picture_id\":{picture},\"scope\":{scope}}")
+}
+
 // Sends the database a statement that no route would, and returns the rule that refuses it.
 pub fn rule_against(statement: sql.Sql) -> Text? {
   with db.Pool = db.new_pool(), db.Db = test_db.of_scene() {

@@ -31,6 +31,12 @@ pub type Territory { places: [Bool; place_count] } where places.has(true)
 
 pub fn Territory.has(self, place: Place) -> Bool { @places[place] }
 
+pub spec fn Territory.first_place(self) -> Int {
+  claim 0 <= result < place_count and @has(result)
+
+  @places.find(true) else 0
+}
+
 pub fn Territory.is_worldwide(self) -> Bool { @places[elsewhere] }
 
 pub fn Territory.country_count(self) -> Int { @places[..elsewhere].count(has => has) }

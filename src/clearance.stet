@@ -1,0 +1,66 @@
+// Compares a use with the permissions on a client's bill for that picture.
+import json { Json }
+import sql { Row }
+import ./bill { Line }
+import ./scope { Scope, Spot }
+
+// A permission, and the line that charges for it.
+pub data License { scope: Scope, line: Line }
+pub License is Row
+
+pub type Status = cleared | awaiting_payment | not_covered
+pub Status is Json
+
+pub data Clearance {
+  status: Status,
+  not_paid_for: List<Scope>,  // What no fully paid line covers.
+  not_covered: List<Scope>,   // The part of that which no line covers, paid or not.
+}
+
+spec fn is_paid_for(licenses: [License], spot: Spot) -> Bool {
+  any license in licenses {
+    license.scope.includes(spot)
+      and not license.line.is_void
+      and license.line.due_on is not none
+      and license.line.paid == license.line.amount
+  }
+}
+
+spec fn is_agreed(licenses: [License], spot: Spot) -> Bool {
+  any license in licenses { license.scope.includes(spot) and not license.line.is_void }
+}
+
+pub fn assess(use: Scope, licenses: [License]) -> Clearance {
+  claim (result.status == :cleared) == every spot: Spot {
+    if use.includes(spot) { is_paid_for(licenses, spot) }
+  }
+
+  claim (result.status == :not_covered)
+    == any spot: Spot { use.includes(spot) and not is_agreed(licenses, spot) }
+  claim every spot: Spot {
+    scope.covers(result.not_paid_for, spot)
+      == (use.includes(spot) and not is_paid_for(licenses, spot))
+  }
+
+  claim every spot: Spot {
+    scope.covers(result.not_covered, spot) == (use.includes(spot) and not is_agreed(licenses, spot))
+  }
+
+  paid = licenses.filter(license => license.line.is_fully_paid()).map(license => license.scope)
+  agreed = licenses.filter(license => not license.line.is_void).map(license => license.scope)
+  (not_paid_for, not_covered) = (scope.gaps(use, paid), scope.gaps(use, agreed))
+
+  // A gap is never empty, so if there is one, some spot is missing.
+  prove if not_paid_for.first() is some(gap) { scope.covers(not_paid_for, gap.first_spot()) }
+  prove if not_covered.first() is some(gap) { scope.covers(not_covered, gap.first_spot()) }
+
+  status: Status = if not_paid_for.is_empty() {
+    :cleared
+  } else if not_covered.is_empty() {
+    :awaiting_payment
+  } else {
+    :not_covered
+  }
+
+  Clearance { status, not_paid_for, not_covered }
+}

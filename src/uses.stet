@@ -1,0 +1,137 @@
+// Art directors declare where a picture will appear. Whether a use is cleared is never stored: it's
+// worked out from the bill each time, so it follows every payment and cancellation.
+import error
+import json { Json }
+import sql { Row }
+import server/db { Page, Tx }
+import server/http { Created }
+import server/owned
+import server/row
+import server/row_ids { Id }
+import server/verbs { Verbs }
+import ./access { Director, Party, Uses }
+import ./catalog
+import ./clearance { License, Status }
+import ./day { Day }
+import ./scope { Scope }
+
+pub fn add_routes(edit router: http.Router<Text>) {
+  router.change("POST /uses", declare)
+  router.query("GET /uses", list_uses)
+  router.query("GET /uses/:id", show_use)
+  router.change("POST /uses/:id/withdraw", withdraw)
+}
+
+// For one picture and client.
+const max_uses = 1000
+
+data Use is Row {
+  id: Id<Uses>,
+  picture_id: Int,
+  client_id: Int,
+  description: Text?,
+  scope: Scope,
+  withdrawn_on: Day?,
+}
+
+data UseView is Json {
+  id: Id<Uses>,
+  picture_id: Int,
+  client_id: Int,
+  description: Text?,
+  scope: Scope,
+  withdrawn_on: Day?,
+  status: Status,
+  not_paid_for: List<Scope>,
+  not_covered: List<Scope>,
+}
+
+UseView is row_ids.Searchable {
+  skip scope
+  skip not_paid_for
+  skip not_covered
+}
+
+// Those that could bear on this use.
+fn licenses(edit tx: Tx, party: Party, use: Use) -> List<License> {
+  tx.all<License>("""
+    select medium, territory, starts_on, ends_on, line.*
+    from {access.bills(party)}
+      join {access.lines(party)} on bill_id = bill.id
+      join {access.permissions(party)} on permission.id = permission_id
+    where picture_id = {use.picture_id} and client_id = {use.client_id}
+      and medium = {use.scope.medium}
+    order by number
+    """)
+}
+
+fn view(edit tx: Tx, party: Party, use: Use) -> UseView {
+  found = clearance.assess(use.scope, licenses(edit tx, party, use))
+  UseView {
+    id: use.id,
+    picture_id: use.picture_id,
+    client_id: use.client_id,
+    description: use.description,
+    scope: use.scope,
+    withdrawn_on: use.withdrawn_on,
+    status: found.status,
+    not_paid_for: found.not_paid_for,
+    not_covered: found.not_covered,
+  }
+}
+
+type Description = Text where it.char_count() <= 1000
+data NewUse is Json { picture_id: Int, scope: Scope, description: Description? = none }
+
+fn declare(director: Director, edit tx: Tx, new: NewUse) -> Created<UseView> {
+  party = director.party
+  catalog.check_picture(edit tx, party, new.picture_id)
+  catalog.check_media(edit tx, party, [new.scope.medium])
+  declared = row.required(
+    tx.one<Int>("select count(*) from {access.uses(party)} where picture_id = {new.picture_id}")
+  )
+  if declared >= max_uses {
+    fail error.conflict(
+      "a client can declare {max_uses} uses of one picture",
+      code: "too_many_uses",
+    )
+  }
+
+  use = row.required(tx.execute_one<Use>("""
+    insert into {access.uses(party)}
+      (picture_id, client_id, description, medium, territory, starts_on, ends_on)
+    values ({new.picture_id}, {party.client_id}, {new.description}, {new.scope.medium},
+      {new.scope.territory}, {new.scope.starts_on}, {new.scope.ends_on})
+    returning *
+    """))
+  Created(view(edit tx, party, use))
+}
+
+fn show_use(party: Party, edit tx: Tx, id: Int) -> UseView {
+  use = error.found(tx.find<Use>(access.uses(party), id))
+  view(edit tx, party, use)
+}
+
+// It's kept, so that the illustrator can still see what was declared.
+fn withdraw(director: Director, edit tx: Tx, id: Int) -> UseView {
+  tx.must_change("""
+    update {access.uses(director.party)} set withdrawn_on = coalesce(withdrawn_on, {day.today()})
+    where id = {id}
+    """)
+  show_use(director.party, edit tx, id)
+}
+
+data Filter is http.Query { picture_id: Int? = none, status: Status? = none }
+
+// A status is tested after the page has been read, so a page may be short, or empty, and not be the
+// last.
+fn list_uses(party: Party, edit tx: Tx, filter: Filter, paging: owned.Wanted<25>) -> Page<UseView> {
+  var rows = access.uses(party)
+  if filter.picture_id is some(picture_id) { rows = rows.where("picture_id = {picture_id}") }
+  if filter.status is not none { rows = rows.where("withdrawn_on is null") }
+  page = tx.page<Use>(rows, "id", paging.page())
+
+  var items = page.items.map(use => view(edit tx, party, use))
+  if filter.status is some(status) { items.retain(item => item.status == status) }
+  Page { items, next: page.next }
+}
