@@ -70,6 +70,10 @@ pub Director is verbs.Caller<Text> {
   }
 }
 
+// A declared use drafts a quote in the illustrator's name. package.stet lets only uses.stet call
+// this.
+pub fn as_illustrator() -> Illustrator { Illustrator { party: Party { client_id: none } } }
+
 fn employer_of(edit tx: Tx, director: SignedIn<Text>) -> Int {
   id = director.id.to_int() else panic("sign_in gives an art director their row's id")
   tx.one<Int>("select client_id from {Directors.rows()} where id = {id} and token_hash is not null")

@@ -9,7 +9,7 @@ import server/row
 import server/row_ids { Id }
 import server/verbs { Verbs }
 import ./access { Illustrator, Party, Pictures }
-import ./money { Total }
+import ./rates { Rates }
 import ./scope { Medium }
 
 pub fn add_routes(edit router: http.Router<Text>) {
@@ -43,12 +43,6 @@ pub fn check_picture(edit tx: Tx, party: Party, id: Int) {
   _ = error.found(tx.find<Picture>(access.pictures(party), id))
 }
 
-// The longest scope lasts under 10,000 years, so its price at this rate is still an Amount.
-type YearlyFee = Total where 0 <= it <= 1_000_000
-
-// What a year in one medium costs, in one country and in the whole world.
-data Rates is Json, Row { country_year: YearlyFee, world_year: YearlyFee }
-
 fn set_medium(illustrator: Illustrator, edit tx: Tx, name: Medium, rates: Rates) {
   tx.execute("""
     insert into {access.media(illustrator.party)} (name, country_year, world_year)
@@ -77,4 +71,10 @@ pub fn check_media(edit tx: Tx, party: Party, names: [Text]) {
   if not names.all(name => known.has(name)) {
     fail error.bad_request("that isn't one of the illustrator's media", code: "unknown_medium")
   }
+}
+
+pub fn rates_for(edit tx: Tx, illustrator: Illustrator, medium: Medium) -> Rates {
+  row.required(
+    tx.one<Rates>("select * from {access.media(illustrator.party)} where name = {medium}")
+  )
 }

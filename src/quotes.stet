@@ -32,17 +32,17 @@ pub fn add_routes(edit router: http.Router<Text>) {
 // For one picture and client, in quotes that are open or accepted.
 const max_permissions = 200
 
-type Status = draft | sent | accepted | declined | withdrawn
-Status is Json
+pub type Status = draft | sent | accepted | declined | withdrawn
+pub Status is Json
 Status is Row
 
-data NewPermission is Json, Row { scope: Scope, is_exclusive: Bool, fee: Amount }
-data Permission is Json, Row { id: Int, scope: Scope, is_exclusive: Bool, fee: Amount }
+pub data NewPermission is Json, Row { scope: Scope, is_exclusive: Bool, fee: Amount }
+pub data Permission is Json, Row { id: Int, scope: Scope, is_exclusive: Bool, fee: Amount }
 
 data Summary is Json, Row { id: Id<Quotes>, picture_id: Int, client_id: Int, status: Status }
 data Saved is Row { summary: Summary, creation: AsText<Terms>? }
 
-data Quote is Json {
+pub data Quote is Json {
   id: Id<Quotes>,
   picture_id: Int,
   client_id: Int,
@@ -51,7 +51,7 @@ data Quote is Json {
   permissions: List<Permission>,
 }
 
-Quote is row_ids.Searchable { skip permissions }
+pub Quote is row_ids.Searchable { skip permissions }
 
 fn show_quote(party: Party, edit tx: Tx, id: Int) -> Quote {
   Saved { summary, creation } = error.found(tx.find<Saved>(access.quotes(party), id))
@@ -100,14 +100,14 @@ fn set_status(edit tx: Tx, party: Party, take quote: Quote, status: Status) -> Q
 
 data Offer is Json { creation: Terms? = none, permissions: List<NewPermission> = [] }
 
-data NewQuote is Json {
+pub data NewQuote is Json {
   picture_id: Int,
   client_id: Int,
   creation: Terms? = none,
   permissions: List<NewPermission> = [],
 }
 
-fn add_quote(illustrator: Illustrator, edit tx: Tx, new: NewQuote) -> Created<Quote> {
+pub fn add_quote(illustrator: Illustrator, edit tx: Tx, new: NewQuote) -> Created<Quote> {
   catalog.check_picture(edit tx, illustrator.party, new.picture_id)
   clients.check_client(edit tx, illustrator.party, new.client_id)
   id = row.required(tx.execute_one<Int>("""

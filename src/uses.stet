@@ -9,10 +9,13 @@ import server/owned
 import server/row
 import server/row_ids { Id }
 import server/verbs { Verbs }
-import ./access { Director, Party, Uses }
+import ./access { Director, Illustrator, Party, Uses }
 import ./catalog
 import ./clearance { License, Status }
 import ./day { Day }
+import ./drafts
+import ./quotes { Quote }
+import ./rights { Right }
 import ./scope { Scope }
 
 pub fn add_routes(edit router: http.Router<Text>) {
@@ -20,6 +23,7 @@ pub fn add_routes(edit router: http.Router<Text>) {
   router.query("GET /uses", list_uses)
   router.query("GET /uses/:id", show_use)
   router.change("POST /uses/:id/withdraw", withdraw)
+  router.change("POST /uses/:id/draft", draft_again)
 }
 
 // For one picture and client.
@@ -44,6 +48,7 @@ data UseView is Json {
   status: Status,
   not_paid_for: List<Scope>,
   not_covered: List<Scope>,
+  breaks_exclusivity: Bool?,  // Only the illustrator is told of other clients' rights.
 }
 
 UseView is row_ids.Searchable {
@@ -77,7 +82,17 @@ fn view(edit tx: Tx, party: Party, use: Use) -> UseView {
     status: found.status,
     not_paid_for: found.not_paid_for,
     not_covered: found.not_covered,
+    breaks_exclusivity: if party.is_illustrator() {
+      breaks_exclusivity(edit tx, use)
+    } else {
+      none
+    },
   }
+}
+
+fn breaks_exclusivity(edit tx: Tx, use: Use) -> Bool {
+  needed = Right { client_id: use.client_id, scope: use.scope, is_exclusive: false }
+  not rights.can_grant([needed], access.rights_held(edit tx, use.picture_id))
 }
 
 type Description = Text where it.char_count() <= 1000
@@ -104,7 +119,16 @@ fn declare(director: Director, edit tx: Tx, new: NewUse) -> Created<UseView> {
       {new.scope.territory}, {new.scope.starts_on}, {new.scope.ends_on})
     returning *
     """))
+  _ = drafts.draft_quote(edit tx, access.as_illustrator(), use.picture_id, use.client_id, use.scope)
   Created(view(edit tx, party, use))
+}
+
+// For a use whose quote was discarded, declined or withdrawn, or whose rights have come free.
+fn draft_again(illustrator: Illustrator, edit tx: Tx, id: Int) -> Created<Quote> {
+  use = error.found(tx.find<Use>(access.uses(illustrator.party), id))
+  quote = drafts.draft_quote(edit tx, illustrator, use.picture_id, use.client_id, use.scope)
+    else fail error.conflict("no part of that use is left to offer", code: "nothing_to_quote")
+  Created(quote)
 }
 
 fn show_use(party: Party, edit tx: Tx, id: Int) -> UseView {

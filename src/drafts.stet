@@ -1,0 +1,39 @@
+// Drafts a quote for the parts of a use that nothing covers. The client sees nothing of it until
+// the illustrator has looked it over and sent it.
+import server/db { Tx }
+import ./access { Illustrator }
+import ./billing
+import ./catalog
+import ./quotes { NewPermission, NewQuote, Quote }
+import ./scope { Scope }
+
+// Returns none if there's nothing left that could be offered.
+pub fn draft_quote(
+  edit tx: Tx,
+  illustrator: Illustrator,
+  picture_id: Int,
+  client_id: Int,
+  wanted: Scope,
+) -> Quote? {
+  party = illustrator.party
+  if billing.has_canceled(edit tx, party, picture_id, client_id) { return none }
+
+  // Leave out what the client has or is being offered, and what's another's alone.
+  spoken_for = tx.all<Scope>("""
+    select medium, territory, starts_on, ends_on
+    from {access.quotes(party)} join {access.permissions(party)} on quote_id = quote.id
+    where picture_id = {picture_id} and client_id = {client_id}
+      and status in ('draft', 'sent', 'accepted')
+    order by permission.id
+    """)
+  exclusives = access.rights_held(edit tx, picture_id)
+    .filter(right => right.is_exclusive)
+    .map(right => right.scope)
+  missing = scope.gaps(wanted, spoken_for + exclusives)
+  if missing.is_empty() { return none }
+
+  rates = catalog.rates_for(edit tx, illustrator, wanted.medium)
+  permissions =
+    missing.map(gap => NewPermission { scope: gap, is_exclusive: false, fee: rates.price(gap) })
+  quotes.add_quote(illustrator, edit tx, NewQuote { picture_id, client_id, permissions }).value
+}

@@ -1,0 +1,77 @@
+import keys
+import tasks
+import server/scenarios { Reply }
+import ./studio {
+  accept_quote, agree, cover, declare_use, illustrator, new_client, open_studio, pay, permission,
+  usual_terms, with_server,
+}
+
+with scenarios
+with Keys, keys.KeyChecks = studio.secrets()
+
+fn draft_count() -> Int {
+  illustrator().get("/quotes?status=draft").int_at("items.size")
+}
+
+fn only_draft() -> Reply {
+  expect draft_count() == 1
+  id = illustrator().get("/quotes?status=draft").int_at("items.0.id")
+  illustrator().get("/quotes/{id}")
+}
+
+test "a use gets a draft for just what's missing, and paying for that clears it" {
+  with_server(() => {
+    (ash, fox) = open_studio()
+    bill = agree(ash, fox, [permission(cover("GB"))])
+    _ = declare_use(ash, fox, cover("GB"))
+    expect draft_count() == 0  // It's unpaid, but that needs no second quote.
+
+    use = declare_use(ash, fox, cover("FR,GB")).int_at("id")
+    draft = only_draft()
+    expect draft.int_at("permissions.size") == 1
+      and draft.json_at("permissions.0.scope") == cover("FR")
+    expect draft.json_at("permissions.0.fee") == "500.00"
+    expect ash.director.get("/quotes?status=draft").int_at("items.size") == 0
+
+    expect illustrator().post("/quotes/{draft.int_at("id")}/send", "").status() == 200
+    expect accept_quote(ash, draft.int_at("id")).int_at("id") == bill
+    _ = (pay(ash, bill, 1, "300"), pay(ash, bill, 2, "500"))
+    expect ash.director.get("/uses/{use}").text_at("status") == "cleared"
+  })
+}
+
+test "a gap is drafted once, even if it's declared twice at once, until the draft is discarded" {
+  with_server(() => {
+    (ash, fox) = open_studio()
+    _ = agree(ash, fox, [], usual_terms)
+    declared = tasks.map_index(2, _ => declare_use(ash, fox, cover("FR")).int_at("id"))
+    again = "/uses/{declared[0]}/draft"
+    expect illustrator().post(again, "").text_at("code") == "nothing_to_quote"
+    expect illustrator().delete("/quotes/{only_draft().int_at("id")}").status() == 204
+    expect ash.director.post(again, "").status() == 403
+    expect illustrator().post(again, "").json_at("permissions.0.scope") == cover("FR")
+  })
+}
+
+test "a draft leaves out another client's exclusive right, which only the illustrator hears of" {
+  with_server(() => {
+    ((ash, fox), birch) = (open_studio(), new_client("Birch"))
+    _ = agree(birch, fox, [permission(cover("US"), is_exclusive: true), permission(cover("FR"))])
+    _ = agree(ash, fox, [permission(cover("GB"))])
+    declared = declare_use(ash, fox, cover("world"))
+    expect not declared.contains("exclusiv")
+    expect declared.json_at("not_covered") == "[{cover("world except GB")}]"
+    expect illustrator().get("/uses/{declared.int_at("id")}").json_at("breaks_exclusivity")
+      == "true"
+    expect only_draft().json_at("permissions.0.scope") == cover("world except GB,US")
+  })
+}
+
+test "a client who canceled a picture gets no draft for it" {
+  with_server(() => {
+    (ash, fox) = open_studio()
+    expect ash.director.post("/bills/{agree(ash, fox, [], usual_terms)}/cancel", "").status() == 200
+    expect declare_use(ash, fox, cover("GB")).text_at("status") == "not_covered"
+    expect draft_count() == 0
+  })
+}
