@@ -12,11 +12,13 @@ import ./bill { Bill, Commission, Kind, Line, Refusal }
 import ./clients
 import ./day { Day }
 import ./money { Amount, Total }
+import ./scope { Scope }
 import ./terms { Stage, Terms }
 
 pub fn add_routes(edit router: http.Router<Text>) {
   router.query("GET /bills", list_bills)
   router.query("GET /bills/:id", show_bill)
+  router.query("GET /bills/:id/permissions", list_permissions)
   router.change("POST /bills/:id/approve_sketch", approve_sketch)
   router.change("POST /bills/:id/approve_final", approve_final)
   router.change("POST /bills/:id/cancel", cancel)
@@ -200,6 +202,28 @@ fn list_bills(
   var rows = access.bills(party)
   if filter.picture_id is some(picture_id) { rows = rows.where("picture_id = {picture_id}") }
   tx.page<Summary>(rows, "id", paging.page())
+}
+
+data PermissionRow is Row { number: Int, scope: Scope, is_exclusive: Bool, line: Line }
+data PermissionView is Json { line: Int, scope: Scope, is_exclusive: Bool, is_paid_for: Bool }
+
+// What the client holds, without having to declare a use.
+fn list_permissions(party: Party, edit tx: Tx, id: Int) -> Page<PermissionView> {
+  _ = error.found(tx.find<Summary>(access.bills(party), id))
+  held = tx.all<PermissionRow>("""
+    select medium, territory, starts_on, ends_on, is_exclusive, line.*
+    from {access.lines(party)} join {access.permissions(party)} on permission.id = permission_id
+    where bill_id = {id} and not is_void
+    order by number
+    """)
+  items = held.map(each => PermissionView {
+    line: each.number,
+    scope: each.scope,
+    is_exclusive: each.is_exclusive,
+    is_paid_for: each.line.is_fully_paid(),
+  })
+
+  Page { items, next: none }
 }
 
 // ## Stages

@@ -88,3 +88,19 @@ test "an approval and a cancellation at once charge the share for one stage or t
       or (statuses == [409, 200] and total == "100.00")
   })
 }
+
+test "a bill lists the permissions that stand, and which are paid for" {
+  with_server(() => {
+    (ash, fox) = open_studio()
+    bill = agree(ash, fox, [permission(cover("GB")), permission(cover("FR"))], usual_terms)
+    studio.finish(ash, bill)
+    _ = (pay(ash, bill, 4, "299"), pay(ash, bill, 5, "300"))
+    held = ash.director.get("/bills/{bill}/permissions")
+    expect held.json_at("items.0.is_paid_for") == "false"
+      and held.json_at("items.1.is_paid_for") == "true"
+    expect held.int_at("items.1.line") == 5 and held.json_at("items.1.scope") == cover("FR")
+
+    expect ash.director.post("/bills/{bill}/cancel", "").status() == 200
+    expect ash.director.get("/bills/{bill}/permissions").int_at("items.size") == 0
+  })
+}
