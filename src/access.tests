@@ -1,0 +1,77 @@
+// These tests find each route by themselves, including any that's added later.
+import keys
+import server/access_test { Customer }
+import server/request_search
+import server/scenarios
+import server/test_db
+import ./studio {
+  agree, cover, declare_use, draft_quote, finish, illustrator, new_client, new_picture, pay,
+  permission, report_payment, send_quote, usual_terms, with_server,
+}
+
+with scenarios
+with Keys, keys.KeyChecks = studio.secrets()
+
+// Gives a client something at each step, so that the routes have requests that work.
+fn set_up(name: Str) -> Customer {
+  _ = illustrator().put("/media/book_cover", `{"country_year":100,"world_year":250}`)
+  client = new_client(name)
+  offered = [permission(cover("GB"))]
+
+  fox = new_picture("{name}'s fox")
+  bill = agree(client, fox, offered, usual_terms)
+  finish(client, bill)
+  _ = pay(client, bill, 1, "100")
+  _ = report_payment(client.director, bill, 1, "1")
+  _ = declare_use(client, fox, cover("FR"))
+  _ = client.director.post("/quotes/{send_quote(client, fox, offered)}/decline", "")
+  _ = illustrator().post("/quotes/{send_quote(client, fox, offered)}/withdraw", "")
+
+  // One bill has a refund due, and another is still at its first stage.
+  canceled = agree(client, new_picture("{name}'s owl"), offered, usual_terms)
+  _ = pay(client, canceled, 1, "250")
+  _ = client.director.post("/bills/{canceled}/cancel", "")
+  _ = illustrator().post("/bills/{canceled}/refunds", `{"amount":1}`)
+  _ = agree(client, new_picture("{name}'s hare"), offered, usual_terms)
+
+  draft = draft_quote(client, new_picture("{name}'s secret"), offered).int_at("id")
+  _ = illustrator().put("/quotes/{draft}", "\{\"permissions\":[{offered[0]}]}")
+
+  Customer {
+    people: [client.director],
+    staff: [illustrator()],
+    staff_only: [
+      "/directors/*",
+      "/media/:name",
+      "POST /quotes",
+      "PUT DELETE /quotes/:id",
+      "/quotes/:id/send",
+      "/quotes/:id/withdraw",
+      "/payments/:id/*",
+      "/bills/:id/refunds",
+      "/uses/:id/draft",
+    ],
+    never_sees: [
+      (
+        [client.director],
+        """
+          select title from picture where id not in (
+            select picture_id from quote where client_id = {client.id} and status <> 'draft')
+          """,
+      ),
+    ],
+  }
+}
+
+test "each route keeps clients apart" {
+  set_time_limit(10m)
+  access_test.run(with_server, set_up, [:shared("/media")], read_rows: test_db.rows)
+}
+
+// Each search takes most of a minute, so this tries four of the 128.
+type FewSeeds = request_search.Seed where it < 4
+
+test "no request breaks a rule or crashes" (seed: FewSeeds) {
+  set_time_limit(10m)
+  request_search.run(with_server, seed, set_up, requests: 200)
+}
