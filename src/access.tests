@@ -23,7 +23,10 @@ fn set_up(name: Str) -> Customer {
   finish(client, bill)
   _ = pay(client, bill, 1, "100")
   _ = report_payment(client.director, bill, 1, "1")
-  _ = declare_use(client, fox, cover("FR"))
+  use = declare_use(client, fox, cover("FR")).int_at("id")
+  drafted = illustrator().get("/quotes?picture_id={fox}&status=draft").int_at("items.0.id")
+  _ = illustrator().delete("/quotes/{drafted}")
+  _ = illustrator().post("/uses/{use}/draft", "")
   _ = client.director.post("/quotes/{send_quote(client, fox, offered)}/decline", "")
   _ = illustrator().post("/quotes/{send_quote(client, fox, offered)}/withdraw", "")
 

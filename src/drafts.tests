@@ -75,3 +75,14 @@ test "a client who canceled a picture gets no draft for it" {
     expect draft_count() == 0
   })
 }
+
+test "a use is recorded even if there's no room for its draft" {
+  with_server(() => {
+    (ash, fox) = open_studio()
+    _ = agree(ash, fox, List.filled(200, permission(cover("GB"))))
+    use = declare_use(ash, fox, cover("FR")).int_at("id")
+    expect illustrator().get("/uses?status=not_covered").int_at("items.0.id") == use
+    expect draft_count() == 0
+    expect illustrator().post("/uses/{use}/draft", "").text_at("code") == "too_many_permissions"
+  })
+}

@@ -19,11 +19,14 @@ import ./rights { Right }
 import ./scope { Scope }
 
 pub fn add_routes(edit router: http.Router<Text>) {
-  router.change("POST /uses", declare)
-  router.query("GET /uses", list_uses)
-  router.query("GET /uses/:id", show_use)
-  router.change("POST /uses/:id/withdraw", withdraw)
-  router.change("POST /uses/:id/draft", draft_again)
+  // A page of uses that each have hundreds of gaps takes a second or two.
+  router.with(http.Options { cpu: 5s }, group => {
+    group.change("POST /uses", declare)
+    group.query("GET /uses", list_uses)
+    group.query("GET /uses/:id", show_use)
+    group.change("POST /uses/:id/withdraw", withdraw)
+    group.change("POST /uses/:id/draft", draft_again)
+  })
 }
 
 // For one picture and client.
@@ -119,7 +122,15 @@ fn declare(director: Director, edit tx: Tx, new: NewUse) -> Created<UseView> {
       {new.scope.territory}, {new.scope.starts_on}, {new.scope.ends_on})
     returning *
     """))
-  _ = drafts.draft_quote(edit tx, access.as_illustrator(), use.picture_id, use.client_id, use.scope)
+
+  // A use has to be recorded even if there's no room for its draft. It's still shown as not
+  // covered.
+  _ = tx.savepoint(same => {
+    drafts.draft_quote(edit same, access.as_illustrator(), use.picture_id, use.client_id, use.scope)
+  }) catch e {
+    if e.client_code() != "too_many_permissions" { fail e }
+  }
+
   Created(view(edit tx, party, use))
 }
 
