@@ -1,0 +1,157 @@
+#!/usr/bin/env python3
+"""Runs two copies of the built server on one database, with the largest input and with races."""
+import datetime
+import itertools
+import json
+import os
+import random
+import string
+import subprocess
+import time
+import urllib.error
+import urllib.request
+from concurrent.futures import ThreadPoolExecutor
+
+ILLUSTRATOR = "the illustrator's token for this script"
+PORTS = [int(os.environ["PORT"]), int(os.environ["PORT"]) + 1]
+MAX_PERMISSIONS = 200
+TERMS = {
+    "fee": 10_000_000_000,
+    "billed_percent": {"commissioned": 33, "sketch_approved": 33, "final_approved": 34},
+    "canceled_percent": {"commissioned": 10, "sketch_approved": 60, "final_approved": 100},
+}
+
+
+def send(token, method, path, body=None, copy=0):
+    request = urllib.request.Request(
+        f"http://127.0.0.1:{PORTS[copy]}{path}",
+        method=method,
+        data=None if body is None else json.dumps(body).encode(),
+        headers={"authorization": f"Bearer {token}", "content-type": "application/json"},
+    )
+    try:
+        reply = urllib.request.urlopen(request, timeout=60)
+    except urllib.error.HTTPError as refusal:
+        reply = refusal
+    return reply.status, reply.read()
+
+
+def call(token, method, path, body=None):
+    began = time.monotonic()
+    status, text = send(token, method, path, body)
+    assert status < 300, (method, path, status, text)
+    if (took := time.monotonic() - began) > 0.05:
+        print(f"{method} {path}: {len(text)} bytes in {took:.2f} s")
+    return json.loads(text) if text else None
+
+
+def wait_until_up(copy):
+    for _ in range(600):
+        try:
+            if send("", "GET", "/healthz", copy=copy)[0] == 200:
+                return
+        except OSError:
+            pass
+        time.sleep(0.1)
+    raise SystemExit("the server didn't start")
+
+
+def new_client(name):
+    client = call(ILLUSTRATOR, "POST", "/clients", {"name": name})["id"]
+    director = call(ILLUSTRATOR, "POST", "/directors", {"client_id": client, "name": name})["id"]
+    return client, call(ILLUSTRATOR, "POST", f"/directors/{director}/token")["token"]
+
+
+def new_picture():
+    return call(ILLUSTRATOR, "POST", "/pictures", {"title": "Fox"})["id"]
+
+
+def scope(territory, first_day=0, last_day=9999):
+    def day(number):
+        return str(datetime.date(3000, 1, 1) + datetime.timedelta(number))
+
+    days = {"starts_on": day(first_day), "ends_on": day(last_day)}
+    return {"medium": "web", "territory": territory, **days}
+
+
+def send_quote(client, picture, scopes, is_exclusive=False, fee=0, creation=None):
+    permissions = [{"scope": each, "is_exclusive": is_exclusive, "fee": fee} for each in scopes]
+    offer = {"creation": creation, "permissions": permissions}
+    body = {"picture_id": picture, "client_id": client, **offer}
+    quote = call(ILLUSTRATOR, "POST", "/quotes", body)["id"]
+    call(ILLUSTRATOR, "POST", f"/quotes/{quote}/send")
+    return quote
+
+
+def known_countries(client, token):
+    picture = new_picture()
+    call(token, "POST", f"/quotes/{send_quote(client, picture, [scope('world')])}/accept")
+    codes = ["".join(pair) for pair in itertools.product(string.ascii_uppercase, repeat=2)]
+    return [
+        code for code in codes
+        if send(token, "POST", "/uses", {"picture_id": picture, "scope": scope(code)})[0] == 201
+    ]
+
+
+def largest_bill(client, token, countries):
+    picture = new_picture()
+    scopes = [scope(",".join(countries))] * MAX_PERMISSIONS
+    quote = send_quote(client, picture, scopes, fee=TERMS["fee"], creation=TERMS)
+    bill = call(token, "POST", f"/quotes/{quote}/accept")["id"]
+    call(token, "POST", f"/bills/{bill}/approve_sketch")
+    assert call(token, "POST", f"/bills/{bill}/approve_final")["owed"] == 201 * TERMS["fee"]
+    for line in range(4, 9):
+        call(ILLUSTRATOR, "POST", f"/bills/{bill}/payments", {"line": line, "amount": TERMS["fee"]})
+    assert len(call(token, "GET", f"/bills/{bill}/permissions")["items"]) == MAX_PERMISSIONS
+    canceled = call(token, "POST", f"/bills/{bill}/cancel")
+    assert (canceled["total"], canceled["refund_due"]) == (TERMS["fee"], 4 * TERMS["fee"])
+
+
+def most_gaps(client, token, countries):
+    """Each permission lies inside the last and adds a country, so each cuts two more gaps."""
+    picture = new_picture()
+    scopes = [scope(countries[n], n + 1, 9998 - n) for n in range(MAX_PERMISSIONS)]
+    random.Random(1).shuffle(scopes)
+    call(token, "POST", f"/quotes/{send_quote(client, picture, scopes)}/accept")
+    for _ in range(25):
+        call(token, "POST", "/uses", {"picture_id": picture, "scope": scope("world")})
+    page = call(ILLUSTRATOR, "GET", f"/uses?picture_id={picture}")["items"]
+    assert [len(use["not_covered"]) for use in page] == [2 * MAX_PERMISSIONS + 1] * 25
+
+
+def race_for_exclusive_rights(clients):
+    for _ in range(10):
+        picture = new_picture()
+        quotes = [
+            send_quote(client, picture, [scope("GB")], is_exclusive=True) for client, _ in clients
+        ]
+
+        def accept(at):
+            return send(clients[at][1], "POST", f"/quotes/{quotes[at]}/accept", copy=at % 2)[0]
+
+        with ThreadPoolExecutor(len(clients)) as pool:
+            statuses = sorted(pool.map(accept, range(len(clients))))
+        assert statuses == [200] + [409] * (len(clients) - 1), statuses
+
+
+settings = {**os.environ, "ILLUSTRATOR_TOKEN": ILLUSTRATOR}
+servers = [
+    subprocess.Popen(
+        [os.environ["PROGRAM"]], env={**settings, "PORT": str(port)}, stderr=open(f"{port}.log", "w")
+    )
+    for port in PORTS
+]
+try:
+    wait_until_up(0)
+    wait_until_up(1)
+    call(ILLUSTRATOR, "PUT", "/media/web", {"country_year": 1_000_000, "world_year": 1_000_000})
+    clients = [new_client(name) for name in ["Ash", "Birch", "Cedar", "Elm"]]
+    countries = known_countries(*clients[0])
+    assert len(countries) == 250
+    largest_bill(*clients[0], countries)
+    most_gaps(*clients[0], countries)
+    race_for_exclusive_rights(clients)
+finally:
+    for server in servers:
+        server.terminate()
+        server.wait()
