@@ -104,9 +104,9 @@ pub fn as_error(refusal: Refusal) -> error.Error {
 
 // Returns the id of the client's bill for a picture, if they have one.
 pub fn find(edit tx: Tx, party: Party, picture_id: Int, client_id: Int) -> Int? {
-  tx.one<Int>(
-    "select id from {access.bills(party)} where picture_id = {picture_id} and client_id = {client_id}"
-  )
+  tx.one<Int>("""
+    select id from {access.bills(party)} where picture_id = {picture_id} and client_id = {client_id}
+    """)
 }
 
 pub fn has_canceled(edit tx: Tx, party: Party, picture_id: Int, client_id: Int) -> Bool {
@@ -119,7 +119,8 @@ pub fn open(edit tx: Tx, party: Party, picture_id: Int, client_id: Int, terms: T
   opened = Bill.open(terms, clients.due_date(edit tx, party, client_id))
   id = row.required(tx.execute_one<Int>("""
     insert into {access.bills(party)} (picture_id, client_id, terms, stage)
-    values ({picture_id}, {client_id}, {terms.map(agreed => AsText(agreed))}, {opened.commission?.stage})
+    values ({picture_id}, {client_id}, {terms.map(agreed => AsText(agreed))},
+      {opened.commission?.stage})
     returning id
     """))
   save_lines(edit tx, party, id, [], opened.lines)

@@ -181,7 +181,8 @@ pub Migrations is db.Schema {
       """
         canceled_on is null
         or (select sum(amount - credited) from line where bill_id = bill.id)
-          = round((terms ->> 'fee')::numeric * (terms -> 'canceled_percent' ->> stage)::numeric * 0.01, 2)
+          = round(
+            (terms ->> 'fee')::numeric * (terms -> 'canceled_percent' ->> stage)::numeric * 0.01, 2)
         """,
     ),
     db.step(

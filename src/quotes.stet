@@ -136,7 +136,8 @@ fn revise(illustrator: Illustrator, edit tx: Tx, id: Int, offer: Offer) -> Quote
   tx.execute("delete from {access.permissions(party)} where quote_id = {id}")
 
   quoted = row.required(tx.one<Int>("""
-    select count(*) from {access.permissions(party)} join {access.quotes(party)} on quote.id = quote_id
+    select count(*)
+    from {access.permissions(party)} join {access.quotes(party)} on quote.id = quote_id
     where picture_id = {draft.picture_id} and client_id = {draft.client_id}
       and status in ('draft', 'sent', 'accepted')
     """))
