@@ -22,3 +22,28 @@ SPEC.md leaves these open. Each says what the service does today.
 4. A picture's stages add up to exactly its creation fee, and none is billed early or twice.
 5. Every cent that a client pays is on one of their lines, owed back to them, or refunded.
 6. A client never sees or changes another client's business, or the illustrator's drafts.
+
+## Other rules
+- Money is in one currency, with two decimal places and no tax. Shares are whole percents, and half a
+  cent rounds up. Days are in UTC.
+- Accepting a commission bills its deposit. Its permissions are billed with the final, and other
+  permissions when they're accepted. A free one counts as paid once it's billed.
+- A line is due after the client's `days_to_pay`, 30 by default, and is overdue from the next day. It
+  can't be paid before it's billed, or by more than it owes, counting payments that await confirming.
+- A payment that the illustrator records needs no confirming. A confirmed one can be rejected later,
+  unless refunds have left less of the client's money than that.
+- A cancellation keeps the stages that were billed, with their due dates, up to the share. It adds a
+  line for any rest. From then on the client's money pays the oldest lines first.
+- Rights are held from acceptance, paid or not. Sending a quote reserves nothing, and it stays open
+  until it's answered or withdrawn.
+- A picture has one commission at a time, and that has to be the first quote for it that the client
+  accepts. A picture can also be licensed with no commission.
+- Several permissions can cover a use together. No medium includes another, and no list of countries
+  adds up to `world`.
+- A client sees a picture, and can declare its uses, once they've been sent a quote for it.
+- Declaring a use drafts non-exclusive permissions for what isn't already held, on offer or drafted,
+  and isn't another client's exclusively. Each is priced at the medium's rates for every year that's
+  begun, and never above the world's rate. Withdrawing the use leaves the draft.
+- For one picture, a client can have 1,000 uses, and 200 permissions that are drafted, on offer or
+  accepted. A use whose draft wouldn't fit is recorded without one. A line can have 100 unconfirmed
+  payments. A fee is at most 10,000,000,000, and a yearly rate 1,000,000.
