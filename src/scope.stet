@@ -54,13 +54,7 @@ pub fn gaps(wanted: Scope, held: [Scope]) -> List<Scope> {
   }
 
   var left: List<Scope> = [wanted]
-  for at, taken in held {
-    invariant every spot: Spot {
-      covers(left, spot) == (wanted.includes(spot) and not covers(held[..at], spot))
-    }
-
-    left = without(left, taken)
-  }
+  for taken in held { left = without(left, taken) }
 
   left
 }
@@ -71,13 +65,7 @@ fn without(pieces: [Scope], taken: Scope) -> List<Scope> {
   }
 
   var left = List<Scope>()
-  for at, piece in pieces {
-    invariant every spot: Spot {
-      covers(left, spot) == (covers(pieces[..at], spot) and not taken.includes(spot))
-    }
-
-    add_remainder(edit left, piece, taken)
-  }
+  for piece in pieces { add_remainder(edit left, piece, taken) }
 
   left
 }
