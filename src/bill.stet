@@ -72,6 +72,24 @@ pub type Bill {
   claim every line in @lines { line.fits(@commission) }
   claim is_refund_fair(@commission, @lines, @refund_due)
 
+  // What was agreed is never rewritten, and a cancellation is final.
+  claim every method {
+    @lines.size >= old @lines.size and every at, was in old @lines { @lines[at].keeps(was) }
+  }
+
+  claim every method { @commission?.terms == (old @commission)?.terms }
+  claim every method except [approve, cancel] { @commission == old @commission }
+  claim every method {
+    if (old self).is_canceled() { @commission == old @commission }
+  }
+
+// A line charges for the same thing for good. Its due date never moves, and if void it stays so.
+spec fn Line.keeps(self, was: Line) -> Bool {
+  (@kind, @permission_id, @amount) == (was.kind, was.permission_id, was.amount)
+    and (was.due_on is none or @due_on == was.due_on)
+    and (@is_void or not was.is_void)
+}
+
 fn Line.for_creation(self) -> Total {
   if @kind.is_creation { @amount } else { 0 }
 }
@@ -133,6 +151,14 @@ pub fn Bill.restore(
 pub fn Bill.open(terms: Terms?, due_on: Day) -> Bill {
   claim result.commission == terms.map(agreed => Commission { terms: agreed, stage: :commissioned })
   claim result.received() == 0
+  claim if terms is none { result.lines.is_empty() }
+  claim if terms is some(agreed) {
+    result.lines == [
+      Line { kind: :deposit, amount: agreed.installments().0, due_on },
+      Line { kind: :sketch, amount: agreed.installments().1 },
+      Line { kind: :final, amount: agreed.installments().2 },
+    ]
+  }
 
   agreed = terms else return Bill { commission: none, lines: [] }
   (deposit, sketch, final) = agreed.installments()
@@ -147,7 +173,20 @@ pub fn Bill.open(terms: Terms?, due_on: Day) -> Bill {
 }
 
 // A permission is billed at once, unless the client is still waiting for the picture.
+pub spec fn Bill.permission_line(self, permission_id: Int, fee: Amount, due_on: Day) -> Line {
+  unbilled = Line { kind: :permission, permission_id, amount: fee }
+  match @commission?.stage {
+    some(:commissioned) | some(:sketch_approved) => unbilled
+    some(:final_approved) | none => Line { ..unbilled, due_on }
+  }
+}
+
 pub fn Bill.add_permission(edit self, permission_id: Int, fee: Amount, due_on: Day) {
+  claim succeeds == not (old self).is_canceled()
+  claim if succeeds {
+    @lines == old @lines + [@permission_line(permission_id, fee, due_on)]
+  }
+
   claim @received() == (old self).received()
 
   if @is_canceled() { fail Refusal.canceled }
@@ -173,6 +212,14 @@ pub fn Bill.approve(edit self, stage: Stage, due_on: Day) {
   claim @lines.size == old @lines.size
   claim every at, line in old @lines {
     if line.due_on is not none { @lines[at] == line }
+  }
+
+  // The sketch bills its own line, and the final bills all that's left.
+  claim every at, line in old @lines {
+    if succeeds and line.due_on is none {
+      is_billed = line.kind == :sketch or stage == :final_approved
+      @lines[at] == if is_billed { Line { ..line, due_on } } else { line }
+    }
   }
 
   agreed = @commission else fail Refusal.not_commissioned

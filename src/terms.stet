@@ -35,6 +35,11 @@ pub fn Terms.installments(self) -> (Amount, Amount, Amount) {
   claim result.0 == money.share(@fee, @billed_percent.commissioned)
   claim result.0 + result.1 == money.share(@fee, 100 - @billed_percent.final_approved)
 
+  // However it's rounded, no stage is a cent or more from its own percent of the fee.
+  claim -100 < result.0.units * 100 - @fee.units * @billed_percent.commissioned < 100
+  claim -100 < result.1.units * 100 - @fee.units * @billed_percent.sketch_approved < 100
+  claim -100 < result.2.units * 100 - @fee.units * @billed_percent.final_approved < 100
+
   deposit = money.share(@fee, @billed_percent.commissioned)
   by_sketch = money.share(@fee, @billed_percent.commissioned + @billed_percent.sketch_approved)
   (deposit, by_sketch - deposit, @fee - by_sketch)
