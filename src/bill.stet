@@ -31,9 +31,15 @@ pub data Line {
 
 pub Line is Row
 
-pub fn Line.charge(self) -> Total { @amount - @credited }
+pub fn Line.charge(self) -> Total {
+  claim result + @credited == @amount
+
+  @amount - @credited
+}
 
 pub fn Line.owed(self) -> Total {
+  claim if @due_on is none { result == 0 } else { result + @paid + @credited == @amount }
+
   if @due_on is none { 0 } else { @charge() - @paid }
 }
 
@@ -71,6 +77,7 @@ pub type Bill {
 
   claim every line in @lines { line.fits(@commission) }
   claim is_refund_fair(@commission, @lines, @refund_due)
+  claim if @commission?.canceled_on is not none { is_paid_oldest_first(@lines) }
 
   // What was agreed is never rewritten, and a cancellation is final.
   claim every method {
@@ -81,6 +88,11 @@ pub type Bill {
   claim every method except [approve, cancel] { @commission == old @commission }
   claim every method {
     if (old self).is_canceled() { @commission == old @commission }
+  }
+
+  claim every method except [refund] { @refunded == old @refunded }
+  claim every method {
+    if fails { identical(self, old self) }
   }
 
 // A line charges for the same thing for good. Its due date never moves, and if void it stays so.
@@ -121,6 +133,13 @@ fn is_refund_fair(commission: Commission?, lines: [Line], refund_due: Total) -> 
       and lines.all(line => line.owed() == 0))
 }
 
+// No line has any money on it while an earlier one is short.
+fn is_paid_oldest_first(lines: [Line]) -> Bool {
+  every at, line in lines {
+    line.paid == 0 or every earlier in 0..at { lines[earlier].paid == lines[earlier].charge() }
+  }
+}
+
 pub fn Bill.is_canceled(self) -> Bool { @commission?.canceled_on is not none }
 
 // Each function below says how it moves this, so no money is made up or lost.
@@ -143,6 +162,9 @@ pub fn Bill.restore(
 
   require every line in lines { line.fits(commission) }
   require is_refund_fair(commission, lines, refund_due)
+  require if commission?.canceled_on is not none { is_paid_oldest_first(lines) }
+  claim result.commission == commission and result.lines == lines
+  claim result.refund_due == refund_due and result.refunded == refunded
 
   Bill { commission, lines, refund_due, refunded }
 }
@@ -232,12 +254,19 @@ pub fn Bill.approve(edit self, stage: Stage, due_on: Day) {
   }
 }
 
+spec fn is_same_but_for_paid(lines: [Line], before: [Line]) -> Bool {
+  lines.size == before.size
+    and every at, was in before { lines[at] == Line { ..was, paid: lines[at].paid } }
+}
+
 // Puts a payment on the line at this position. Once the picture is canceled that line may be void,
 // so the payment goes to whatever is still charged.
 pub fn Bill.receive(edit self, at: Size, amount: Amount) {
   require at < @lines.size
   claim succeeds == (@is_canceled() or amount <= (old @lines)[at].owed())
   claim @received() == (old self).received() + if succeeds { amount } else { 0 }
+  claim is_same_but_for_paid(@lines, old @lines)
+  claim if succeeds and not @is_canceled() { @lines[at].paid == (old @lines)[at].paid + amount }
 
   claim every other, line in old @lines {
     if other != at and not @is_canceled() { @lines[other] == line }
@@ -254,7 +283,12 @@ pub fn Bill.receive(edit self, at: Size, amount: Amount) {
 // Undoes `receive`, for a payment that has bounced.
 pub fn Bill.take_back(edit self, at: Size, amount: Amount) {
   require at < @lines.size
+  claim succeeds
+    == (amount
+      <= if @is_canceled() { (old self).received() - @refunded } else { (old @lines)[at].paid })
   claim @received() == (old self).received() - if succeeds { amount } else { 0 }
+  claim is_same_but_for_paid(@lines, old @lines)
+  claim if succeeds and not @is_canceled() { @lines[at].paid == (old @lines)[at].paid - amount }
 
   claim every other, line in old @lines {
     if other != at and not @is_canceled() { @lines[other] == line }
@@ -273,6 +307,7 @@ pub fn Bill.take_back(edit self, at: Size, amount: Amount) {
 pub fn Bill.refund(edit self, amount: Amount) {
   claim succeeds == (amount <= old @refund_due)
   claim if succeeds { @refunded == old @refunded + amount }
+  claim @lines == old @lines
   claim @received() == (old self).received()
 
   if amount > @refund_due { fail Refusal.more_than_refund_due }
@@ -293,6 +328,17 @@ pub fn Bill.cancel(edit self, started: [Int], today: Day, due_on: Day) {
 
   claim @received() == (old self).received()
 
+  // Canceling never puts off a debt. The lines keep their due dates, and a new one is only for
+  // what's beyond the stages that were billed, which then stand in full.
+  claim every at, line in old @lines { @lines[at].due_on == line.due_on }
+  claim @lines.size <= old @lines.size + 1
+  claim if @lines.get(old @lines.size) is some(added) {
+    added == Line { kind: :cancellation, amount: added.amount, paid: added.paid, due_on }
+      and added.amount > 0
+  }
+
+  claim if succeeds { is_credited_newest_first(@lines) }
+
   agreed = @commission else fail Refusal.not_commissioned
   if @is_canceled() { fail Refusal.canceled }
   if @is_in_use(started) { fail Refusal.in_use }
@@ -307,7 +353,23 @@ pub fn Bill.cancel(edit self, started: [Int], today: Day, due_on: Day) {
   @commission = Commission { ..agreed, canceled_on: today }
 }
 
+// No line charges anything while an earlier one that still stands has been cut.
+spec fn is_credited_newest_first(lines: [Line]) -> Bool {
+  every at, line in lines {
+    line.charge() == 0
+      or every earlier in 0..at { lines[earlier].is_void or lines[earlier].credited == 0 }
+  }
+}
+
 fn Bill.is_in_use(self, started: [Int]) -> Bool {
+  claim result == any line in @lines {
+    line.permission_id is some(id)
+      and started.has(id)
+      and not line.is_void
+      and line.due_on is not none
+      and line.paid == line.amount
+  }
+
   @lines.any(line => line.is_fully_paid() and line.permission_id is some(id) and started.has(id))
 }
 
@@ -324,6 +386,9 @@ fn credit_beyond(edit lines: List<Line>, share: Amount) -> Amount {
     line == Line { ..(old lines)[at], credited: line.credited, is_void: line.is_void }
       and line.is_closed_out()
   }
+
+  claim is_credited_newest_first(lines)
+  claim result == 0 or every line in lines { line.is_void or line.credited == 0 }
 
   var left = share
   for edit line in lines {
@@ -346,6 +411,8 @@ fn spread(edit lines: List<Line>, kept: Total) -> Total {
       and line.paid <= line.charge()
       and (result == 0 or line.paid == line.charge())
   }
+
+  claim is_paid_oldest_first(lines)
 
   var left = kept
   for edit line in lines {
