@@ -48,7 +48,7 @@ pub Party is verbs.Caller<Text> {
   }
 }
 
-pub check Illustrator { pub readonly party: Party }
+pub check Illustrator { pub readonly party: Party } where party.is_illustrator()
 
 pub Illustrator is verbs.Caller<Text> {
   checks = ["illustrator"]
@@ -57,7 +57,7 @@ pub Illustrator is verbs.Caller<Text> {
   }
 }
 
-pub check Director { pub readonly party: Party }
+pub check Director { pub readonly party: Party } where not party.is_illustrator()
 
 pub Director is verbs.Caller<Text> {
   checks = ["director"]

@@ -140,6 +140,11 @@ pub data LineView {
   is_void: Bool,
 }
 
+spec fn LineView.line(self) -> Line {
+  LineView { number: _, kind, permission_id, amount, credited, paid, due_on, is_void } = self
+  Line { kind, permission_id, amount, credited, paid, due_on, is_void }
+}
+
 pub data Statement {
   id: Int,
   picture_id: Int,
@@ -157,6 +162,14 @@ pub data Statement {
 pub Statement is Json
 
 fn statement(summary: Summary, bill: Bill) -> Statement {
+  claim result.lines.size == bill.lines.size
+  claim every at, shown in result.lines {
+    shown.number == at + 1 and shown.line() == bill.lines[at]
+  }
+
+  claim result.total == bill.lines.sum(line => line.charge())
+  claim result.paid + result.refund_due + result.refunded == bill.received()
+
   var lines = List<LineView>()
   for at, line in bill.lines {
     Line { kind, permission_id, amount, credited, paid, due_on, is_void } = line

@@ -57,6 +57,8 @@ data MediumView is Json { name: Text, rates: Rates? }
 
 // Art directors need the names, but the rates are the illustrator's own business.
 fn list_media(party: Party, edit tx: Tx, paging: owned.Wanted<100>) -> Page<MediumView> {
+  claim if succeeds and not party.is_illustrator() { result.items.all(item => item.rates is none) }
+
   page = tx.page<MediumRow>(access.media(party), "name", paging.page())
   items = page.items.map(medium => MediumView {
     name: medium.name,

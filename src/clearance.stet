@@ -17,7 +17,7 @@ pub data Clearance {
   not_covered: List<Scope>,   // The part of that which no line covers, paid or not.
 }
 
-spec fn is_paid_for(licenses: [License], spot: Spot) -> Bool {
+pub spec fn is_paid_for(licenses: [License], spot: Spot) -> Bool {
   any license in licenses {
     license.scope.includes(spot)
       and not license.line.is_void

@@ -9,6 +9,7 @@ import server/config
 import server/db { Db }
 import server/http
 import ./access { Role }
+import ./bill
 import ./billing
 import ./catalog
 import ./clients
@@ -17,6 +18,22 @@ import ./overdue
 import ./payments
 import ./quotes
 import ./uses
+
+// A permission goes on a bill only at its quoted fee, and only if the same transaction has found
+// that it clashes with nobody's rights.
+claim before bill.Bill.add_permission(_, id, fee, _) inside db.change {
+  any quotes.check_available(_, _, quote) returned _ {
+    quote.permissions.any(permission => permission.id == id and permission.fee == fee)
+  }
+}
+
+// A commission opens its bill on the terms that were quoted.
+claim before bill.Bill.open(terms, _) inside db.change {
+  any quotes.check_available(_, _, quote) returned _ { quote.creation == terms }
+}
+
+// Money only reaches a bill through the function that requires the illustrator.
+claim never uses bill.Bill.receive except [payments.count]
 
 fn add_routes(edit router: http.Router<Text>) {
   clients.add_routes(edit router)

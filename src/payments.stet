@@ -72,6 +72,8 @@ fn confirm(illustrator: Illustrator, edit tx: Tx, id: Int) -> Payment {
 }
 
 fn count(edit tx: Tx, party: Party, payment: Payment) -> Payment {
+  proved require party.is_illustrator()
+
   _ = billing.change(
     edit tx,
     party,

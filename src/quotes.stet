@@ -9,12 +9,14 @@ import server/row
 import server/row_ids { Id }
 import server/verbs { Verbs }
 import ./access { Director, Illustrator, Party, Quotes }
+import ./bill { Bill }
 import ./billing { Statement }
 import ./catalog
 import ./clients
+import ./day { Day }
 import ./money { Amount }
 import ./rights { Right }
-import ./scope { Scope }
+import ./scope { Scope, Spot }
 import ./terms { Terms }
 
 pub fn add_routes(edit router: http.Router<Text>) {
@@ -160,8 +162,22 @@ fn discard(illustrator: Illustrator, edit tx: Tx, id: Int) {
 
 // ## Sending and answering
 
+spec fn Permission.is_free_for(self, client_id: Int, held: [Right]) -> Bool {
+  every other in held {
+    if other.client_id != client_id and (@is_exclusive or other.is_exclusive) {
+      every spot: Spot { not (@scope.includes(spot) and other.scope.includes(spot)) }
+    }
+  }
+}
+
 // Sending a quote reserves nothing, so this is checked again when it's accepted.
 fn check_available(edit tx: Tx, party: Party, quote: Quote) {
+  claim if succeeds {
+    last access.rights_held(_, picture_id) returned held
+      and picture_id == quote.picture_id
+      and every permission in quote.permissions { permission.is_free_for(quote.client_id, held) }
+  }
+
   if billing.has_canceled(edit tx, party, quote.picture_id, quote.client_id) {
     fail billing.as_error(:canceled)
   }
@@ -204,6 +220,8 @@ fn decline(director: Director, edit tx: Tx, id: Int) -> Quote {
 
 // Puts the quote on the client's bill for the picture, and returns that.
 fn accept(director: Director, edit tx: Tx, id: Int) -> Statement {
+  claim if succeeds { add_lines.calls.size == 1 }
+
   party = director.party
   quote = find_when(edit tx, party, id, :sent)
   check_available(edit tx, party, quote)
@@ -211,11 +229,18 @@ fn accept(director: Director, edit tx: Tx, id: Int) -> Statement {
 
   bill_id = billing.find(edit tx, party, quote.picture_id, quote.client_id)
     else open_bill(edit tx, party, quote)
-  billing.change(edit tx, party, bill_id, (bill, due_on) => {
-    for permission in quote.permissions {
-      bill.add_permission(permission.id, permission.fee, due_on)
-    }
-  })
+  billing.change(edit tx, party, bill_id, (bill, due_on) => add_lines(edit bill, quote, due_on))
+}
+
+fn add_lines(edit bill: Bill, quote: Quote, due_on: Day) {
+  claim succeeds == (quote.permissions.is_empty() or not bill.is_canceled())
+  claim if succeeds {
+    bill.lines
+      == (old bill).lines
+        + quote.permissions.map(each => (old bill).permission_line(each.id, each.fee, due_on))
+  }
+
+  for permission in quote.permissions { bill.add_permission(permission.id, permission.fee, due_on) }
 }
 
 // A commission has to open its bill, so permissions mustn't get in ahead of one that's on offer.

@@ -16,7 +16,7 @@ import ./day { Day }
 import ./drafts
 import ./quotes { Quote }
 import ./rights { Right }
-import ./scope { Scope }
+import ./scope { Scope, Spot }
 
 pub fn add_routes(edit router: http.Router<Text>) {
   // A page of uses that each have hundreds of gaps takes a second or two.
@@ -74,6 +74,18 @@ fn licenses(edit tx: Tx, party: Party, use: Use) -> List<License> {
 }
 
 fn view(edit tx: Tx, party: Party, use: Use) -> UseView {
+  claim if succeeds {
+    last licenses(_, _, asked) returned found
+      and asked == use
+      and result.scope == use.scope
+      and (result.status == :cleared) == every spot: Spot {
+        if use.scope.includes(spot) { clearance.is_paid_for(found, spot) }
+      }
+  }
+
+  // What an art director is shown doesn't come from other clients' rights.
+  claim if not party.is_illustrator() { access.rights_held never called }
+
   found = clearance.assess(use.scope, licenses(edit tx, party, use))
   UseView {
     id: use.id,
