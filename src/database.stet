@@ -206,5 +206,43 @@ pub Migrations is db.Schema {
         create index on declared_use (client_id, id)
         """,
     ),
+
+    // exclusive_rights only looks at a new line, so no update may give a client a right. Builds
+    // from before these rules keep them too.
+    db_rules.on_update("void_line_stays_void", "line", "new.is_void or not old.is_void")
+      .ignorable(),
+    db_rules.on_update(
+      "line_is_fixed",
+      "line",
+      """
+        new.bill_id = old.bill_id and new.number = old.number and new.kind = old.kind
+        and new.permission_id is not distinct from old.permission_id and new.amount = old.amount
+        and (old.due_on is null or new.due_on = old.due_on)
+        """,
+    ).ignorable(),
+    db_rules.on_update(
+      "bill_is_fixed",
+      "bill",
+      """
+        new.picture_id = old.picture_id and new.client_id = old.client_id
+        and new.terms is not distinct from old.terms
+        and (old.canceled_on is null or new.canceled_on = old.canceled_on and new.stage = old.stage)
+        """,
+    ).ignorable(),
+    db_rules.on_insert(
+      "line_is_as_quoted",
+      "line",
+      """
+        new.kind <> 'permission' and new.permission_id is null
+        or new.kind = 'permission' and exists (
+          select 1
+          from permission
+            join quote on quote.id = permission.quote_id
+            join bill on bill.id = new.bill_id
+          where permission.id = new.permission_id and permission.fee = new.amount
+            and quote.status = 'accepted' and bill.canceled_on is null
+            and quote.picture_id = bill.picture_id and quote.client_id = bill.client_id)
+        """,
+    ).ignorable(),
   ]
 }

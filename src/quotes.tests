@@ -118,7 +118,8 @@ fn can_both_accept(ash: Client, birch: Client, first: Text, second: Text) -> Boo
   // The database refuses it too, if the route's check is skipped.
   expect reply.text_at("code") == "rights_taken"
   expect rule_against("""
-    with added as (
+    with accepted as (update quote set status = 'accepted' where id = {quote}),
+    added as (
       insert into bill (picture_id, client_id) values ({picture}, {birch.id}) returning id)
     insert into line (bill_id, number, kind, permission_id, amount, due_on)
     select added.id, 1, 'permission', permission.id, fee, '2027-03-31'

@@ -1,0 +1,98 @@
+// Sends the database writes that no route would, as another program or a later bug might.
+import keys
+import server/scenarios
+import ./studio {
+  agree, cover, new_client, new_picture, open_studio, permission, rule_against, send_quote,
+  usual_terms, with_server,
+}
+
+with scenarios
+with Keys, keys.KeyChecks = studio.secrets()
+
+test "a canceled right can't be made to stand again, over the client who has it now" {
+  with_server(() => {
+    ((ash, fox), birch) = (open_studio(), new_client("Birch"))
+    exclusive = permission(cover("GB"), is_exclusive: true)
+    bill = agree(ash, fox, [exclusive], usual_terms)
+    expect ash.director.post("/bills/{bill}/cancel", "").status() == 200
+    _ = agree(birch, fox, [exclusive])
+
+    expect rule_against("update line set is_void = false where kind = 'permission'")
+      == "void_line_stays_void"
+    expect rule_against("update bill set canceled_on = null") == "bill_is_fixed"
+
+    // The total would still be the share for the stage that the bill shows.
+    expect rule_against("""
+      with more as (update line set credited = 0 where kind <> 'permission')
+      update bill set stage = 'final_approved' where id = {bill}
+      """)
+      == "bill_is_fixed"
+  })
+}
+
+test "a right can't be moved to another picture or client, or swapped for another" {
+  with_server(() => {
+    ((ash, fox), birch, owl) = (open_studio(), new_client("Birch"), new_picture("Owl"))
+    exclusive = permission(cover("GB"), is_exclusive: true)
+    (for_ash, for_birch) =
+      (agree(ash, fox, [exclusive]), agree(birch, owl, [exclusive], usual_terms))
+    spare = send_quote(birch, fox, [permission(cover("FR"))])
+
+    expect rule_against("update bill set picture_id = {fox} where id = {for_birch}")
+      == "bill_is_fixed"
+    expect rule_against("update bill set client_id = {birch.id} where id = {for_ash}")
+      == "bill_is_fixed"
+    expect rule_against("update bill set terms = null, stage = null") == "bill_is_fixed"
+    expect rule_against("update line set bill_id = {for_ash} where number = 4") == "line_is_fixed"
+    expect rule_against("""
+      update line set permission_id = (select id from permission where quote_id = {spare})
+      where number = 4
+      """)
+      == "line_is_fixed"
+  })
+}
+
+test "a line keeps its place, its kind, its amount and its due date" {
+  with_server(() => {
+    (ash, fox) = open_studio()
+    _ = agree(ash, fox, [], usual_terms)
+    expect rule_against("update line set number = 9 where number = 1") == "line_is_fixed"
+    expect rule_against("update line set kind = 'final'") == "line_is_fixed"
+    expect rule_against("update line set amount = 0") == "line_is_fixed"
+    expect rule_against("update line set due_on = due_on + 1") == "line_is_fixed"
+    expect rule_against("update line set due_on = null") == "line_is_fixed"
+  })
+}
+
+// Gives a quote this status, and puts its permission on a bill for this amount.
+fn rule_against_line(quote: Int, status: Str, bill: Int, amount: Int) -> Text? {
+  rule_against("""
+    with answered as (update quote set status = {status} where id = {quote})
+    insert into line (bill_id, number, kind, permission_id, amount, due_on)
+    select {bill}, 9, 'permission', id, {amount}, '2027-03-31' from permission
+    where quote_id = {quote}
+    """)
+}
+
+test "a permission's line has the fee, the client and the picture of an accepted quote" {
+  with_server(() => {
+    ((ash, fox), birch, owl) = (open_studio(), new_client("Birch"), new_picture("Owl"))
+    offered = [permission(cover("GB"), fee: 0)]
+    (own, others) = (agree(ash, fox, offered), agree(birch, fox, offered))
+    (for_owl, quote) = (agree(ash, owl, [], usual_terms), send_quote(ash, fox, offered))
+    for (status, bill, amount) in [
+      ("sent", own, 0),
+      ("accepted", own, 1),
+      ("accepted", others, 0),
+      ("accepted", for_owl, 0),
+    ] {
+      expect rule_against_line(quote, status, bill, amount) == "line_is_as_quoted"
+    }
+
+    expect rule_against_line(quote, "accepted", own, 0) is none
+
+    late = send_quote(ash, owl, offered)
+    expect ash.director.post("/bills/{for_owl}/cancel", "").status() == 200
+    expect rule_against_line(late, "accepted", for_owl, 0) == "line_is_as_quoted"
+  })
+}
