@@ -45,5 +45,6 @@ SPEC.md leaves these open. Each says what the service does today.
   and isn't another client's exclusively. Each is priced at the medium's rates for every year that's
   begun, and never above the world's rate. Withdrawing the use leaves the draft.
 - For one picture, a client can have 1,000 uses, and 200 permissions that are drafted, on offer or
-  accepted. A use whose draft wouldn't fit is recorded without one. A line can have 100 unconfirmed
-  payments. A fee is at most 10,000,000,000, and a yearly rate 1,000,000.
+  accepted. Withdrawn uses count. A use whose draft wouldn't fit is recorded without one.
+- A line can have 100 unconfirmed payments, which don't stop the illustrator recording one. A fee is at
+  most 10,000,000,000, and a yearly rate 1,000,000.

@@ -54,7 +54,7 @@ fn add_payment(party: Party, edit tx: Tx, id: Int, new: NewPayment) -> Created<P
     where bill_id = {id} and line = {new.line} and status = 'reported'
     """)
   if unconfirmed.sum() + new.amount > line.owed() { fail billing.as_error(:more_than_owed) }
-  if unconfirmed.size >= max_unconfirmed {
+  if unconfirmed.size >= max_unconfirmed and not party.is_illustrator() {
     fail error.conflict("too many payments are waiting to be confirmed", code: "too_many_payments")
   }
 

@@ -92,3 +92,27 @@ test "what a cancellation leaves over is refunded once" {
     expect illustrator().post("/payments/{payment}/reject", "").text_at("code") == "more_than_paid"
   })
 }
+
+test "a line takes 100 unconfirmed payments, and the illustrator can still record one" {
+  with_server(() => {
+    (ash, fox) = open_studio()
+    bill = agree(ash, fox, [], usual_terms)
+    studio.finish(ash, bill)
+    for _ in 0..98 {
+      expect report_payment(ash.director, bill, 1, "0.01").status() == 201
+    }
+
+    statuses = tasks.map_index(3, _ => report_payment(ash.director, bill, 1, "0.01").status())
+    expect statuses.sorted() == [201, 201, 409]
+    expect report_payment(ash.director, bill, 1, "0.01").text_at("code") == "too_many_payments"
+    expect report_payment(ash.director, bill, 2, "0.01").status() == 201
+    expect report_payment(illustrator(), bill, 1, "100").text_at("status") == "confirmed"
+
+    // Either answer makes room for one more.
+    for (id, answer) in [(1, "confirm"), (2, "reject")] {
+      expect illustrator().post("/payments/{id}/{answer}", "").status() == 200
+      expect report_payment(ash.director, bill, 1, "0.01").status() == 201
+      expect report_payment(ash.director, bill, 1, "0.01").text_at("code") == "too_many_payments"
+    }
+  })
+}

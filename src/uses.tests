@@ -1,4 +1,5 @@
 import keys
+import tasks
 import server/scenarios
 import ./studio {
   agree, cover, declare_use, finish, illustrator, new_client, open_studio, pay, permission,
@@ -76,5 +77,31 @@ test "uses are listed by status, which leaves out those that were withdrawn" {
     expect ash.director.get("/uses?picture_id={fox}").int_at("items.size") == 3
     uncovered = illustrator().get("/uses?status=not_covered")
     expect uncovered.int_at("items.size") == 1 and uncovered.int_at("items.0.id") == 3
+  })
+}
+
+test "a client can declare 1,000 uses of a picture, whatever others have declared" {
+  with_server(() => {
+    ((ash, fox), birch, owl) = (open_studio(), new_client("Birch"), studio.new_picture("Owl"))
+    for (client, picture) in [(ash, fox), (ash, owl), (birch, fox)] {
+      _ = agree(client, picture, [permission(cover("GB"))])
+    }
+
+    expect studio.rule_against("""
+      insert into declared_use (picture_id, client_id, medium, territory, starts_on, ends_on)
+      select {fox}, {ash.id}, 'book_cover', 'GB', '2028-01-01', '2028-01-01'
+      from generate_series(1, 998)
+      """)
+      is none
+    statuses = tasks.map_index(3, _ => declare_use(ash, fox, cover("GB")).status())
+    expect statuses.sorted() == [201, 201, 409]
+
+    // A withdrawn use is kept, so it still counts.
+    expect ash.director.post("/uses/1/withdraw", "").status() == 200
+    expect declare_use(ash, fox, cover("FR")).text_at("code") == "too_many_uses"
+    expect illustrator().get("/quotes?status=draft").int_at("items.size") == 0
+
+    expect declare_use(ash, owl, cover("GB")).status() == 201
+    expect declare_use(birch, fox, cover("GB")).status() == 201
   })
 }
