@@ -27,8 +27,9 @@ pub fn illustrator() -> TestClient { with_token("illustrator", illustrator_token
 // A client, and the art director who acts for it.
 pub data Client { id: Int, director: TestClient }
 
-pub fn new_client(name: Str) -> Client {
-  id = illustrator().post("/clients", json.object().put("name", name).finish()).int_at("id")
+pub fn new_client(name: Str, days_to_pay: Int = 30) -> Client {
+  client = json.object().put("name", name).put("days_to_pay", days_to_pay).finish()
+  id = illustrator().post("/clients", client).int_at("id")
   director = json.object().put("client_id", id).put("name", "{name}'s director").finish()
   director_id = illustrator().post("/directors", director).int_at("id")
   token = illustrator().post("/directors/{director_id}/token", "").text_at("token")

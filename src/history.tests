@@ -1,0 +1,292 @@
+// Makes up histories of requests, and has the server and the model go through each side by side.
+import json { Json }
+import keys
+import random { Rng }
+import sim
+import server/scenarios { Reply, TestClient }
+import ./model {
+  Action, Area, Bill, Caller, Model, Money, Offer, Percents, Period, Quote, Scope, Terms, Wanted,
+}
+import ./studio { illustrator, new_client, new_picture, with_server }
+
+// ## Making a history
+
+const history_size = 60
+const callers: List<Caller> = [none, 1, 2]
+
+fn pick<T: Copy>(edit rng: Rng, items: [T]) -> T {
+  rng.choice(items) else panic("there's something to pick")
+}
+
+fn any_fee(edit rng: Rng) -> Money {
+  Money.units(pick(edit rng, [
+    0,
+    1,
+    50,
+    rng.below(100_000),
+    rng.below(100_000),
+    rng.below(100_000),
+  ]))
+}
+
+fn any_scope(edit rng: Rng) -> Scope {
+  (one, other) = (pick(edit rng, Period.all), pick(edit rng, Period.all))
+  Scope {
+    medium: model.media[if rng.chance(0.8) { 0 } else { 1 }],
+    territory: pick(edit rng, Area.all).text,
+    starts_on: min(one.first, other.first),
+    ends_on: max(one.last, other.last),
+  }
+}
+
+fn any_terms(edit rng: Rng) -> Terms {
+  percents = List.filled_by(5, _ => pick(edit rng, [0, 100, rng.below(101), rng.below(101)]))
+  (low, high) = (min(percents[0], percents[1]), max(percents[0], percents[1]))
+  Terms {
+    fee: any_fee(edit rng),
+    billed_percent: Percents {
+      commissioned: low,
+      sketch_approved: high - low,
+      final_approved: 100 - high,
+    },
+    canceled_percent: Percents {
+      commissioned: percents[2],
+      sketch_approved: percents[3],
+      final_approved: percents[4],
+    },
+  }
+}
+
+fn any_offer(edit rng: Rng) -> Offer {
+  has_creation = rng.chance(0.5)
+  Offer {
+    creation: if has_creation { any_terms(edit rng) } else { none },
+    permissions: List.filled_by(rng.between(if has_creation { 0 } else { 1 }, 3), _ => Wanted {
+      scope: any_scope(edit rng),
+      is_exclusive: rng.chance(0.3),
+      fee: any_fee(edit rng),
+    }),
+  }
+}
+
+fn any_picture(edit rng: Rng) -> Int {
+  if rng.chance(0.75) { 1 } else { 2 }
+}
+
+// `kind` is below 100, and its ranges say how often each action is tried.
+fn any_action(edit rng: Rng, state: Model, kind: Int) -> Action {
+  (quote, bill) = (rng.between(1, state.quotes.size + 1), rng.between(1, state.bills.size + 1))
+  match kind {
+    0..=19 => :draft(any_picture(edit rng), rng.between(1, 2), any_offer(edit rng))
+    20..=22 => :revise(quote, any_offer(edit rng))
+    23..=24 => :discard(quote)
+    25..=49 => :send(quote)
+    50..=51 => :withdraw(quote)
+    52..=53 => :decline(quote)
+    54..=73 => :accept(quote)
+    74..=81 => :approve_sketch(bill)
+    82..=89 => :approve_final(bill)
+    90..=93 => :cancel(bill)
+    else => :wait_a_day
+  }
+}
+
+data Step { caller: Caller, action: Action, answer: Text }
+
+// Most requests at random would be from the wrong person, so this first picks how it should end.
+fn any_step(edit rng: Rng, state: Model) -> Step {
+  loop {
+    (kind, ending) = (rng.below(100), rng.below(10))
+    for _ in 0..30 {
+      (caller, action) = (pick(edit rng, callers), any_action(edit rng, state, kind))
+      answer = state.answer(caller, action)
+      is_wanted = match answer {
+        "ok" => ending < 8
+        "forbidden" | "not_found" | "wrong_status" => ending == 8
+        else => ending == 9
+      }
+
+      if is_wanted { return Step { caller, action, answer } }
+    }
+  }
+}
+
+// Calls `visit` with each step, and the model as that leaves it.
+fn go_through(seed: Int, visit: fn(Step, Model)) {
+  var rng = random.new(seed), state = Model {}
+  for _ in 0..history_size {
+    step = any_step(edit rng, state)
+    if step.answer == "ok" { state.apply(step.action) }
+    visit(step, state)
+  }
+}
+
+// ## Playing it on the server
+
+data Stage { directors: List<TestClient> }
+
+fn Stage.client(self, caller: Caller) -> TestClient {
+  @directors[(caller else return illustrator()) - 1]
+}
+
+fn set_stage() -> Stage {
+  for medium in model.media {
+    expect illustrator().put("/media/{medium}", `{"country_year":0,"world_year":0}`).status() == 204
+  }
+
+  for at in 0..model.picture_count { _ = new_picture("Picture {at + 1}") }
+  Stage {
+    directors: List.filled_by(
+      2,
+      at => new_client("Client {at + 1}", model.days_to_pay[at]).director,
+    ),
+  }
+}
+
+data NewQuote is Json {
+  picture_id: Int,
+  client_id: Int,
+  creation: Terms?,
+  permissions: List<Wanted>,
+}
+
+fn send(client: TestClient, action: Action) -> Reply {
+  match action {
+    :draft(picture_id, client_id, Offer { creation, permissions }) =>
+      client.post("/quotes", json.encode(NewQuote { picture_id, client_id, creation, permissions }))
+    :revise(id, offer) => client.put("/quotes/{id}", json.encode(offer))
+    :discard(id) => client.delete("/quotes/{id}")
+    :send(id) => client.post("/quotes/{id}/send", "")
+    :withdraw(id) => client.post("/quotes/{id}/withdraw", "")
+    :decline(id) => client.post("/quotes/{id}/decline", "")
+    :accept(id) => client.post("/quotes/{id}/accept", "")
+    :approve_sketch(id) => client.post("/bills/{id}/approve_sketch", "")
+    :approve_final(id) => client.post("/bills/{id}/approve_final", "")
+    :cancel(id) => client.post("/bills/{id}/cancel", "")
+    :wait_a_day => {
+      scenarios.move_clock(24h)
+      client.get("/healthz")
+    }
+  }
+}
+
+fn answer_in(reply: Reply) -> Text {
+  match reply.status() {
+    200..=204 => "ok"
+    403 => "forbidden"
+    404 => "not_found"
+    409 => reply.text_at("code")
+    else => reply.body
+  }
+}
+
+// A field that the model doesn't have is an error.
+fn read<T: Json + Owned>(client: TestClient, path: Str) -> T {
+  json.decode_strict<T>(client.get(path).body)
+}
+
+data Page<T> { items: List<T>, next: Text? }
+Page<T: Json> is Json
+
+// The pages are short, so that most lists need `after`.
+fn list<T: Json + Owned + Copy>(client: TestClient, path: Str) -> List<T> {
+  var items = List<T>(), after = ""
+  loop {
+    page = json.decode<Page<T>>(client.get("{path}?limit=3&after={after}").body)
+    after = page.next else return items + page.items
+    items.append(page.items)
+  }
+}
+
+data Listed is Json { id: Int }
+
+fn ids(client: TestClient, path: Str) -> List<Int> {
+  list<Listed>(client, path).map(item => item.id)
+}
+
+// Compares the records that the last step changed.
+fn Stage.expect_changes(self, before: Model, now: Model) {
+  for quote in now.quotes_seen(none) {
+    if not before.quotes.has(quote) {
+      expect read<Quote>(illustrator(), "/quotes/{quote.id}") == quote
+    }
+  }
+
+  for bill in now.bills {
+    if not before.bills.has(bill) {
+      expect read<Bill>(@client(bill.client_id), "/bills/{bill.id}") == bill
+    }
+  }
+}
+
+// Compares all that each caller sees.
+fn Stage.expect_all(self, now: Model) {
+  @expect_changes(Model {}, now)
+  for caller in callers {
+    client = @client(caller)
+    expect ids(client, "/pictures") == now.pictures_seen(caller)
+    expect ids(client, "/quotes") == now.quotes_seen(caller).map(quote => quote.id)
+    expect ids(client, "/bills") == now.bills_seen(caller).map(bill => bill.id)
+  }
+}
+
+test "the server agrees with a plain model" (seed: sim.Seed)
+    with scenarios, Keys, keys.KeyChecks = studio.secrets() {
+  set_time_limit(5m)
+  with_server(() => {
+    stage = set_stage()
+    var before = Model {}
+    go_through(seed, (step, now) => {
+      expect answer_in(send(stage.client(step.caller), step.action)) == step.answer
+      stage.expect_changes(before, now)
+      before = now
+    })
+
+    stage.expect_all(before)
+  })
+}
+
+// ## What the histories reach
+
+fn notable(step: Step, now: Model) -> Text {
+  match step.action {
+    :accept(_) => "accept: {step.answer}"
+    :cancel(id) if step.answer == "ok" => {
+      lines = now.bills[id - 1].lines
+      is_cut = lines.any(line => line.credited > 0 and not line.is_void)
+      "cancel: {now.bills[id - 1].stage else ""}, {if is_cut { "cut" } else { "in full" }}"
+    }
+    else => step.answer
+  }
+}
+
+test "the histories reach each of the cases that matter" {
+  set_time_limit(5m)
+  var counts = Map<Text, Int>()
+  for seed in 0..128 {
+    go_through(seed, (step, now) => counts.increment(notable(step, now)))
+  }
+
+  for case in [
+    "accept: ok",
+    "accept: canceled",
+    "accept: rights_taken",
+    "accept: commission_first",
+    "accept: already_commissioned",
+    "already_billed",
+    "accept: not_found",
+    "cancel: commissioned, cut",
+    "cancel: commissioned, in full",
+    "cancel: sketch_approved, cut",
+    "cancel: sketch_approved, in full",
+    "cancel: final_approved, cut",
+    "in_use",
+    "out_of_order",
+    "not_commissioned",
+    "rights_taken",
+    "wrong_status",
+    "forbidden",
+  ] {
+    expect counts.has(case)
+  }
+}

@@ -1,0 +1,361 @@
+// A slow, plain model of the service. It's written from SPEC.md and NOTES.md, and calls none of the
+// server's code. Its records have the fields of the replies, and each id is a position from 1.
+import json { Json }
+import time { Date }
+
+pub type Money = Decimal(2)
+
+fn percent_of(whole: Money, percent: Int) -> Money {
+  Money.units((whole.units * percent * 2 + 100) / 200)
+}
+
+// ## Scopes
+// Every scope is made of a few places and periods, so the model can try each in turn.
+
+pub type Place = france | britain | others
+
+pub table Area | text: Str            | places: [Place] {
+  fr           | "FR"                 | [:france]
+  gb           | "GB"                 | [:britain]
+  both         | "FR,GB"              | [:france, :britain]
+  neither      | "world except FR,GB" | [:others]
+  not_gb       | "world except GB"    | [:france, :others]
+  not_fr       | "world except FR"    | [:britain, :others]
+  world        | "world"              | [:france, :britain, :others]
+}
+
+// A history begins on 2027-03-01, and lasts a few days.
+pub table Period | first: Str   | last: Str {
+  past           | "2026-03-03" | "2027-03-01"
+  second         | "2027-03-02" | "2027-03-02"
+  third          | "2027-03-03" | "2027-03-03"
+  year           | "2027-03-04" | "2028-02-28"
+  leap_day       | "2028-02-29" | "2028-02-29"
+  years          | "2028-03-01" | "2031-03-03"
+}
+
+pub const media: List<Text> = ["book_cover", "poster"]
+
+pub data Scope is Json { medium: Text, territory: Text, starts_on: Text, ends_on: Text }
+
+fn Scope.has(self, medium: Str, place: Place, period: Period) -> Bool {
+  @medium == medium
+    and Area.all.any(area => area.text == @territory and area.places.has(place))
+    and @starts_on <= period.first
+    and period.last <= @ends_on
+}
+
+fn Scope.meets(self, other: Scope) -> Bool {
+  Place.all.any(place => Period.all.any(period => {
+    @has(@medium, place, period) and other.has(@medium, place, period)
+  }))
+}
+
+// ## Records
+
+pub data Percents { commissioned: Int, sketch_approved: Int, final_approved: Int }
+pub data Terms is Json { fee: Money, billed_percent: Percents, canceled_percent: Percents }
+
+pub data Wanted is Json { scope: Scope, is_exclusive: Bool, fee: Money }
+pub data Offer is Json { creation: Terms?, permissions: List<Wanted> }
+pub data Permission is Json { id: Int, scope: Scope, is_exclusive: Bool, fee: Money }
+
+pub data Quote is Json {
+  id: Int,
+  picture_id: Int,
+  client_id: Int,
+  status: Text,
+  creation: Terms? = none,
+  permissions: List<Permission> = [],
+}
+
+pub data Line is Json {
+  number: Int,
+  kind: Text,
+  permission_id: Int? = none,
+  amount: Money,
+  credited: Money = 0,
+  paid: Money = 0,
+  due_on: Date? = none,
+  is_void: Bool = false,
+}
+
+pub data Bill is Json {
+  id: Int,
+  picture_id: Int,
+  client_id: Int,
+  stage: Text? = none,
+  canceled_on: Date? = none,
+  total: Money = 0,
+  paid: Money = 0,
+  owed: Money = 0,
+  refund_due: Money = 0,
+  refunded: Money = 0,
+  lines: List<Line> = [],
+}
+
+fn Bill.add_line(edit self, kind: Str, amount: Money, due_on: Date?, permission_id: Int? = none) {
+  @lines.push(Line { number: @lines.size + 1, kind, permission_id, amount, due_on })
+}
+
+pub const days_to_pay: List<Int> = [2, 0]  // For each client.
+pub const picture_count = 2
+
+pub data Model {
+  today: Date = Date { year: 2027, month: 3, day: 1 },
+  quotes: List<Quote> = [],  // One that's been discarded stays here, with that as its status.
+  permissions_made: Int = 0,
+  bills: List<Bill> = [],
+}
+
+pub type Action =
+  | draft(picture: Int, client: Int, offer: Offer)
+  | revise(quote: Int, offer: Offer)
+  | discard(quote: Int)
+  | send(quote: Int)
+  | withdraw(quote: Int)
+  | decline(quote: Int)
+  | accept(quote: Int)
+  | approve_sketch(bill: Int)
+  | approve_final(bill: Int)
+  | cancel(bill: Int)
+  | wait_a_day
+
+// A client's id, or none for the illustrator.
+pub type Caller = Int?
+
+// ## Who sees what
+
+pub fn Model.quotes_seen(self, caller: Caller) -> List<Quote> {
+  @quotes.filter(quote => {
+    quote.status != "discarded"
+      and (caller is none or (caller == quote.client_id and quote.status != "draft"))
+  })
+}
+
+pub fn Model.bills_seen(self, caller: Caller) -> List<Bill> {
+  @bills.filter(bill => caller is none or caller == bill.client_id)
+}
+
+pub fn Model.pictures_seen(self, caller: Caller) -> List<Int> {
+  List
+    .filled_by(picture_count, at => at + 1)
+    .filter(id => caller is none or @quotes_seen(caller).any(quote => quote.picture_id == id))
+}
+
+// ## Rights
+
+fn Model.bill_for(self, picture: Int, client: Int) -> Bill? {
+  @bills.first_where(bill => bill.picture_id == picture and bill.client_id == client)
+}
+
+fn Model.has_canceled(self, picture: Int, client: Int) -> Bool {
+  @bill_for(picture, client)?.canceled_on is not none
+}
+
+fn Model.quotes_for(self, picture: Int, client: Int, statuses: [Str]) -> List<Quote> {
+  @quotes.filter(quote => {
+    quote.picture_id == picture and quote.client_id == client and statuses.has(quote.status)
+  })
+}
+
+fn Model.held(self, picture: Int, client: Int) -> List<Permission> {
+  if @has_canceled(picture, client) { return [] }
+  @quotes_for(picture, client, ["accepted"]).flat_map(quote => quote.permissions)
+}
+
+fn Model.paid_for(self, picture: Int, client: Int) -> List<Permission> {
+  bill = @bill_for(picture, client) else return []
+  @held(picture, client).filter(held => {
+    bill.lines.any(
+      line => line.permission_id == held.id and line.due_on is not none and line.paid == held.fee
+    )
+  })
+}
+
+fn Model.held_by_others(self, picture: Int, client: Int) -> List<Permission> {
+  @bills
+    .filter(bill => bill.picture_id == picture and bill.client_id != client)
+    .flat_map(bill => @held(picture, bill.client_id))
+}
+
+// ## Refusals
+
+fn may_try(caller: Caller, action: Action) -> Bool {
+  match action {
+    :draft(_, _, _) | :revise(_, _) | :discard(_) | :send(_) | :withdraw(_) => caller is none
+    :decline(_) | :accept(_) | :approve_sketch(_) | :approve_final(_) | :cancel(_) =>
+      caller is not none
+    :wait_a_day => true
+  }
+}
+
+// Returns "ok", or the code of the refusal.
+pub fn Model.answer(self, caller: Caller, action: Action) -> Text {
+  if not may_try(caller, action) { return "forbidden" }
+  match action {
+    :draft(_, _, _) | :wait_a_day => "ok"
+    :revise(id, _) | :discard(id) | :send(id) | :withdraw(id) | :decline(id) | :accept(id) => {
+      quote = @quotes_seen(caller).first_where(quote => quote.id == id) else return "not_found"
+      @answer_for_quote(quote, action)
+    }
+    :approve_sketch(id) | :approve_final(id) | :cancel(id) => {
+      bill = @bills_seen(caller).first_where(bill => bill.id == id) else return "not_found"
+      @answer_for_stage(bill, action)
+    }
+  }
+}
+
+fn Model.answer_for_quote(self, quote: Quote, action: Action) -> Text {
+  is_for_draft = action is :revise(_, _) | :discard(_) | :send(_)
+  if quote.status != if is_for_draft { "draft" } else { "sent" } { return "wrong_status" }
+  if action is not :send(_) | :accept(_) { return "ok" }
+
+  (picture, client) = (quote.picture_id, quote.client_id)
+  if @has_canceled(picture, client) { return "canceled" }
+  for new in quote.permissions {
+    for held in @held_by_others(picture, client) {
+      if (new.is_exclusive or held.is_exclusive) and new.scope.meets(held.scope) {
+        return "rights_taken"
+      }
+    }
+  }
+
+  has_bill = @bill_for(picture, client) is not none
+  if quote.creation is none {
+    is_offered = @quotes_for(picture, client, ["sent"]).any(other => other.creation is not none)
+    return if action is :accept(_) and is_offered and not has_bill {
+      "commission_first"
+    } else {
+      "ok"
+    }
+  }
+
+  is_commissioned = @bills.any(
+    bill => bill.picture_id == picture and bill.stage is not none and bill.canceled_on is none
+  )
+  if is_commissioned { "already_commissioned" } else if has_bill { "already_billed" } else { "ok" }
+}
+
+fn Model.answer_for_stage(self, bill: Bill, action: Action) -> Text {
+  stage = bill.stage else return "not_commissioned"
+  if bill.canceled_on is not none { return "canceled" }
+  if action is :cancel(_) {
+    paid_for = @paid_for(bill.picture_id, bill.client_id)
+    return if paid_for.any(each => each.scope.starts_on <= "{@today}") { "in_use" } else { "ok" }
+  }
+
+  needed = if action is :approve_sketch(_) { "commissioned" } else { "sketch_approved" }
+  if stage == needed { "ok" } else { "out_of_order" }
+}
+
+// ## Changes
+
+// Does what `answer` has allowed.
+pub fn Model.apply(edit self, action: Action) {
+  match action {
+    :draft(picture, client, offer) => @draft(picture, client, offer)
+    :revise(id, offer) => @revise(id, offer)
+    :discard(id) => @quotes[id - 1].status = "discarded"
+    :send(id) => @quotes[id - 1].status = "sent"
+    :withdraw(id) => @quotes[id - 1].status = "withdrawn"
+    :decline(id) => @quotes[id - 1].status = "declined"
+    :accept(id) => @accept(id)
+    :approve_sketch(id) => @approve(id, "sketch_approved", ["sketch"])
+    :approve_final(id) => @approve(id, "final_approved", ["final", "permission"])
+    :cancel(id) => @cancel(id)
+    :wait_a_day => @today = @days_from_now(1)
+  }
+
+  for edit bill in @bills { bill.add_up() }
+}
+
+fn Model.days_from_now(self, days: Int) -> Date {
+  @today.plus_days(days) else panic("a history lasts a few days")
+}
+
+fn Model.due_date(self, client: Int) -> Date { @days_from_now(days_to_pay[client - 1]) }
+
+fn Model.draft(edit self, picture_id: Int, client_id: Int, offer: Offer) {
+  @quotes.push(Quote { id: @quotes.size + 1, picture_id, client_id, status: "draft" })
+  @revise(@quotes.size, offer)
+}
+
+fn Model.revise(edit self, id: Int, offer: Offer) {
+  var permissions = List<Permission>()
+  for wanted in offer.permissions {
+    @permissions_made += 1
+    Wanted { scope, is_exclusive, fee } = wanted
+    permissions.push(Permission { id: @permissions_made, scope, is_exclusive, fee })
+  }
+
+  @quotes[id - 1].creation = offer.creation
+  @quotes[id - 1].permissions = permissions
+}
+
+fn Model.accept(edit self, id: Int) {
+  @quotes[id - 1].status = "accepted"
+  Quote { picture_id, client_id, creation, permissions, .. } = @quotes[id - 1]
+  due_on = @due_date(client_id)
+  bill_id = @bill_for(picture_id, client_id)?.id else @bills.size + 1
+  if bill_id > @bills.size { @bills.push(Bill { id: bill_id, picture_id, client_id }) }
+
+  edit bill = @bills[bill_id - 1]
+  if creation is some(terms) {
+    deposit = percent_of(terms.fee, terms.billed_percent.commissioned)
+    before_final = percent_of(terms.fee, 100 - terms.billed_percent.final_approved)
+    bill.stage = "commissioned"
+    bill.add_line("deposit", deposit, due_on)
+    bill.add_line("sketch", before_final - deposit, none)
+    bill.add_line("final", terms.fee - before_final, none)
+  }
+
+  is_delivered = bill.stage is none or bill.stage == "final_approved"
+  for each in permissions {
+    bill.add_line("permission", each.fee, if is_delivered { due_on } else { none }, each.id)
+  }
+}
+
+fn Model.approve(edit self, id: Int, stage: Str, kinds: [Str]) {
+  due_on = @due_date(@bills[id - 1].client_id)
+  @bills[id - 1].stage = stage
+  for edit line in @bills[id - 1].lines {
+    if kinds.has(line.kind) { line.due_on = due_on }
+  }
+}
+
+fn Model.cancel(edit self, id: Int) {
+  Bill { picture_id, client_id, stage, .. } = @bills[id - 1]
+  terms = @quotes_for(picture_id, client_id, ["accepted"]).filter_map(quote => quote.creation)[0]
+  share = percent_of(terms.fee, match stage else "" {
+    "commissioned" => terms.canceled_percent.commissioned
+    "sketch_approved" => terms.canceled_percent.sketch_approved
+    else => terms.canceled_percent.final_approved
+  })
+
+  due_on = @due_date(client_id)
+  edit bill = @bills[id - 1]
+  bill.canceled_on = @today
+  for edit line in bill.lines {
+    line.is_void = line.kind == "permission" or line.due_on is none
+    if line.is_void { line.credited = line.amount }
+  }
+
+  // What has been billed beyond the share comes off the newest lines.
+  var excess = bill.lines.sum(line => line.amount - line.credited) - share
+  if excess < 0 { return bill.add_line("cancellation", -excess, due_on) }
+  for at in reverse 0..bill.lines.size {
+    cut = min(excess, bill.lines[at].amount - bill.lines[at].credited)
+    bill.lines[at].credited += cut
+    excess -= cut
+  }
+}
+
+pub fn Line.owed(self) -> Money {
+  if @due_on is none { 0 } else { @amount - @credited - @paid }
+}
+
+fn Bill.add_up(edit self) {
+  @total = @lines.sum(line => line.amount - line.credited)
+  @owed = @lines.sum(line => line.owed())
+}
