@@ -5,13 +5,14 @@ import random { Rng }
 import sim
 import server/scenarios { Reply, TestClient }
 import ./model {
-  Action, Area, Bill, Caller, Model, Money, Offer, Percents, Period, Quote, Scope, Terms, Wanted,
+  Action, Area, Bill, Caller, Model, Money, Offer, Overdue, Payment, Percents, Period, Quote, Scope,
+  Terms, Wanted,
 }
 import ./studio { illustrator, new_client, new_picture, with_server }
 
 // ## Making a history
 
-const history_size = 60
+const history_size = 100
 const callers: List<Caller> = [none, 1, 2]
 
 fn pick<T: Copy>(edit rng: Rng, items: [T]) -> T {
@@ -73,20 +74,38 @@ fn any_picture(edit rng: Rng) -> Int {
   if rng.chance(0.75) { 1 } else { 2 }
 }
 
+// Usually `most`, or else a part of it, or a cent more or less.
+fn any_amount(edit rng: Rng, most: Money) -> Money {
+  all = most.units
+  Money.units(max(pick(edit rng, [all, all, all, all, all - 1, all + 1, all / 3]), 1))
+}
+
+fn any_payment(edit rng: Rng, state: Model, id: Int) -> Action {
+  bill = state.bills.get(id - 1) else return :pay(id, 1, 1)
+  number = rng.between(1, bill.lines.size + 1)
+  line = bill.lines.get(number - 1) else return :pay(id, number, 1)
+  :pay(id, number, any_amount(edit rng, state.payable(bill, line)))
+}
+
 // `kind` is below 100, and its ranges say how often each action is tried.
 fn any_action(edit rng: Rng, state: Model, kind: Int) -> Action {
   (quote, bill) = (rng.between(1, state.quotes.size + 1), rng.between(1, state.bills.size + 1))
+  payment = rng.between(1, state.payments.size + 1)
   match kind {
-    0..=19 => :draft(any_picture(edit rng), rng.between(1, 2), any_offer(edit rng))
-    20..=22 => :revise(quote, any_offer(edit rng))
-    23..=24 => :discard(quote)
-    25..=49 => :send(quote)
-    50..=51 => :withdraw(quote)
-    52..=53 => :decline(quote)
-    54..=73 => :accept(quote)
-    74..=81 => :approve_sketch(bill)
-    82..=89 => :approve_final(bill)
-    90..=93 => :cancel(bill)
+    0..=7 => :draft(any_picture(edit rng), rng.between(1, 2), any_offer(edit rng))
+    8 => :revise(quote, any_offer(edit rng))
+    9 => :discard(quote)
+    10..=23 => :send(quote)
+    24 => :withdraw(quote)
+    25 => :decline(quote)
+    26..=37 => :accept(quote)
+    38..=44 => :approve_sketch(bill)
+    45..=51 => :approve_final(bill)
+    52..=55 => :cancel(bill)
+    56..=79 => any_payment(edit rng, state, bill)
+    80..=86 => :confirm(payment)
+    87..=90 => :reject(payment)
+    91..=96 => :refund(bill, any_amount(edit rng, state.bills.get(bill - 1)?.refund_due else 0))
     else => :wait_a_day
   }
 }
@@ -94,31 +113,38 @@ fn any_action(edit rng: Rng, state: Model, kind: Int) -> Action {
 data Step { caller: Caller, action: Action, answer: Text }
 
 // Most requests at random would be from the wrong person, so this first picks how it should end.
-fn any_step(edit rng: Rng, state: Model) -> Step {
+// Only the early kinds of action are tried at first, so that quotes pile up and compete.
+fn any_step(edit rng: Rng, state: Model, steps_taken: Int) -> Step {
   loop {
-    (kind, ending) = (rng.below(100), rng.below(10))
-    for _ in 0..30 {
-      (caller, action) = (pick(edit rng, callers), any_action(edit rng, state, kind))
-      answer = state.answer(caller, action)
-      is_wanted = match answer {
-        "ok" => ending < 8
-        "forbidden" | "not_found" | "wrong_status" => ending == 8
-        else => ending == 9
-      }
+    ending = rng.below(10)
+    for _ in 0..10 {
+      kind = rng.below(min(12 + steps_taken * 2, 100))
+      for _ in 0..20 {
+        (caller, action) = (pick(edit rng, callers), any_action(edit rng, state, kind))
+        answer = state.answer(caller, action)
+        is_wanted = match answer {
+          "ok" => ending < 8
+          "forbidden" | "not_found" | "wrong_status" => ending == 8
+          else => ending == 9
+        }
 
-      if is_wanted { return Step { caller, action, answer } }
+        if is_wanted { return Step { caller, action, answer } }
+      }
     }
   }
 }
 
-// Calls `visit` with each step, and the model as that leaves it.
-fn go_through(seed: Int, visit: fn(Step, Model)) {
+// Calls `visit` with each step, and the model before and after it.
+fn go_through(seed: Int, visit: fn(Step, Model, Model)) -> Model {
   var rng = random.new(seed), state = Model {}
-  for _ in 0..history_size {
-    step = any_step(edit rng, state)
-    if step.answer == "ok" { state.apply(step.action) }
-    visit(step, state)
+  for steps_taken in 0..history_size {
+    step = any_step(edit rng, state, steps_taken)
+    before = state
+    if step.answer == "ok" { state.apply(step.caller, step.action) }
+    visit(step, before, state)
   }
+
+  state
 }
 
 // ## Playing it on the server
@@ -163,6 +189,10 @@ fn send(client: TestClient, action: Action) -> Reply {
     :approve_sketch(id) => client.post("/bills/{id}/approve_sketch", "")
     :approve_final(id) => client.post("/bills/{id}/approve_final", "")
     :cancel(id) => client.post("/bills/{id}/cancel", "")
+    :pay(id, line, amount) => studio.report_payment(client, id, line, "{amount}")
+    :confirm(id) => client.post("/payments/{id}/confirm", "")
+    :reject(id) => client.post("/payments/{id}/reject", "")
+    :refund(id, amount) => client.post("/bills/{id}/refunds", "\{\"amount\":{amount}}")
     :wait_a_day => {
       scenarios.move_clock(24h)
       client.get("/healthz")
@@ -219,14 +249,14 @@ fn Stage.expect_changes(self, before: Model, now: Model) {
   }
 }
 
-// Compares all that each caller sees.
-fn Stage.expect_all(self, now: Model) {
-  @expect_changes(Model {}, now)
+fn Stage.expect_lists(self, now: Model) {
   for caller in callers {
     client = @client(caller)
     expect ids(client, "/pictures") == now.pictures_seen(caller)
     expect ids(client, "/quotes") == now.quotes_seen(caller).map(quote => quote.id)
     expect ids(client, "/bills") == now.bills_seen(caller).map(bill => bill.id)
+    expect list<Payment>(client, "/payments") == now.payments_seen(caller)
+    expect list<Overdue>(client, "/overdue") == now.overdue_seen(caller)
   }
 }
 
@@ -235,58 +265,60 @@ test "the server agrees with a plain model" (seed: sim.Seed)
   set_time_limit(5m)
   with_server(() => {
     stage = set_stage()
-    var before = Model {}
-    go_through(seed, (step, now) => {
+    last = go_through(seed, (step, before, now) => {
       expect answer_in(send(stage.client(step.caller), step.action)) == step.answer
       stage.expect_changes(before, now)
-      before = now
+      if step.action is :wait_a_day { stage.expect_lists(now) }
     })
 
-    stage.expect_all(before)
+    stage.expect_changes(Model {}, last)
+    stage.expect_lists(last)
   })
 }
 
 // ## What the histories reach
 
-fn notable(step: Step, now: Model) -> Text {
+fn case_of(step: Step, before: Model, now: Model) -> Text {
+  if step.answer != "ok" {
+    return if step.action is :accept(_) { "accept: {step.answer}" } else { step.answer }
+  }
+
   match step.action {
-    :accept(_) => "accept: {step.answer}"
-    :cancel(id) if step.answer == "ok" => {
-      lines = now.bills[id - 1].lines
-      is_cut = lines.any(line => line.credited > 0 and not line.is_void)
-      "cancel: {now.bills[id - 1].stage else ""}, {if is_cut { "cut" } else { "in full" }}"
+    :cancel(id) => {
+      bill = now.bills[id - 1]
+      is_cut = bill.lines.any(line => line.credited > 0 and not line.is_void)
+      "cancel: {bill.stage else ""}, {if is_cut { "cut" } else { "in full" }}"
     }
-    else => step.answer
+    :confirm(id) | :reject(id) => {
+      (was, payment) = (before.payments[id - 1], now.payments[id - 1])
+      bill = now.bills[payment.bill_id - 1]
+      is_void = bill.lines[payment.line - 1].is_void
+      when = if is_void { "void" } else if bill.canceled_on is none { "open" } else { "canceled" }
+      "{was.status} to {payment.status}: {if bill.refunded > 0 { "refunded" } else { when }}"
+    }
+    :wait_a_day if now.overdue_seen(1).size > 3 => "pages of overdue lines"
+    else => "ok"
   }
 }
 
+const cases: Str = """
+  accept: canceled; accept: rights_taken; accept: commission_first; accept: already_commissioned
+  accept: not_found; already_billed; rights_taken; wrong_status; forbidden
+  cancel: commissioned, cut; cancel: commissioned, in full; cancel: sketch_approved, cut
+  cancel: sketch_approved, in full; cancel: final_approved, cut; cancel: final_approved, in full
+  in_use; out_of_order; not_commissioned; more_than_owed; more_than_paid; more_than_refund_due
+  reported to confirmed: open; reported to confirmed: canceled; reported to confirmed: void
+  reported to confirmed: refunded; reported to rejected: open; confirmed to rejected: open
+  confirmed to rejected: canceled; confirmed to rejected: void; confirmed to rejected: refunded
+  pages of overdue lines
+  """
+
 test "the histories reach each of the cases that matter" {
   set_time_limit(5m)
-  var counts = Map<Text, Int>()
+  var reached = Set<Text>()
   for seed in 0..128 {
-    go_through(seed, (step, now) => counts.increment(notable(step, now)))
+    _ = go_through(seed, (step, before, now) => reached.add(case_of(step, before, now)))
   }
 
-  for case in [
-    "accept: ok",
-    "accept: canceled",
-    "accept: rights_taken",
-    "accept: commission_first",
-    "accept: already_commissioned",
-    "already_billed",
-    "accept: not_found",
-    "cancel: commissioned, cut",
-    "cancel: commissioned, in full",
-    "cancel: sketch_approved, cut",
-    "cancel: sketch_approved, in full",
-    "cancel: final_approved, cut",
-    "in_use",
-    "out_of_order",
-    "not_commissioned",
-    "rights_taken",
-    "wrong_status",
-    "forbidden",
-  ] {
-    expect counts.has(case)
-  }
+  for case in cases.replace("\n", "; ").split_text("; ") { expect reached.has(case) }
 }

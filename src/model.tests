@@ -80,6 +80,10 @@ pub data Line is Json {
   is_void: Bool = false,
 }
 
+fn Line.owed(self) -> Money {
+  if @due_on is none { 0 } else { @amount - @credited - @paid }
+}
+
 pub data Bill is Json {
   id: Int,
   picture_id: Int,
@@ -98,6 +102,17 @@ fn Bill.add_line(edit self, kind: Str, amount: Money, due_on: Date?, permission_
   @lines.push(Line { number: @lines.size + 1, kind, permission_id, amount, due_on })
 }
 
+pub data Payment is Json {
+  id: Int,
+  bill_id: Int,
+  line: Int,
+  amount: Money,
+  status: Text,
+  reported_on: Date,
+}
+
+pub data Overdue is Json { bill_id: Int, line: Int, owed: Money, due_on: Date, days_late: Int }
+
 pub const days_to_pay: List<Int> = [2, 0]  // For each client.
 pub const picture_count = 2
 
@@ -106,6 +121,7 @@ pub data Model {
   quotes: List<Quote> = [],  // One that's been discarded stays here, with that as its status.
   permissions_made: Int = 0,
   bills: List<Bill> = [],
+  payments: List<Payment> = [],
 }
 
 pub type Action =
@@ -119,6 +135,10 @@ pub type Action =
   | approve_sketch(bill: Int)
   | approve_final(bill: Int)
   | cancel(bill: Int)
+  | pay(bill: Int, line: Int, amount: Money)
+  | confirm(payment: Int)
+  | reject(payment: Int)
+  | refund(bill: Int, amount: Money)
   | wait_a_day
 
 // A client's id, or none for the illustrator.
@@ -135,6 +155,30 @@ pub fn Model.quotes_seen(self, caller: Caller) -> List<Quote> {
 
 pub fn Model.bills_seen(self, caller: Caller) -> List<Bill> {
   @bills.filter(bill => caller is none or caller == bill.client_id)
+}
+
+pub fn Model.payments_seen(self, caller: Caller) -> List<Payment> {
+  @payments.filter(payment => @bills_seen(caller).any(bill => bill.id == payment.bill_id))
+}
+
+pub fn Model.overdue_seen(self, caller: Caller) -> List<Overdue> {
+  var overdue = List<Overdue>()
+  for bill in @bills_seen(caller) {
+    for line in bill.lines {
+      if line.due_on is some(due_on) and due_on < @today and line.owed() > 0 {
+        days_late = time.days_between(due_on, @today)
+        overdue.push(Overdue {
+          bill_id: bill.id,
+          line: line.number,
+          owed: line.owed(),
+          due_on,
+          days_late,
+        })
+      }
+    }
+  }
+
+  overdue.sorted_by(line => line.due_on)
 }
 
 pub fn Model.pictures_seen(self, caller: Caller) -> List<Int> {
@@ -179,6 +223,44 @@ fn Model.held_by_others(self, picture: Int, client: Int) -> List<Permission> {
     .flat_map(bill => @held(picture, bill.client_id))
 }
 
+// ## Money
+
+fn Model.sum_of(self, status: Str, bill: Int, line: Int? = none) -> Money {
+  @payments
+    .filter(
+      each => each.status == status and each.bill_id == bill and (line is none or line == each.line)
+    )
+    .sum(each => each.amount)
+}
+
+// What the illustrator has of the client's money.
+fn Model.kept(self, bill: Bill) -> Money { @sum_of("confirmed", bill.id) - bill.refunded }
+
+// The most that can still be paid on a line.
+pub fn Model.payable(self, bill: Bill, line: Line) -> Money {
+  line.owed() - @sum_of("reported", bill.id, line.number)
+}
+
+// Works out a bill's money afresh from its payments.
+fn Model.added_up(self, take bill: Bill) -> Bill {
+  var left = @kept(bill)
+  for edit line in bill.lines {
+    line.paid = if bill.canceled_on is none {
+      @sum_of("confirmed", bill.id, line.number)
+    } else {
+      min(left, line.amount - line.credited)
+    }
+
+    left -= line.paid
+  }
+
+  bill.total = bill.lines.sum(line => line.amount - line.credited)
+  bill.paid = bill.lines.sum(line => line.paid)
+  bill.owed = bill.lines.sum(line => line.owed())
+  bill.refund_due = left
+  bill
+}
+
 // ## Refusals
 
 fn may_try(caller: Caller, action: Action) -> Bool {
@@ -186,7 +268,8 @@ fn may_try(caller: Caller, action: Action) -> Bool {
     :draft(_, _, _) | :revise(_, _) | :discard(_) | :send(_) | :withdraw(_) => caller is none
     :decline(_) | :accept(_) | :approve_sketch(_) | :approve_final(_) | :cancel(_) =>
       caller is not none
-    :wait_a_day => true
+    :confirm(_) | :reject(_) | :refund(_, _) => caller is none
+    :pay(_, _, _) | :wait_a_day => true
   }
 }
 
@@ -202,6 +285,21 @@ pub fn Model.answer(self, caller: Caller, action: Action) -> Text {
     :approve_sketch(id) | :approve_final(id) | :cancel(id) => {
       bill = @bills_seen(caller).first_where(bill => bill.id == id) else return "not_found"
       @answer_for_stage(bill, action)
+    }
+    :pay(id, number, amount) => {
+      bill = @bills_seen(caller).first_where(bill => bill.id == id) else return "not_found"
+      line = bill.lines.get(number - 1) else return "not_found"
+      if amount <= @payable(bill, line) { "ok" } else { "more_than_owed" }
+    }
+    :confirm(id) | :reject(id) => {
+      payment = @payments.get(id - 1) else return "not_found"
+      if payment.status == "reported" { return "ok" }
+      if payment.status == "rejected" or action is :confirm(_) { return "wrong_status" }
+      if payment.amount <= @kept(@bills[payment.bill_id - 1]) { "ok" } else { "more_than_paid" }
+    }
+    :refund(id, amount) => {
+      bill = @bills.get(id - 1) else return "not_found"
+      if amount <= bill.refund_due { "ok" } else { "more_than_refund_due" }
     }
   }
 }
@@ -252,7 +350,7 @@ fn Model.answer_for_stage(self, bill: Bill, action: Action) -> Text {
 // ## Changes
 
 // Does what `answer` has allowed.
-pub fn Model.apply(edit self, action: Action) {
+pub fn Model.apply(edit self, caller: Caller, action: Action) {
   match action {
     :draft(picture, client, offer) => @draft(picture, client, offer)
     :revise(id, offer) => @revise(id, offer)
@@ -264,10 +362,24 @@ pub fn Model.apply(edit self, action: Action) {
     :approve_sketch(id) => @approve(id, "sketch_approved", ["sketch"])
     :approve_final(id) => @approve(id, "final_approved", ["final", "permission"])
     :cancel(id) => @cancel(id)
+    :pay(bill_id, line, amount) => {
+      status = if caller is none { "confirmed" } else { "reported" }
+      @payments.push(Payment {
+        id: @payments.size + 1,
+        bill_id,
+        line,
+        amount,
+        status,
+        reported_on: @today,
+      })
+    }
+    :confirm(id) => @payments[id - 1].status = "confirmed"
+    :reject(id) => @payments[id - 1].status = "rejected"
+    :refund(id, amount) => @bills[id - 1].refunded += amount
     :wait_a_day => @today = @days_from_now(1)
   }
 
-  for edit bill in @bills { bill.add_up() }
+  @bills = @bills.map(bill => @added_up(bill))
 }
 
 fn Model.days_from_now(self, days: Int) -> Date {
@@ -349,13 +461,4 @@ fn Model.cancel(edit self, id: Int) {
     bill.lines[at].credited += cut
     excess -= cut
   }
-}
-
-pub fn Line.owed(self) -> Money {
-  if @due_on is none { 0 } else { @amount - @credited - @paid }
-}
-
-fn Bill.add_up(edit self) {
-  @total = @lines.sum(line => line.amount - line.credited)
-  @owed = @lines.sum(line => line.owed())
 }
