@@ -5,14 +5,14 @@ import random { Rng }
 import sim
 import server/scenarios { Reply, TestClient }
 import ./model {
-  Action, Area, Bill, Caller, Model, Money, Offer, Overdue, Payment, Percents, Period, Quote, Scope,
-  Terms, Wanted,
+  Action, Area, Bill, Caller, Model, Money, Offer, Overdue, Payment, Percents, Period, Quote, Rates,
+  Scope, Use, Terms, Wanted,
 }
 import ./studio { illustrator, new_client, new_picture, with_server }
 
 // ## Making a history
 
-const history_size = 100
+const history_size = 120
 const callers: List<Caller> = [none, 1, 2]
 
 fn pick<T: Copy>(edit rng: Rng, items: [T]) -> T {
@@ -90,22 +90,29 @@ fn any_payment(edit rng: Rng, state: Model, id: Int) -> Action {
 // `kind` is below 100, and its ranges say how often each action is tried.
 fn any_action(edit rng: Rng, state: Model, kind: Int) -> Action {
   (quote, bill) = (rng.between(1, state.quotes.size + 1), rng.between(1, state.bills.size + 1))
-  payment = rng.between(1, state.payments.size + 1)
+  (payment, use) = (rng.between(1, state.payments.size + 1), rng.between(1, state.uses.size + 1))
   match kind {
-    0..=7 => :draft(any_picture(edit rng), rng.between(1, 2), any_offer(edit rng))
-    8 => :revise(quote, any_offer(edit rng))
-    9 => :discard(quote)
-    10..=23 => :send(quote)
-    24 => :withdraw(quote)
-    25 => :decline(quote)
-    26..=37 => :accept(quote)
-    38..=44 => :approve_sketch(bill)
-    45..=51 => :approve_final(bill)
-    52..=55 => :cancel(bill)
-    56..=79 => any_payment(edit rng, state, bill)
-    80..=86 => :confirm(payment)
-    87..=90 => :reject(payment)
-    91..=96 => :refund(bill, any_amount(edit rng, state.bills.get(bill - 1)?.refund_due else 0))
+    0..=6 => :draft(any_picture(edit rng), rng.between(1, 2), any_offer(edit rng))
+    7 => :revise(quote, any_offer(edit rng))
+    8 => :discard(quote)
+    9..=10 => {
+      rates = Rates { country_year: any_fee(edit rng), world_year: any_fee(edit rng) }
+      :set_rates(pick(edit rng, model.media), rates)
+    }
+    11..=22 => :send(quote)
+    23 => :withdraw(quote)
+    24 => :decline(quote)
+    25..=35 => :accept(quote)
+    36..=41 => :declare(any_picture(edit rng), any_scope(edit rng))
+    42 => :withdraw_use(use)
+    43..=44 => :draft_again(use)
+    45..=50 => :approve_sketch(bill)
+    51..=56 => :approve_final(bill)
+    57..=59 => :cancel(bill)
+    60..=81 => any_payment(edit rng, state, bill)
+    82..=87 => :confirm(payment)
+    88..=91 => :reject(payment)
+    92..=96 => :refund(bill, any_amount(edit rng, state.bills.get(bill - 1)?.refund_due else 0))
     else => :wait_a_day
   }
 }
@@ -176,6 +183,8 @@ data NewQuote is Json {
   permissions: List<Wanted>,
 }
 
+data NewUse is Json { picture_id: Int, scope: Scope }
+
 fn send(client: TestClient, action: Action) -> Reply {
   match action {
     :draft(picture_id, client_id, Offer { creation, permissions }) =>
@@ -193,6 +202,10 @@ fn send(client: TestClient, action: Action) -> Reply {
     :confirm(id) => client.post("/payments/{id}/confirm", "")
     :reject(id) => client.post("/payments/{id}/reject", "")
     :refund(id, amount) => client.post("/bills/{id}/refunds", "\{\"amount\":{amount}}")
+    :declare(picture_id, scope) => client.post("/uses", json.encode(NewUse { picture_id, scope }))
+    :withdraw_use(id) => client.post("/uses/{id}/withdraw", "")
+    :draft_again(id) => client.post("/uses/{id}/draft", "")
+    :set_rates(medium, rates) => client.put("/media/{medium}", json.encode(rates))
     :wait_a_day => {
       scenarios.move_clock(24h)
       client.get("/healthz")
@@ -247,6 +260,11 @@ fn Stage.expect_changes(self, before: Model, now: Model) {
       expect read<Bill>(@client(bill.client_id), "/bills/{bill.id}") == bill
     }
   }
+
+  uses_before = before.uses_seen(none)
+  for use in now.uses_seen(none) {
+    if not uses_before.has(use) { expect read<Use>(illustrator(), "/uses/{use.id}") == use }
+  }
 }
 
 fn Stage.expect_lists(self, now: Model) {
@@ -257,6 +275,7 @@ fn Stage.expect_lists(self, now: Model) {
     expect ids(client, "/bills") == now.bills_seen(caller).map(bill => bill.id)
     expect list<Payment>(client, "/payments") == now.payments_seen(caller)
     expect list<Overdue>(client, "/overdue") == now.overdue_seen(caller)
+    expect list<Use>(client, "/uses") == now.uses_seen(caller)
   }
 }
 
@@ -284,6 +303,10 @@ fn case_of(step: Step, before: Model, now: Model) -> Text {
   }
 
   match step.action {
+    :declare(_, _) | :draft_again(_) => {
+      if now.quotes.size == before.quotes.size { return "no draft" }
+      "draft in {min(now.quotes[now.quotes.size - 1].permissions.size, 3)} parts"
+    }
     :cancel(id) => {
       bill = now.bills[id - 1]
       is_cut = bill.lines.any(line => line.credited > 0 and not line.is_void)
@@ -301,6 +324,15 @@ fn case_of(step: Step, before: Model, now: Model) -> Text {
   }
 }
 
+// What the step did to the uses that had been declared.
+fn use_cases(before: Model, now: Model) -> List<Text> {
+  uses = now.uses_seen(none)
+  before.uses_seen(none).flat_map(was => {
+    use = uses[was.id - 1]
+    ["{was.status} to {use.status}", "breaks exclusivity: {use.breaks_exclusivity == true}"]
+  })
+}
+
 const cases: Str = """
   accept: canceled; accept: rights_taken; accept: commission_first; accept: already_commissioned
   accept: not_found; already_billed; rights_taken; wrong_status; forbidden
@@ -310,14 +342,18 @@ const cases: Str = """
   reported to confirmed: open; reported to confirmed: canceled; reported to confirmed: void
   reported to confirmed: refunded; reported to rejected: open; confirmed to rejected: open
   confirmed to rejected: canceled; confirmed to rejected: void; confirmed to rejected: refunded
-  pages of overdue lines
+  pages of overdue lines; no draft; draft in 1 parts; draft in 3 parts; nothing_to_quote
+  not_covered to awaiting_payment; awaiting_payment to cleared; cleared to awaiting_payment
+  awaiting_payment to not_covered; cleared to not_covered; breaks exclusivity: true
   """
 
 test "the histories reach each of the cases that matter" {
   set_time_limit(5m)
   var reached = Set<Text>()
   for seed in 0..128 {
-    _ = go_through(seed, (step, before, now) => reached.add(case_of(step, before, now)))
+    _ = go_through(seed, (step, before, now) => {
+      reached.extend(use_cases(before, now) + [case_of(step, before, now)])
+    })
   }
 
   for case in cases.replace("\n", "; ").split_text("; ") { expect reached.has(case) }

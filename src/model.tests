@@ -51,6 +51,46 @@ fn Scope.meets(self, other: Scope) -> Bool {
   }))
 }
 
+// The parts of a scope that none of `held` has, each as long as its places stay the same.
+fn Scope.without(self, held: [Permission]) -> List<Scope> {
+  var parts = List<Scope>(), last_area: Area? = none
+  for period in Period.all {
+    places = Place.all.filter(place => {
+      @has(@medium, place, period) and not held.any(each => each.scope.has(@medium, place, period))
+    })
+
+    area = Area.all.first_where(area => area.places == places)
+    if area is some(missing) {
+      if area != last_area {
+        parts.push(Scope { ..self, territory: missing.text, starts_on: period.first })
+      }
+
+      parts[parts.size - 1].ends_on = period.last
+    }
+
+    last_area = area
+  }
+
+  parts
+}
+
+pub data Rates is Json { country_year: Money = 0, world_year: Money = 0 }
+
+fn Rates.price(self, scope: Scope) -> Money {
+  yearly: Money = match scope.territory {
+    "FR" | "GB" => min(@country_year, @world_year)
+    "FR,GB" => min(@country_year * 2, @world_year)
+    else => @world_year
+  }
+
+  var price: Money = 0
+  for year in 2026..=2031 {
+    if scope.starts_on <= "{year}{scope.starts_on[4..]}" <= scope.ends_on { price += yearly }
+  }
+
+  price
+}
+
 // ## Records
 
 pub data Percents { commissioned: Int, sketch_approved: Int, final_approved: Int }
@@ -113,6 +153,18 @@ pub data Payment is Json {
 
 pub data Overdue is Json { bill_id: Int, line: Int, owed: Money, due_on: Date, days_late: Int }
 
+pub data Use is Json {
+  id: Int,
+  picture_id: Int,
+  client_id: Int,
+  scope: Scope,
+  withdrawn_on: Date? = none,
+  status: Text = "",
+  not_paid_for: List<Scope> = [],
+  not_covered: List<Scope> = [],
+  breaks_exclusivity: Bool? = none,
+}
+
 pub const days_to_pay: List<Int> = [2, 0]  // For each client.
 pub const picture_count = 2
 
@@ -122,6 +174,8 @@ pub data Model {
   permissions_made: Int = 0,
   bills: List<Bill> = [],
   payments: List<Payment> = [],
+  uses: List<Use> = [],  // Just what was declared. `uses_seen` works out the rest.
+  rates: Map<Text, Rates> = Map(),
 }
 
 pub type Action =
@@ -139,6 +193,10 @@ pub type Action =
   | confirm(payment: Int)
   | reject(payment: Int)
   | refund(bill: Int, amount: Money)
+  | declare(picture: Int, scope: Scope)
+  | withdraw_use(use: Int)
+  | draft_again(use: Int)
+  | set_rates(medium: Text, rates: Rates)
   | wait_a_day
 
 // A client's id, or none for the illustrator.
@@ -181,6 +239,27 @@ pub fn Model.overdue_seen(self, caller: Caller) -> List<Overdue> {
   overdue.sorted_by(line => line.due_on)
 }
 
+pub fn Model.uses_seen(self, caller: Caller) -> List<Use> {
+  var seen = @uses.filter(use => caller is none or caller == use.client_id)
+  for edit use in seen {
+    use.not_paid_for = use.scope.without(@paid_for(use.picture_id, use.client_id))
+    use.not_covered = use.scope.without(@held(use.picture_id, use.client_id))
+    use.status = if not use.not_covered.is_empty() {
+      "not_covered"
+    } else if use.not_paid_for.is_empty() {
+      "cleared"
+    } else {
+      "awaiting_payment"
+    }
+
+    if caller is none {
+      use.breaks_exclusivity = @others_exclusives(use).any(each => each.scope.meets(use.scope))
+    }
+  }
+
+  seen
+}
+
 pub fn Model.pictures_seen(self, caller: Caller) -> List<Int> {
   List
     .filled_by(picture_count, at => at + 1)
@@ -221,6 +300,19 @@ fn Model.held_by_others(self, picture: Int, client: Int) -> List<Permission> {
   @bills
     .filter(bill => bill.picture_id == picture and bill.client_id != client)
     .flat_map(bill => @held(picture, bill.client_id))
+}
+
+fn Model.others_exclusives(self, use: Use) -> List<Permission> {
+  @held_by_others(use.picture_id, use.client_id).filter(each => each.is_exclusive)
+}
+
+// What a draft for this use would offer.
+fn Model.left_to_offer(self, use: Use) -> List<Wanted> {
+  if @has_canceled(use.picture_id, use.client_id) { return [] }
+  quoted = @quotes_for(use.picture_id, use.client_id, ["draft", "sent", "accepted"])
+  rates = @rates.get(use.scope.medium) else Rates {}
+  use.scope.without(quoted.flat_map(quote => quote.permissions) + @others_exclusives(use))
+    .map(scope => Wanted { scope, is_exclusive: false, fee: rates.price(scope) })
 }
 
 // ## Money
@@ -269,6 +361,8 @@ fn may_try(caller: Caller, action: Action) -> Bool {
     :decline(_) | :accept(_) | :approve_sketch(_) | :approve_final(_) | :cancel(_) =>
       caller is not none
     :confirm(_) | :reject(_) | :refund(_, _) => caller is none
+    :draft_again(_) | :set_rates(_, _) => caller is none
+    :declare(_, _) | :withdraw_use(_) => caller is not none
     :pay(_, _, _) | :wait_a_day => true
   }
 }
@@ -277,7 +371,7 @@ fn may_try(caller: Caller, action: Action) -> Bool {
 pub fn Model.answer(self, caller: Caller, action: Action) -> Text {
   if not may_try(caller, action) { return "forbidden" }
   match action {
-    :draft(_, _, _) | :wait_a_day => "ok"
+    :draft(_, _, _) | :set_rates(_, _) | :wait_a_day => "ok"
     :revise(id, _) | :discard(id) | :send(id) | :withdraw(id) | :decline(id) | :accept(id) => {
       quote = @quotes_seen(caller).first_where(quote => quote.id == id) else return "not_found"
       @answer_for_quote(quote, action)
@@ -300,6 +394,12 @@ pub fn Model.answer(self, caller: Caller, action: Action) -> Text {
     :refund(id, amount) => {
       bill = @bills.get(id - 1) else return "not_found"
       if amount <= bill.refund_due { "ok" } else { "more_than_refund_due" }
+    }
+    :declare(picture, _) => if @pictures_seen(caller).has(picture) { "ok" } else { "not_found" }
+    :withdraw_use(id) => if @uses.get(id - 1)?.client_id == caller { "ok" } else { "not_found" }
+    :draft_again(id) => {
+      use = @uses.get(id - 1) else return "not_found"
+      if @left_to_offer(use).is_empty() { "nothing_to_quote" } else { "ok" }
     }
   }
 }
@@ -376,6 +476,14 @@ pub fn Model.apply(edit self, caller: Caller, action: Action) {
     :confirm(id) => @payments[id - 1].status = "confirmed"
     :reject(id) => @payments[id - 1].status = "rejected"
     :refund(id, amount) => @bills[id - 1].refunded += amount
+    :declare(picture_id, scope) => {
+      client_id = caller else panic("only a client declares a use")
+      @uses.push(Use { id: @uses.size + 1, picture_id, client_id, scope })
+      @draft_for(@uses[@uses.size - 1])
+    }
+    :withdraw_use(id) => @uses[id - 1].withdrawn_on = @uses[id - 1].withdrawn_on else @today
+    :draft_again(id) => @draft_for(@uses[id - 1])
+    :set_rates(medium, rates) => @rates[medium] = rates
     :wait_a_day => @today = @days_from_now(1)
   }
 
@@ -391,6 +499,12 @@ fn Model.due_date(self, client: Int) -> Date { @days_from_now(days_to_pay[client
 fn Model.draft(edit self, picture_id: Int, client_id: Int, offer: Offer) {
   @quotes.push(Quote { id: @quotes.size + 1, picture_id, client_id, status: "draft" })
   @revise(@quotes.size, offer)
+}
+
+fn Model.draft_for(edit self, use: Use) {
+  permissions = @left_to_offer(use)
+  if permissions.is_empty() { return }
+  @draft(use.picture_id, use.client_id, Offer { creation: none, permissions })
 }
 
 fn Model.revise(edit self, id: Int, offer: Offer) {
