@@ -6,7 +6,7 @@ import server/scenarios
 import server/test_db
 import ./studio {
   agree, cover, declare_use, draft_quote, finish, illustrator, new_client, new_picture, pay,
-  permission, report_payment, send_quote, usual_terms, with_server,
+  permission, send_quote, usual_terms, with_server,
 }
 
 with scenarios
@@ -22,11 +22,18 @@ fn set_up(name: Str) -> Customer {
   bill = agree(client, fox, offered, usual_terms)
   finish(client, bill)
   _ = pay(client, bill, 1, "100")
-  _ = report_payment(client.director, bill, 1, "1")
+  _ = client.director.post(
+    "/bills/{bill}/payments",
+    "\{\"line\":1,\"amount\":1,\"reference\":\"{name}'s check\"}",
+  )
   use = declare_use(client, fox, cover("FR")).int_at("id")
   drafted = illustrator().get("/quotes?picture_id={fox}&status=draft").int_at("items.0.id")
   _ = illustrator().delete("/quotes/{drafted}")
   _ = illustrator().post("/uses/{use}/draft", "")
+  _ = client.director.post(
+    "/uses/{declare_use(client, fox, cover("GB")).int_at("id")}/withdraw",
+    "",
+  )
   _ = client.director.post("/quotes/{send_quote(client, fox, offered)}/decline", "")
   _ = illustrator().post("/quotes/{send_quote(client, fox, offered)}/withdraw", "")
 
@@ -39,6 +46,14 @@ fn set_up(name: Str) -> Customer {
 
   draft = draft_quote(client, new_picture("{name}'s secret"), offered).int_at("id")
   _ = illustrator().put("/quotes/{draft}", "\{\"permissions\":[{offered[0]}]}")
+
+  // By now several lines are overdue, and each of the client's lists has a second page.
+  _ = illustrator().put("/media/poster", `{"country_year":100,"world_year":250}`)
+  scenarios.move_clock(24h * 31)
+  for path in ["/bills", "/media", "/overdue", "/payments", "/pictures", "/quotes", "/uses"] {
+    after = client.director.get("{path}?limit=1").text_at("next")
+    expect client.director.get("{path}?after={after}").status() == 200
+  }
 
   Customer {
     people: [client.director],
@@ -53,6 +68,15 @@ fn set_up(name: Str) -> Customer {
       "/payments/:id/*",
       "/bills/:id/refunds",
       "/uses/:id/draft",
+    ],
+    never_changes: [
+      (
+        [client.director],
+        "select id, status, creation from quote where status = 'draft' and id = {draft}",
+      ),
+      ([client.director], "select * from permission where quote_id = {draft}"),
+      ([client.director], "select * from medium"),
+      ([client.director], "select * from payment where status <> 'reported'"),
     ],
     never_sees: [
       (
