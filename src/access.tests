@@ -37,15 +37,21 @@ fn set_up(name: Str) -> Customer {
   _ = client.director.post("/quotes/{send_quote(client, fox, offered)}/decline", "")
   _ = illustrator().post("/quotes/{send_quote(client, fox, offered)}/withdraw", "")
 
-  // One bill has a refund due, and another is still at its first stage.
+  // One bill has a refund due, and two are still waiting for an approval.
   canceled = agree(client, new_picture("{name}'s owl"), offered, usual_terms)
   _ = pay(client, canceled, 1, "250")
   _ = client.director.post("/bills/{canceled}/cancel", "")
   _ = illustrator().post("/bills/{canceled}/refunds", `{"amount":1}`)
   _ = agree(client, new_picture("{name}'s hare"), offered, usual_terms)
+  sketched = agree(client, new_picture("{name}'s wren"), offered, usual_terms)
+  _ = client.director.post("/bills/{sketched}/approve_sketch", "")
+  _ = send_quote(client, fox, offered)
 
   draft = draft_quote(client, new_picture("{name}'s secret"), offered).int_at("id")
   _ = illustrator().put("/quotes/{draft}", "\{\"permissions\":[{offered[0]}]}")
+
+  // The test has the illustrator send the newest draft, and that mustn't be the secret one.
+  _ = draft_quote(client, fox, offered)
 
   // By now several lines are overdue, and each of the client's lists has a second page.
   _ = illustrator().put("/media/poster", `{"country_year":100,"world_year":250}`)
@@ -95,10 +101,7 @@ test "each route keeps clients apart" {
   access_test.run(with_server, set_up, [:shared("/media")], read_rows: test_db.rows)
 }
 
-// Each search takes most of a minute, so this tries four of the 128.
-type FewSeeds = request_search.Seed where it < 4
-
-test "no request breaks a rule or crashes" (seed: FewSeeds) {
+test "no request breaks a rule or crashes" (seed: request_search.Seed) {
   set_time_limit(10m)
   request_search.run(with_server, seed, set_up, requests: 200)
 }
