@@ -14,6 +14,9 @@ SPEC.md leaves these open. Each says what the service does today.
 5. **Who says that money has arrived?** The illustrator. The service moves no money, so a payment
    that an art director reports counts once the illustrator confirms it.
 6. **Does a use wait for the creation fee?** No. Only the lines of the permissions have to be paid.
+7. **May a client learn how busy the illustrator is?** They can today. Ids count up across all clients,
+   so the gaps in a client's own tell how many other quotes, drafts, bills, payments and uses were made,
+   though not whose or for what. Random ids would hide that, but change the API's ids and its paging.
 
 ## Rules that must always hold
 1. A use is cleared only when fully paid lines cover its medium, territory and whole duration.
@@ -21,7 +24,8 @@ SPEC.md leaves these open. Each says what the service does today.
 3. A canceled picture's total charge is exactly the agreed share for the stage it reached.
 4. A picture's stages add up to exactly its creation fee, and none is billed early or twice.
 5. Every cent that a client pays is on one of their lines, owed back to them, or refunded.
-6. A client never sees or changes another client's business, or the illustrator's drafts.
+6. A client never sees or changes another client's business, or the illustrator's drafts and rates.
+   They may be told that a right or a commission stands in their way, but not whose it is.
 
 ## Other rules
 - Money is in one currency, with two decimal places and no tax. Shares are whole percents, and half a

@@ -79,22 +79,47 @@ call $me GET /quotes/2
 - Send an `idempotency-key` header with a write, such as a payment, to make it safe to retry.
 
 ## What's proved, and what's tested
-These are proved for every input:
-- Given a bill's permissions, a use is cleared exactly when fully paid lines that still stand cover
-  its medium in every place and on every day. The parts that are listed as missing are exactly the rest.
+**Proved for every input.** A proof can't see what a SQL statement does, so each of these begins with
+the rows that were read, and ends before they're saved.
+- Given a bill's permissions, a use is shown as cleared exactly when fully paid lines that still stand
+  cover its medium in every place and on every day. The missing parts that are worked out are exactly
+  the rest.
 - Given the rights that are held, the check refuses new ones exactly when they overlap another
-  client's and either is exclusive. So granting what it allows never breaks an exclusive right.
-- A canceled bill's lines add up to the agreed share for its stage, to the nearest cent, and all of
-  its permissions are void.
-- A bill's stages add up to the creation fee. A line is billed once its stage is reached and not
-  before, and an approval never bills it again.
+  client's and either is exclusive. No route puts a permission on a bill unless its quote has passed
+  that check in the same transaction.
+- Accepting a quote adds one line for each of its permissions, at the quoted fee. A commission's three
+  lines add up to its creation fee, and each is within a cent of its stage's percent.
+- A line is billed once its stage is reached and not before, and gets the due date that the bill is
+  given. What it's for, its amount and its due date then never change.
+- A canceled bill's lines add up to the agreed share for its stage, to the nearest cent. All of its
+  permissions are void, for good. The billed stages keep their due dates, any credit comes off the
+  newest, and the client's money is on the oldest.
 - No line is overpaid. Only a payment or a bounced one changes the sum of what's paid, owed back and
-  refunded, and by exactly its amount.
+  refunded, and by exactly its amount. Until a cancellation, that changes its own line and no other.
+- A bill gives up a bounced payment exactly when its line has that much on it, or after a cancellation,
+  when the illustrator has kept that much.
+- Money goes on a bill only for a caller who was admitted as the illustrator. Signing in is only tested.
+- A bill is shown with its own lines and their total. An art director's list of media has no rates.
 
-Postgres also checks, at each commit, that a new right breaks no exclusivity, that a canceled bill has the
-right total, that a bill agrees with its confirmed payments, and that a sent quote's fees and
-permissions don't change.
+**Checked at run time.** At each commit, whichever program writes, Postgres checks that:
+- A new right breaks no exclusivity, and no update makes a void line stand again or moves a right to
+  another picture or client.
+- A permission's new line has the fee, client and picture of an accepted quote, and a sent quote's fees
+  and permissions don't change. Nor do a line's amount and due date, or a bill's terms.
+- A canceled bill has the right total and stays canceled, and a bill agrees with its confirmed payments.
 
-The rest is only tested. That includes finding the rows that the proved functions are given and saving
-their results, who may see and do what, when it's too late to cancel, due dates and overdue lines,
-drafts and their prices, retries, and requests that come at once.
+The server also checks a bill's rules whenever it loads one to show or change it, and fails that
+request if another program has broken them.
+
+**Only tested.** That's finding the rows that the proved functions are given and saving their results,
+who may see and do what, which permissions have started when a client cancels, working out due dates,
+overdue lines, drafts and their prices, the limits, retries, and requests that come at once.
+- src/history.tests plays 128 histories of 120 steps on the server and on a plain model, and compares
+  the refusals, quotes, bills, payments, uses, drafts and overdue lines.
+- src/access.tests tries each route as another client, and searches for a request that breaks one of
+  the database's rules or crashes.
+- src/secrets.tests checks that a client gets the same replies whatever the illustrator's drafts and
+  rates and other clients' business are, and whoever's rights stand in their way. It leaves out how long
+  a reply takes, and the gaps between ids, which do tell how many rows are hidden (NOTES.md).
+
+`stet test --thorough` runs them in full, which takes about ten minutes on four cores.
