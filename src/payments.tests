@@ -2,7 +2,8 @@ import keys
 import tasks
 import server/scenarios
 import ./studio {
-  agree, illustrator, open_studio, pay, report_payment, rule_against, usual_terms, with_server,
+  agree, cover, illustrator, open_studio, pay, permission, report_payment, rule_against,
+  usual_terms, with_server,
 }
 
 with scenarios
@@ -40,6 +41,38 @@ test "nobody pays more than is owed, counting what they've reported" {
     for bad in ["0", "-1", "0.001"] {
       expect report_payment(ash.director, bill, 1, bad).status() == 400
     }
+  })
+}
+
+test "a cancellation's line isn't paid twice while the rest awaits confirming" {
+  with_server(() => {
+    (ash, fox) = open_studio()
+    bill = agree(ash, fox, [], usual_terms)
+    _ = pay(ash, bill, 1, "250")
+    _ = ash.director.post("/bills/{bill}/approve_sketch", "")
+    expect ash.director.post("/bills/{bill}/cancel", "").json_at("owed") == "350.00"
+
+    // The second payment goes on the sketch's line, so line 4 still shows its 100 as owed.
+    expect report_payment(ash.director, bill, 2, "250").status() == 201
+    _ = pay(ash, bill, 4, "100")
+    for payer in [ash.director, illustrator()] {
+      expect report_payment(payer, bill, 4, "100").status() == 409
+    }
+  })
+}
+
+test "a payment that awaits confirming counts after a cancellation has voided its line" {
+  with_server(() => {
+    (ash, fox) = open_studio()
+    bill = agree(ash, fox, [permission(cover("GB"))], usual_terms)
+    studio.finish(ash, bill)
+    _ = (pay(ash, bill, 1, "250"), pay(ash, bill, 2, "250"))
+    expect report_payment(ash.director, bill, 4, "300").status() == 201
+    expect ash.director.post("/bills/{bill}/cancel", "").json_at("owed") == "500.00"
+
+    expect report_payment(ash.director, bill, 3, "200.01").status() == 409
+    statuses = tasks.map_index(3, _ => report_payment(ash.director, bill, 3, "100").status())
+    expect statuses.sorted() == [201, 201, 409]
   })
 }
 
