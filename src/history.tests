@@ -279,13 +279,27 @@ fn Stage.expect_lists(self, now: Model) {
   }
 }
 
+// Whatever a line allows, a payment never takes what the client has sent past all that they've been
+// billed. This only uses the server's replies, so it holds the model's rule to account too.
+fn expect_no_overpayment(bill_id: Int) {
+  bill = read<Bill>(illustrator(), "/bills/{bill_id}")
+  payments = read<Page<Payment>>(illustrator(), "/payments?bill_id={bill_id}")
+  expect payments.next is none
+  sent = payments.items.filter(each => each.status != "rejected").sum(each => each.amount)
+  billed =
+    bill.lines.filter(line => line.due_on is not none).sum(line => line.amount - line.credited)
+  expect sent - bill.refunded <= billed
+}
+
 test "the server agrees with a plain model" (seed: sim.Seed)
     with scenarios, Keys, keys.KeyChecks = studio.secrets() {
   set_time_limit(5m)
   with_server(() => {
     stage = set_stage()
     last = go_through(seed, (step, before, now) => {
-      expect answer_in(send(stage.client(step.caller), step.action)) == step.answer
+      answer = answer_in(send(stage.client(step.caller), step.action))
+      if answer == "ok" and step.action is :pay(bill, _, _) { expect_no_overpayment(bill) }
+      expect answer == step.answer
       stage.expect_changes(before, now)
       if step.action is :wait_a_day { stage.expect_lists(now) }
     })
@@ -298,6 +312,11 @@ test "the server agrees with a plain model" (seed: sim.Seed)
 // ## What the histories reach
 
 fn case_of(step: Step, before: Model, now: Model) -> Text {
+  if step.answer == "more_than_owed" and step.action is :pay(id, number, amount) {
+    bill = before.bills[id - 1]
+    if amount <= before.left_on(bill, bill.lines[number - 1]) { return "more than the bill owes" }
+  }
+
   if step.answer != "ok" {
     return if step.action is :accept(_) { "accept: {step.answer}" } else { step.answer }
   }
@@ -339,6 +358,7 @@ const cases: Str = """
   cancel: commissioned, cut; cancel: commissioned, in full; cancel: sketch_approved, cut
   cancel: sketch_approved, in full; cancel: final_approved, cut; cancel: final_approved, in full
   in_use; out_of_order; not_commissioned; more_than_owed; more_than_paid; more_than_refund_due
+  more than the bill owes
   reported to confirmed: open; reported to confirmed: canceled; reported to confirmed: void
   reported to confirmed: refunded; reported to rejected: open; confirmed to rejected: open
   confirmed to rejected: canceled; confirmed to rejected: void; confirmed to rejected: refunded

@@ -330,6 +330,10 @@ fn Model.kept(self, bill: Bill) -> Money { @sum_of("confirmed", bill.id) - bill.
 
 // The most that can still be paid on a line.
 pub fn Model.payable(self, bill: Bill, line: Line) -> Money {
+  min(@left_on(bill, line), bill.owed - @sum_of("reported", bill.id))
+}
+
+pub fn Model.left_on(self, bill: Bill, line: Line) -> Money {
   line.owed() - @sum_of("reported", bill.id, line.number)
 }
 
