@@ -33,7 +33,8 @@ SPEC.md leaves these open. Each says what the service does today.
 - Accepting a commission bills its deposit. Its permissions are billed with the final, and other
   permissions when they're accepted. A free one counts as paid once it's billed.
 - A line is due after the client's `days_to_pay`, 30 by default, and is overdue from the next day. It
-  can't be paid before it's billed, or by more than it owes, counting payments that await confirming.
+  can't be paid before it's billed, or by more than either it or its whole bill owes, counting payments
+  that await confirming.
 - A payment that the illustrator records needs no confirming. A confirmed one can be rejected later,
   unless refunds have left less of the client's money than that.
 - A cancellation keeps the stages that were billed, with their due dates, up to the share. It adds a

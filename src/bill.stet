@@ -142,6 +142,8 @@ fn is_paid_oldest_first(lines: [Line]) -> Bool {
 
 pub fn Bill.is_canceled(self) -> Bool { @commission?.canceled_on is not none }
 
+pub fn Bill.owed(self) -> Total { @lines.sum(line => line.owed()) }
+
 // Each function below says how it moves this, so no money is made up or lost.
 pub spec fn Bill.received(self) -> Total { @lines.sum(line => line.paid) + @refund_due + @refunded }
 

@@ -94,7 +94,7 @@ pub fn as_error(refusal: Refusal) -> error.Error {
     :out_of_order => "the sketch is approved once, and then the final"
     :canceled => "this client has canceled the picture"
     :in_use => "a permission that's paid for has started, so it's too late to cancel"
-    :more_than_owed => "that's more than is owed on the line"
+    :more_than_owed => "that's more than is left to pay"
     :more_than_paid => "that's more than the illustrator has kept of the client's money"
     :more_than_refund_due => "that's more than is owed back"
   }
@@ -193,7 +193,7 @@ fn statement(summary: Summary, bill: Bill) -> Statement {
     canceled_on: bill.commission?.canceled_on,
     total: bill.lines.sum(line => line.charge()),
     paid: bill.lines.sum(line => line.paid),
-    owed: bill.lines.sum(line => line.owed()),
+    owed: bill.owed(),
     refund_due: bill.refund_due,
     refunded: bill.refunded,
     lines,

@@ -53,7 +53,14 @@ fn add_payment(party: Party, edit tx: Tx, id: Int, new: NewPayment) -> Created<P
     select amount from {access.payments(party)}
     where bill_id = {id} and line = {new.line} and status = 'reported'
     """)
-  if unconfirmed.sum() + new.amount > line.owed() { fail billing.as_error(:more_than_owed) }
+  on_whole_bill = row.required(tx.one<Total>("""
+    select coalesce(sum(amount), 0) from {access.payments(party)}
+    where bill_id = {id} and status = 'reported'
+    """))
+
+  // After a cancellation, a payment that was reported for one line may end up paying another.
+  left_to_pay = min(line.owed() - unconfirmed.sum(), bill.owed() - on_whole_bill)
+  if new.amount > left_to_pay { fail billing.as_error(:more_than_owed) }
   if unconfirmed.size >= max_unconfirmed and not party.is_illustrator() {
     fail error.conflict("too many payments are waiting to be confirmed", code: "too_many_payments")
   }
