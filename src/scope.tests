@@ -1,3 +1,5 @@
+import tasks
+
 // Makes a book cover's scope.
 pub fn cover(places: Str, first: Str, last: Str) -> Scope {
   Scope {
@@ -46,4 +48,20 @@ test "gaps are few, and in order of time" (wanted: Sample, held: List<Sample>) {
   found = gaps(wanted.scope(), held.map(sample => sample.scope()))
   expect found.size <= 2 * held.size + 1
   for at in 1..found.size { expect found[at - 1].ends_on < found[at].starts_on }
+}
+
+// POST /uses works these out inside its transaction, and fails if that takes a few seconds.
+fn gaps_within_a_second(wanted: Scope, held: [Scope]) -> List<Scope> {
+  tasks.isolated(limits: tasks.Limits { cpu: :total(1s) }, () => gaps(wanted, held))
+}
+
+test "a use's gaps are found quickly among 50 clients' 200 exclusive rights" {
+  use = cover("world", "2030-01-01", "2099-12-31")
+  right = cover("GB", "2030-01-01", "2030-01-01")
+  held = List.filled_by(50 * 200, at => {
+    on = right.starts_on + Day(2 * at)
+    Scope { ..right, starts_on: on, ends_on: on }
+  })
+
+  expect gaps_within_a_second(use, held).size == 2 * held.size
 }
