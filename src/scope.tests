@@ -1,3 +1,4 @@
+import random
 import tasks
 
 // Makes a book cover's scope.
@@ -64,4 +65,23 @@ test "a use's gaps are found quickly among 50 clients' 200 exclusive rights" {
   })
 
   expect gaps_within_a_second(use, held).size == 2 * held.size
+}
+
+// The rights may follow one another, overlap, nest or share a first or last day.
+test "the time for a use's gaps doesn't depend on how the rights lie, or on their order" {
+  use = cover("world", "2030-01-01", "2299-12-31")
+  territories = "AR AT AU BE BR CA CH CN DE DK ES FI FR GB IE IN IT JP MX NL NO NZ PL SE US".words()
+    .map(code => cover(code, "2030-01-01", "2030-01-01").territory)
+  (start_step, end_step, days) =
+    each((3, 3, 1), (1, 1, 20), (1, 1, 20_000), (1, -1, 20_000), (0, 1, 1), (1, 0, 20_000))
+  var held = List.filled_by(50 * 200, at => Scope {
+    ..use,
+    territory: territories[at % territories.size],
+    starts_on: use.starts_on + Day(at * start_step),
+    ends_on: use.starts_on + Day(at * end_step + days),
+  })
+
+  var rng = random.new(1)
+  if each(false, true) { rng.shuffle(edit held) }
+  expect gaps_within_a_second(use, held).size <= 2 * held.size + 1
 }
