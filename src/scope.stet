@@ -53,45 +53,46 @@ pub fn gaps(wanted: Scope, held: [Scope]) -> List<Scope> {
     covers(result, spot) == (wanted.includes(spot) and not covers(held, spot))
   }
 
-  var left: List<Scope> = [wanted]
-  for taken in held { left = without(left, taken) }
-
-  left
+  var found = List<Scope>()
+  add_gaps(edit found, wanted, held.filter(taken => taken.medium == wanted.medium))
+  found
 }
 
-fn without(pieces: [Scope], taken: Scope) -> List<Scope> {
+// Takes away the places that are held on all of `wanted`'s days. If any are held on only some, it
+// goes on to each half of those days. So a scope is looked at a few times for each halving, however
+// many others there are.
+fn add_gaps(edit found: List<Scope>, wanted: Scope, held: [Scope]) {
+  proved require every taken in held { taken.medium == wanted.medium }
   claim every spot: Spot {
-    covers(result, spot) == (covers(pieces, spot) and not taken.includes(spot))
+    covers(found, spot)
+      == (covers(old found, spot) or (wanted.includes(spot) and not covers(held, spot)))
   }
 
-  var left = List<Scope>()
-  for piece in pieces { add_remainder(edit left, piece, taken) }
+  decreases Int(wanted.ends_on) - Int(wanted.starts_on)
 
-  left
-}
+  var territory = wanted.territory, on_some_days = List<Scope>()
+  for at, taken in held {
+    invariant on_some_days.is_empty() or wanted.starts_on < wanted.ends_on
+    invariant every spot: Spot {
+      (wanted.includes(spot) and not covers(held[..at], spot))
+        == (Scope { ..wanted, territory }.includes(spot) and not covers(on_some_days, spot))
+    }
 
-// Adds the days of `piece` before `taken`, its other places meanwhile, and its days afterward.
-fn add_remainder(edit left: List<Scope>, piece: Scope, taken: Scope) {
-  claim every spot: Spot {
-    covers(left, spot)
-      == (covers(old left, spot) or (piece.includes(spot) and not taken.includes(spot)))
+    if taken.starts_on <= wanted.starts_on and wanted.ends_on <= taken.ends_on {
+      territory = territory.without(taken.territory) else return
+    } else if taken.starts_on <= wanted.ends_on and wanted.starts_on <= taken.ends_on {
+      on_some_days.push(taken)
+    }
   }
 
-  if not piece.overlaps(taken) { return add_piece(edit left, piece) }
+  rest = Scope { ..wanted, territory }
+  if on_some_days.is_empty() { return add_piece(edit found, rest) }
 
-  starts_on = max(piece.starts_on, taken.starts_on)
-  ends_on = min(piece.ends_on, taken.ends_on)
-  if piece.starts_on < starts_on {
-    add_piece(edit left, Scope { ..piece, ends_on: starts_on - 1 })
-  }
+  middle = Day((Int(rest.starts_on) + Int(rest.ends_on)).floor_div(2))
 
-  if piece.territory.without(taken.territory) is some(territory) {
-    add_piece(edit left, Scope { medium: piece.medium, territory, starts_on, ends_on })
-  }
-
-  if ends_on < piece.ends_on {
-    add_piece(edit left, Scope { ..piece, starts_on: ends_on + 1 })
-  }
+  // allow(deep-input): all the days that there are can only be halved 22 times.
+  add_gaps(edit found, Scope { ..rest, ends_on: middle }, on_some_days)
+  add_gaps(edit found, Scope { ..rest, starts_on: middle + 1 }, on_some_days)
 }
 
 // A piece that carries on from the last one joins it, so that it's shown and priced as one.

@@ -19,7 +19,7 @@ import ./rights { Right }
 import ./scope { Scope, Spot }
 
 pub fn add_routes(edit router: http.Router<Text>) {
-  // A page of uses that each have hundreds of gaps takes a second or two.
+  // A page of uses that each have hundreds of gaps takes most of a second.
   router.with(http.Options { cpu: 5s }, group => {
     group.change("POST /uses", declare)
     group.query("GET /uses", list_uses)
