@@ -5,8 +5,10 @@ SPEC.md leaves these open. Each says what the service does today.
 
 1. **What is a cancellation's share a share of?** The creation fee. The client's permissions for that
    picture end and cost nothing, and whatever they paid beyond the share is owed back to them.
-2. **Can a picture be canceled once it's in use?** No. When a fully paid permission has started,
-   canceling is refused, since the client would get back the price of rights that they've had.
+2. **Can a picture be canceled once it's in use?** Only a fully paid permission that has started stops
+   it. So a client who is a cent short, or whose payment awaits confirming, can cancel after years of
+   exclusive use and be owed back its price. Refusing once any billed permission has started would
+   close that, but would also hold clients who never used the picture.
 3. **Whose "total charge" is it?** That of the client who commissioned the picture. Other clients can
    still license a canceled picture, on bills of their own. The one who canceled it can't.
 4. **Which stage has a picture "reached"?** The last one that the client approved. Work that was
@@ -17,6 +19,19 @@ SPEC.md leaves these open. Each says what the service does today.
 7. **May a client learn how busy the illustrator is?** They can today. Ids count up across all clients,
    so the gaps in a client's own tell how many other quotes, drafts, bills, payments and uses were made,
    though not whose or for what. Random ids would hide that, but change the API's ids and its paging.
+8. **What if a payment bounces after part of it was refunded?** It can't be rejected, so the bill still
+   shows as paid, and nothing is overdue. Recording it would need a debt beyond the agreed share.
+9. **Should a canceled bill take a payment on any line?** Today it has to fit the line that it names,
+   though it pays the oldest. So after paying the cancellation's line, a client has to split the deposit
+   over two lines. And money that arrives beyond the share can only be recorded if it was reported
+   before the cancellation. The alternative is to take any amount, and owe back the excess.
+10. **Should a draft's parts be priced together?** Each is priced alone. So a year worldwide is drafted at
+    three years' rate if the client already has one country for a month in the middle of it.
+11. **Is a quote that can no longer be accepted still on offer?** Yes, as when another client has taken
+    the commission. A use that it would cover gets no draft until the illustrator withdraws it and
+    drafts the use again.
+12. **Should a use's drafts count toward the 200 permissions?** They do, so a client who declares 200
+    separate uses stops the illustrator quoting them for that picture until some drafts are discarded.
 
 ## Rules that must always hold
 1. A use is cleared only when fully paid lines cover its medium, territory and whole duration.
