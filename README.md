@@ -80,7 +80,8 @@ call $me GET /quotes/2
 
 ## What's proved, and what's tested
 **Proved for every input.** A proof can't see what a SQL statement does, so each of these begins with
-the rows that were read, and ends before they're saved.
+the rows that were read, and ends before they're saved. Reading a request's territories, dates and
+amounts is only tested.
 - Given a bill's permissions, a use is shown as cleared exactly when fully paid lines that still stand
   cover its medium in every place and on every day. The missing parts that are worked out are exactly
   the rest.
@@ -89,15 +90,17 @@ the rows that were read, and ends before they're saved.
   that check in the same transaction.
 - Accepting a quote adds one line for each of its permissions, at the quoted fee. A commission's three
   lines add up to its creation fee, and each is within a cent of its stage's percent.
-- A line is billed once its stage is reached and not before, and gets the due date that the bill is
-  given. What it's for, its amount and its due date then never change.
+- A line is billed once its stage is reached and not before. What it's for, its amount and its due date
+  then never change.
 - A canceled bill's lines add up to the agreed share for its stage, to the nearest cent. All of its
   permissions are void, for good. The billed stages keep their due dates, any credit comes off the
   newest, and the client's money is on the oldest.
-- No line is overpaid. Only a payment or a bounced one changes the sum of what's paid, owed back and
-  refunded, and by exactly its amount. Until a cancellation, that changes its own line and no other.
-- A bill gives up a bounced payment exactly when its line has that much on it, or after a cancellation,
-  when the illustrator has kept that much.
+- No line shows more paid than it charges. On a canceled bill, any excess is owed back. Refusing a
+  reported payment that's too large is only tested.
+- Only a payment or a bounced one changes the sum of what's paid, owed back and refunded, and by exactly
+  its amount. Until a cancellation, that changes its own line and no other.
+- A payment can bounce exactly when its line has that much on it. After a cancellation, the bill has to
+  have that much that hasn't been refunded.
 - Money goes on a bill only for a caller who was admitted as the illustrator. Signing in is only tested.
 - A bill is shown with its own lines and their total. An art director's list of media has no rates.
 
@@ -112,10 +115,12 @@ The server also checks a bill's rules whenever it loads one to show or change it
 request if another program has broken them.
 
 **Only tested.** That's finding the rows that the proved functions are given and saving their results,
-who may see and do what, which permissions have started when a client cancels, working out due dates,
-overdue lines, drafts and their prices, the limits, retries, and requests that come at once.
+who may see and do what, which stage a route approves, which permissions have started when a client
+cancels, working out due dates, a bill's `owed`, overdue lines, drafts and their prices, the limits,
+retries, and requests that come at once.
 - src/history.tests plays 128 histories of 120 steps on the server and on a plain model, and compares
-  the refusals, quotes, bills, payments, uses, drafts and overdue lines.
+  the refusals, quotes, bills, payments, uses, drafts and overdue lines. It also checks that no payment
+  takes what a client has sent past what they've been billed.
 - src/access.tests tries each route as another client, and searches for a request that breaks one of
   the database's rules or crashes.
 - src/secrets.tests checks that a client gets the same replies whatever the illustrator's drafts and
