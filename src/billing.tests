@@ -75,6 +75,50 @@ test "a picture can't be canceled from the day that a paid permission starts" {
   })
 }
 
+// Commissions a new picture, with an exclusive permission at 5,000 on line 4. Returns the bill.
+fn agree_exclusive(client: studio.Client, starts_on: Str, ends_on: Str) -> Int {
+  exclusive = permission(cover("GB", starts_on, ends_on), 5000, is_exclusive: true)
+  agree(client, studio.new_picture("Owl"), [exclusive], studio.terms_with_first_share(25))
+}
+
+test "a billed permission that has started stops a cancellation, however little is paid" {
+  with_server(() => {
+    (ash, _) = open_studio()
+    for (starts_on, ends_on) in [("2020-01-01", "2024-12-31"), ("2027-03-01", "2032-02-29")] {
+      for (reported, confirmed) in [("", ""), ("5000", ""), ("", "4999.99")] {
+        bill = agree_exclusive(ash, starts_on, ends_on)
+        studio.finish(ash, bill)
+        if reported != "" {
+          expect report_payment(ash.director, bill, 4, reported).status() == 201
+        }
+
+        if confirmed != "" { _ = pay(ash, bill, 4, confirmed) }
+
+        before = ash.director.get("/bills/{bill}").body
+        refused = ash.director.post("/bills/{bill}/cancel", "")
+        expect refused.status() == 409 and refused.text_at("code") == "in_use"
+        expect ash.director.get("/bills/{bill}").body == before
+      }
+    }
+  })
+}
+
+test "a permission that isn't billed yet, or hasn't started, doesn't stop a cancellation" {
+  with_server(() => {
+    (ash, _) = open_studio()
+    unbilled = agree_exclusive(ash, "2020-01-01", "2024-12-31")
+    expect ash.director.post("/bills/{unbilled}/approve_sketch", "").status() == 200
+    expect ash.director.post("/bills/{unbilled}/cancel", "").json_at("total") == "600.00"
+
+    unstarted = agree_exclusive(ash, "2090-01-01", "2094-12-31")
+    studio.finish(ash, unstarted)
+    _ = pay(ash, unstarted, 4, "5000")
+    canceled = ash.director.post("/bills/{unstarted}/cancel", "")
+    expect canceled.json_at("total") == "1000.00" and canceled.json_at("paid") == "1000.00"
+    expect canceled.json_at("refund_due") == "4000.00"
+  })
+}
+
 test "an approval and a cancellation at once charge the share for one stage or the other" {
   with_server(() => {
     (ash, fox) = open_studio()

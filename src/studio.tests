@@ -67,6 +67,11 @@ pub const usual_terms: Str = """
    "canceled_percent":\{"commissioned":10,"sketch_approved":60,"final_approved":100}}
   """
 
+// The usual terms, with another share for canceling before the sketch is approved.
+pub fn terms_with_first_share(percent: Int) -> Text {
+  usual_terms.replace(`"commissioned":10`, "\"commissioned\":{percent}")
+}
+
 pub fn draft_quote(
   client: Client,
   picture: Int,
