@@ -330,6 +330,13 @@ pub fn Bill.cancel(edit self, started: [Int], today: Day, due_on: Day) {
 
   claim @received() == (old self).received()
 
+  // Nobody gets out of paying for a permission that they've been billed for and may have used.
+  claim every at, line in old @lines {
+    if line.due_on is not none and line.permission_id is some(id) and started.has(id) {
+      @lines[at] == line
+    }
+  }
+
   // Canceling never puts off a debt. The lines keep their due dates, and a new one is only for
   // what's beyond the stages that were billed, which then stand in full.
   claim every at, line in old @lines { @lines[at].due_on == line.due_on }

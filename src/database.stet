@@ -244,5 +244,18 @@ pub Migrations is db.Schema {
             and quote.picture_id = bill.picture_id and quote.client_id = bill.client_id)
         """,
     ).ignorable(),
+
+    // This only judges the update that cancels, so bills that are canceled already stay so.
+    db_rules.on_update(
+      "canceled_before_use",
+      "bill",
+      """
+        old.canceled_on is not null or new.canceled_on is null
+        or not exists (
+          select 1 from line join permission on permission.id = line.permission_id
+          where line.bill_id = new.id and line.due_on is not null
+            and permission.starts_on <= new.canceled_on)
+        """,
+    ),
   ]
 }

@@ -30,6 +30,23 @@ test "a canceled right can't be made to stand again, over the client who has it 
   })
 }
 
+// Cancels the only bill, whose share has to be all of its creation fee.
+fn rule_against_canceling(on: Str) -> Text? {
+  rule_against("""
+    with struck as (update line set is_void = true, credited = amount where kind = 'permission')
+    update bill set canceled_on = {on}::text::date
+    """)
+}
+
+test "a bill can't be canceled from the first day of a billed permission" {
+  with_server(() => {
+    (ash, fox) = open_studio()
+    studio.finish(ash, agree(ash, fox, [permission(cover("GB", "2028-01-01"))], usual_terms))
+    expect rule_against_canceling("2028-01-01") == "canceled_before_use"
+    expect rule_against_canceling("2027-12-31") is none
+  })
+}
+
 test "a right can't be moved to another picture or client, or swapped for another" {
   with_server(() => {
     ((ash, fox), birch, owl) = (open_studio(), new_client("Birch"), new_picture("Owl"))

@@ -317,6 +317,10 @@ fn case_of(step: Step, before: Model, now: Model) -> Text {
     if amount <= before.left_on(bill, bill.lines[number - 1]) { return "more than the bill owes" }
   }
 
+  if step.answer == "in_use" and step.action is :cancel(id) {
+    if before.in_use(before.bills[id - 1]).all(line => line.owed() > 0) { return "in use, unpaid" }
+  }
+
   if step.answer != "ok" {
     return if step.action is :accept(_) { "accept: {step.answer}" } else { step.answer }
   }
@@ -358,7 +362,7 @@ const cases: Str = """
   cancel: commissioned, cut; cancel: commissioned, in full; cancel: sketch_approved, cut
   cancel: sketch_approved, in full; cancel: final_approved, cut; cancel: final_approved, in full
   in_use; out_of_order; not_commissioned; more_than_owed; more_than_paid; more_than_refund_due
-  more than the bill owes
+  more than the bill owes; in use, unpaid
   reported to confirmed: open; reported to confirmed: canceled; reported to confirmed: void
   reported to confirmed: refunded; reported to rejected: open; confirmed to rejected: open
   confirmed to rejected: canceled; confirmed to rejected: void; confirmed to rejected: refunded

@@ -120,7 +120,7 @@ pub data Line is Json {
   is_void: Bool = false,
 }
 
-fn Line.owed(self) -> Money {
+pub fn Line.owed(self) -> Money {
   if @due_on is none { 0 } else { @amount - @credited - @paid }
 }
 
@@ -296,6 +296,15 @@ fn Model.paid_for(self, picture: Int, client: Int) -> List<Permission> {
   })
 }
 
+// The lines of the permissions that have been billed and have started.
+pub fn Model.in_use(self, bill: Bill) -> List<Line> {
+  started =
+    @held(bill.picture_id, bill.client_id).filter(each => each.scope.starts_on <= "{@today}")
+  bill.lines.filter(
+    line => line.due_on is not none and started.any(each => each.id == line.permission_id)
+  )
+}
+
 fn Model.held_by_others(self, picture: Int, client: Int) -> List<Permission> {
   @bills
     .filter(bill => bill.picture_id == picture and bill.client_id != client)
@@ -443,8 +452,7 @@ fn Model.answer_for_stage(self, bill: Bill, action: Action) -> Text {
   stage = bill.stage else return "not_commissioned"
   if bill.canceled_on is not none { return "canceled" }
   if action is :cancel(_) {
-    paid_for = @paid_for(bill.picture_id, bill.client_id)
-    return if paid_for.any(each => each.scope.starts_on <= "{@today}") { "in_use" } else { "ok" }
+    return if @in_use(bill).is_empty() { "ok" } else { "in_use" }
   }
 
   needed = if action is :approve_sketch(_) { "commissioned" } else { "sketch_approved" }
