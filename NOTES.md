@@ -5,10 +5,6 @@ SPEC.md leaves these open. Each says what the service does today.
 
 1. **What is a cancellation's share a share of?** The creation fee. The client's permissions for that
    picture end and cost nothing, and whatever they paid beyond the share is owed back to them.
-2. **Can a picture be canceled once it's in use?** Only a fully paid permission that has started stops
-   it. So a client who is a cent short, or whose payment awaits confirming, can cancel after years of
-   exclusive use and be owed back its price. Refusing once any billed permission has started would
-   close that, but would also hold clients who never used the picture.
 3. **Whose "total charge" is it?** That of the client who commissioned the picture. Other clients can
    still license a canceled picture, on bills of their own. The one who canceled it can't.
 4. **Which stage has a picture "reached"?** The last one that the client approved. Work that was
@@ -36,7 +32,8 @@ SPEC.md leaves these open. Each says what the service does today.
 ## Rules that must always hold
 1. A use is cleared only when fully paid lines cover its medium, territory and whole duration.
 2. Two clients never get overlapping rights when either is exclusive.
-3. A canceled picture's total charge is exactly the agreed share for the stage it reached.
+3. A canceled picture's total charge is exactly the agreed share for the stage it reached. No picture
+   can be canceled once a billed permission on its bill has started, however much of it is paid.
 4. A picture's stages add up to exactly its creation fee, and none is billed early or twice.
 5. Every cent that a client pays is on one of their lines, owed back to them, or refunded.
 6. A client never sees or changes another client's business, or the illustrator's drafts and rates.
@@ -52,6 +49,8 @@ SPEC.md leaves these open. Each says what the service does today.
   that await confirming.
 - A payment that the illustrator records needs no confirming. A confirmed one can be rejected later,
   unless refunds have left less of the client's money than that.
+- A permission has started on its first day, and one that isn't billed yet stops no cancellation. A
+  bill that's canceled stays so, even if its permission had started.
 - A cancellation keeps the stages that were billed, with their due dates, up to the share. It adds a
   line for any rest. From then on the client's money pays the oldest lines first.
 - Rights are held from acceptance, paid or not. Sending a quote reserves nothing, and it stays open

@@ -372,14 +372,10 @@ spec fn is_credited_newest_first(lines: [Line]) -> Bool {
 
 fn Bill.is_in_use(self, started: [Int]) -> Bool {
   claim result == any line in @lines {
-    line.permission_id is some(id)
-      and started.has(id)
-      and not line.is_void
-      and line.due_on is not none
-      and line.paid == line.amount
+    line.permission_id is some(id) and started.has(id) and line.due_on is not none
   }
 
-  @lines.any(line => line.is_fully_paid() and line.permission_id is some(id) and started.has(id))
+  @lines.any(line => line.due_on is not none and line.permission_id is some(id) and started.has(id))
 }
 
 // The client's money that the illustrator has.

@@ -93,7 +93,7 @@ pub fn as_error(refusal: Refusal) -> error.Error {
     :not_commissioned => "this client didn't commission the picture"
     :out_of_order => "the sketch is approved once, and then the final"
     :canceled => "this client has canceled the picture"
-    :in_use => "a permission that's paid for has started, so it's too late to cancel"
+    :in_use => "a permission that's been billed has started, so it's too late to cancel"
     :more_than_owed => "that's more than is left to pay"
     :more_than_paid => "that's more than the illustrator has kept of the client's money"
     :more_than_refund_due => "that's more than is owed back"

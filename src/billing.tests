@@ -133,6 +133,21 @@ test "an approval and a cancellation at once charge the share for one stage or t
   })
 }
 
+test "a started permission is either billed or canceled, if both are asked for at once" {
+  with_server(() => {
+    (ash, _) = open_studio()
+    path = "/bills/{agree_exclusive(ash, "2020-01-01", "2024-12-31")}"
+    expect ash.director.post("{path}/approve_sketch", "").status() == 200
+    statuses = tasks.map(
+      ["approve_final", "cancel"],
+      step => ash.director.post("{path}/{step}", "").status(),
+    )
+    total = ash.director.get(path).json_at("total")
+    expect (statuses == [200, 409] and total == "6000.00")
+      or (statuses == [409, 200] and total == "600.00")
+  })
+}
+
 test "a bill lists the permissions that stand, and which are paid for" {
   with_server(() => {
     (ash, fox) = open_studio()
