@@ -11,6 +11,12 @@ with Keys, keys.KeyChecks = studio.secrets()
 
 fn owed(bill: Int) -> Text { illustrator().get("/bills/{bill}").json_at("owed") }
 
+// Returns these amounts from a bill, with a space between each.
+fn amounts(bill: Int, names: Str) -> Text {
+  shown = illustrator().get("/bills/{bill}")
+  names.words().map(name => shown.json_at(name)).join(" ")
+}
+
 test "a line is paid in parts, each of which counts once it's confirmed" {
   with_server(() => {
     (ash, fox) = open_studio()
@@ -73,6 +79,50 @@ test "a payment that awaits confirming counts after a cancellation has voided it
     expect report_payment(ash.director, bill, 3, "200.01").status() == 409
     statuses = tasks.map_index(3, _ => report_payment(ash.director, bill, 3, "100").status())
     expect statuses.sorted() == [201, 201, 409]
+  })
+}
+
+// Returns a bill that was canceled for this share of 1,000, with nothing paid.
+fn canceled_at_once(first_share: Int) -> (studio.Client, Int) {
+  (ash, fox) = open_studio()
+  bill = agree(ash, fox, [], studio.terms_with_first_share(first_share))
+  expect ash.director.post("/bills/{bill}/cancel", "").status() == 200
+  (ash, bill)
+}
+
+test "the illustrator can record a check that crossed with the cancellation" {
+  with_server(() => {
+    (ash, bill) = canceled_at_once(first_share: 10)
+    expect report_payment(ash.director, bill, 1, "250").text_at("code") == "more_than_owed"
+    expect report_payment(illustrator(), bill, 1, "250").status() == 201
+    expect amounts(bill, "total paid owed refund_due") == "100.00 100.00 0.00 150.00"
+  })
+}
+
+test "one payment can settle a canceled bill, whichever of its lines it names" {
+  with_server(() => {
+    (ash, bill) = canceled_at_once(first_share: 40)
+    expect amounts(bill, "owed lines.0.amount lines.3.amount") == "400.00 250.00 150.00"
+    expect report_payment(ash.director, bill, 5, "400").status() == 404
+    reported = report_payment(ash.director, bill, 2, "400")
+    expect reported.status() == 201
+    for payer in [ash.director, illustrator()] {
+      expect report_payment(payer, bill, 2, "0.01").text_at("code") == "more_than_owed"
+    }
+
+    expect illustrator().post("/payments/{reported.int_at("id")}/confirm", "").status() == 200
+    expect amounts(bill, "paid owed") == "400.00 0.00"
+  })
+}
+
+test "a payment that's reported and recorded at once on a canceled bill is only taken once" {
+  with_server(() => {
+    (ash, bill) = canceled_at_once(first_share: 40)
+    statuses = tasks.map(
+      [ash.director, illustrator()],
+      payer => report_payment(payer, bill, 1, "400").status(),
+    )
+    expect statuses.sorted() == [201, 409]
   })
 }
 
