@@ -84,7 +84,10 @@ fn any_payment(edit rng: Rng, state: Model, id: Int) -> Action {
   bill = state.bills.get(id - 1) else return :pay(id, 1, 1)
   number = rng.between(1, bill.lines.size + 1)
   line = bill.lines.get(number - 1) else return :pay(id, number, 1)
-  :pay(id, number, any_amount(edit rng, state.payable(bill, line)))
+
+  // A check for a line's whole amount may cross with a payment or a cancellation.
+  most = if rng.chance(0.15) { line.amount } else { state.payable(bill, line) }
+  :pay(id, number, any_amount(edit rng, most))
 }
 
 // `kind` is below 100, and its ranges say how often each action is tried.
@@ -280,15 +283,23 @@ fn Stage.expect_lists(self, now: Model) {
 }
 
 // Whatever a line allows, a payment never takes what the client has sent past all that they've been
-// billed. This only uses the server's replies, so it holds the model's rule to account too.
-fn expect_no_overpayment(bill_id: Int) {
+// billed, and a canceled bill refuses no other. Only the illustrator can go past that, on a
+// canceled bill where no report could be of the same money. This only uses the server's replies,
+// so it holds the model's rule to account too.
+fn expect_fair_answer(caller: Caller, bill_id: Int, amount: Money, is_taken: Bool) {
   bill = read<Bill>(illustrator(), "/bills/{bill_id}")
   payments = read<Page<Payment>>(illustrator(), "/payments?bill_id={bill_id}")
   expect payments.next is none
   sent = payments.items.filter(each => each.status != "rejected").sum(each => each.amount)
   billed =
     bill.lines.filter(line => line.due_on is not none).sum(line => line.amount - line.credited)
-  expect sent - bill.refunded <= billed
+  fits = sent - bill.refunded + (if is_taken { 0 } else { amount }) <= billed
+  if bill.canceled_on is none {
+    expect fits or not is_taken
+  } else {
+    is_certain = caller is none and payments.items.all(each => each.status != "reported")
+    expect is_taken == (fits or is_certain)
+  }
 }
 
 test "the server agrees with a plain model" (seed: sim.Seed)
@@ -298,7 +309,10 @@ test "the server agrees with a plain model" (seed: sim.Seed)
     stage = set_stage()
     last = go_through(seed, (step, before, now) => {
       answer = answer_in(send(stage.client(step.caller), step.action))
-      if answer == "ok" and step.action is :pay(bill, _, _) { expect_no_overpayment(bill) }
+      if step.action is :pay(bill, _, amount) and answer is "ok" | "more_than_owed" {
+        expect_fair_answer(step.caller, bill, amount, is_taken: answer == "ok")
+      }
+
       expect answer == step.answer
       stage.expect_changes(before, now)
       if step.action is :wait_a_day { stage.expect_lists(now) }
@@ -335,6 +349,13 @@ fn case_of(step: Step, before: Model, now: Model) -> Text {
       is_cut = bill.lines.any(line => line.credited > 0 and not line.is_void)
       "cancel: {bill.stage else ""}, {if is_cut { "cut" } else { "in full" }}"
     }
+    :pay(id, number, amount) => {
+      bill = before.bills[id - 1]
+      line = bill.lines[number - 1]
+      if amount > before.payable(bill, line) { return "paid beyond the bill" }
+      if amount <= before.left_on(bill, line) { return "ok" }
+      if line.is_void { "paid on a void line" } else { "paid beyond the line" }
+    }
     :confirm(id) | :reject(id) => {
       (was, payment) = (before.payments[id - 1], now.payments[id - 1])
       bill = now.bills[payment.bill_id - 1]
@@ -363,6 +384,7 @@ const cases: Str = """
   cancel: sketch_approved, in full; cancel: final_approved, cut; cancel: final_approved, in full
   in_use; out_of_order; not_commissioned; more_than_owed; more_than_paid; more_than_refund_due
   more than the bill owes; in use, unpaid
+  paid beyond the bill; paid beyond the line; paid on a void line
   reported to confirmed: open; reported to confirmed: canceled; reported to confirmed: void
   reported to confirmed: refunded; reported to rejected: open; confirmed to rejected: open
   confirmed to rejected: canceled; confirmed to rejected: void; confirmed to rejected: refunded

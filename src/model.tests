@@ -337,9 +337,10 @@ fn Model.sum_of(self, status: Str, bill: Int, line: Int? = none) -> Money {
 // What the illustrator has of the client's money.
 fn Model.kept(self, bill: Bill) -> Money { @sum_of("confirmed", bill.id) - bill.refunded }
 
-// The most that can still be paid on a line.
+// The most that a client can still report on a line.
 pub fn Model.payable(self, bill: Bill, line: Line) -> Money {
-  min(@left_on(bill, line), bill.owed - @sum_of("reported", bill.id))
+  if bill.canceled_on is none { return @left_on(bill, line) }
+  bill.owed - @sum_of("reported", bill.id)
 }
 
 pub fn Model.left_on(self, bill: Bill, line: Line) -> Money {
@@ -396,6 +397,8 @@ pub fn Model.answer(self, caller: Caller, action: Action) -> Text {
     :pay(id, number, amount) => {
       bill = @bills_seen(caller).first_where(bill => bill.id == id) else return "not_found"
       line = bill.lines.get(number - 1) else return "not_found"
+      is_waiting = @payments.any(each => each.bill_id == id and each.status == "reported")
+      if caller is none and bill.canceled_on is not none and not is_waiting { return "ok" }
       if amount <= @payable(bill, line) { "ok" } else { "more_than_owed" }
     }
     :confirm(id) | :reject(id) => {
