@@ -17,10 +17,6 @@ SPEC.md leaves these open. Each says what the service does today.
    though not whose or for what. Random ids would hide that, but change the API's ids and its paging.
 8. **What if a payment bounces after part of it was refunded?** It can't be rejected, so the bill still
    shows as paid, and nothing is overdue. Recording it would need a debt beyond the agreed share.
-9. **Should a canceled bill take a payment on any line?** Today it has to fit the line that it names,
-   though it pays the oldest. So after paying the cancellation's line, a client has to split the deposit
-   over two lines. And money that arrives beyond the share can only be recorded if it was reported
-   before the cancellation. The alternative is to take any amount, and owe back the excess.
 10. **Should a draft's parts be priced together?** Each is priced alone. So a year worldwide is drafted at
     three years' rate if the client already has one country for a month in the middle of it.
 11. **Is a quote that can no longer be accepted still on offer?** Yes, as when another client has taken
@@ -44,9 +40,12 @@ SPEC.md leaves these open. Each says what the service does today.
   cent rounds up. Days are in UTC.
 - Accepting a commission bills its deposit. Its permissions are billed with the final, and other
   permissions when they're accepted. A free one counts as paid once it's billed.
-- A line is due after the client's `days_to_pay`, 30 by default, and is overdue from the next day. It
-  can't be paid before it's billed, or by more than either it or its whole bill owes, counting payments
+- A line is due after the client's `days_to_pay`, 30 by default, and is overdue from the next day.
+  Until a cancellation, it can't be paid before it's billed, or by more than it owes, counting payments
   that await confirming.
+- A payment on a canceled bill names any of its lines, void or not. It has to fit the bill's `owed`,
+  less all that awaits confirming. The illustrator can record more when nothing on the bill awaits
+  confirming, and the excess is owed back.
 - A payment that the illustrator records needs no confirming. A confirmed one can be rejected later,
   unless refunds have left less of the client's money than that.
 - A permission has started on its first day, and one that isn't billed yet stops no cancellation. A

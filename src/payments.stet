@@ -58,9 +58,15 @@ fn add_payment(party: Party, edit tx: Tx, id: Int, new: NewPayment) -> Created<P
     where bill_id = {id} and status = 'reported'
     """))
 
-  // After a cancellation, a payment that was reported for one line may end up paying another.
-  left_to_pay = min(line.owed() - unconfirmed.sum(), bill.owed() - on_whole_bill)
-  if new.amount > left_to_pay { fail billing.as_error(:more_than_owed) }
+  // A canceled bill puts money on its oldest lines, whichever is named. The illustrator can record
+  // more than it owes, unless a report that awaits confirming could be of the same money.
+  fits = if bill.is_canceled() {
+    new.amount <= bill.owed() - on_whole_bill or (party.is_illustrator() and on_whole_bill == 0)
+  } else {
+    new.amount <= line.owed() - unconfirmed.sum()
+  }
+
+  if not fits { fail billing.as_error(:more_than_owed) }
   if unconfirmed.size >= max_unconfirmed and not party.is_illustrator() {
     fail error.conflict("too many payments are waiting to be confirmed", code: "too_many_payments")
   }
