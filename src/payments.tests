@@ -164,7 +164,8 @@ test "what a cancellation leaves over is refunded once" {
   with_server(() => {
     (ash, fox) = open_studio()
     bill = agree(ash, fox, [], usual_terms)
-    (payment, path) = (pay(ash, bill, 1, "250"), "/bills/{bill}/refunds")
+    _ = pay(ash, bill, 1, "250")
+    path = "/bills/{bill}/refunds"
     expect illustrator().post(path, `{"amount":1}`).text_at("code") == "more_than_refund_due"
     expect ash.director.post("/bills/{bill}/cancel", "").json_at("refund_due") == "150.00"
 
@@ -172,7 +173,56 @@ test "what a cancellation leaves over is refunded once" {
     partly = illustrator().post(path, `{"amount":100}`)
     expect partly.json_at("refund_due") == "50.00" and partly.json_at("refunded") == "100.00"
     expect illustrator().post(path, `{"amount":50.01}`).status() == 409
-    expect illustrator().post("/payments/{payment}/reject", "").text_at("code") == "more_than_paid"
+  })
+}
+
+// Returns a bill for 100 whose check for 250 has bounced, after 150 of that was refunded.
+fn bounced_after_a_refund() -> (studio.Client, Int) {
+  (ash, fox) = open_studio()
+  bill = agree(ash, fox, [], usual_terms)
+  payment = report_payment(illustrator(), bill, 1, "250").int_at("id")
+  expect ash.director.post("/bills/{bill}/cancel", "").status() == 200
+  expect illustrator().post("/bills/{bill}/refunds", `{"amount":150}`).status() == 200
+  expect illustrator().post("/payments/{payment}/reject", "").status() == 200
+  (ash, bill)
+}
+
+test "a payment that bounces after a refund leaves that to repay, ahead of the lines" {
+  with_server(() => {
+    (_, bill) = bounced_after_a_refund()
+    expect amounts(bill, "total paid refund_due refunded to_repay owed")
+      == "100.00 0.00 0.00 150.00 150.00 250.00"
+    expect report_payment(illustrator(), bill, 1, "200").status() == 201
+    expect amounts(bill, "to_repay paid owed refunded") == "0.00 50.00 50.00 150.00"
+  })
+}
+
+test "a client can pay what's to repay, though only lines are overdue" {
+  with_server(() => {
+    (ash, bill) = bounced_after_a_refund()
+    scenarios.move_clock(24h * 31)
+    _ = pay(ash, bill, 1, "100")
+    expect amounts(bill, "to_repay paid owed") == "50.00 0.00 150.00"
+    overdue = illustrator().get("/overdue")
+    expect overdue.int_at("items.size") == 1 and overdue.json_at("items.0.owed") == "100.00"
+
+    expect report_payment(ash.director, bill, 1, "150.01").text_at("code") == "more_than_owed"
+    _ = pay(ash, bill, 1, "150")
+    expect amounts(bill, "to_repay paid owed refund_due") == "0.00 100.00 0.00 0.00"
+  })
+}
+
+test "a refund and a bounce at once leave the client owing whatever was refunded" {
+  with_server(() => {
+    (_, bill) = canceled_at_once(first_share: 10)
+    payment = report_payment(illustrator(), bill, 1, "250").int_at("id")
+    statuses = tasks.map(
+      [("/bills/{bill}/refunds", `{"amount":150}`), ("/payments/{payment}/reject", "")],
+      ((path, body)) => illustrator().post(path, body).status(),
+    )
+    shown = amounts(bill, "refunded to_repay owed")
+    expect (statuses == [200, 200] and shown == "150.00 150.00 250.00")
+      or (statuses == [409, 200] and shown == "0.00 0.00 100.00")
   })
 }
 
