@@ -285,9 +285,10 @@ pub fn Bill.receive(edit self, at: Size, amount: Amount) {
 // Undoes `receive`, for a payment that has bounced.
 pub fn Bill.take_back(edit self, at: Size, amount: Amount) {
   require at < @lines.size
+
+  // Any money that was received can bounce, whatever has been refunded since.
   claim succeeds
-    == (amount
-      <= if @is_canceled() { (old self).received() - @refunded } else { (old @lines)[at].paid })
+    == (amount <= if @is_canceled() { (old self).received() } else { (old @lines)[at].paid })
   claim @received() == (old self).received() - if succeeds { amount } else { 0 }
   claim is_same_but_for_paid(@lines, old @lines)
   claim if succeeds and not @is_canceled() { @lines[at].paid == (old @lines)[at].paid - amount }

@@ -377,13 +377,24 @@ fn use_cases(before: Model, now: Model) -> List<Text> {
   })
 }
 
+fn repayment_cases(before: Model, now: Model) -> List<Text> {
+  before.bills.filter_map(bill => {
+    (was, debt) = (bill.to_repay, now.bills[bill.id - 1].to_repay)
+    if debt == was { return none }
+    rise = if was == 0 { "begins" } else { "rises" }
+    fall = if debt == 0 { "ends" } else { "falls" }
+    "to repay: {if debt > was { rise } else { fall }}"
+  })
+}
+
 const cases: Str = """
   accept: canceled; accept: rights_taken; accept: commission_first; accept: already_commissioned
   accept: not_found; already_billed; rights_taken; wrong_status; forbidden
   cancel: commissioned, cut; cancel: commissioned, in full; cancel: sketch_approved, cut
   cancel: sketch_approved, in full; cancel: final_approved, cut; cancel: final_approved, in full
-  in_use; out_of_order; not_commissioned; more_than_owed; more_than_paid; more_than_refund_due
+  in_use; out_of_order; not_commissioned; more_than_owed; more_than_refund_due
   more than the bill owes; in use, unpaid
+  to repay: begins; to repay: rises; to repay: falls; to repay: ends
   paid beyond the bill; paid beyond the line; paid on a void line
   reported to confirmed: open; reported to confirmed: canceled; reported to confirmed: void
   reported to confirmed: refunded; reported to rejected: open; confirmed to rejected: open
@@ -398,7 +409,9 @@ test "the histories reach each of the cases that matter" {
   var reached = Set<Text>()
   for seed in 0..128 {
     _ = go_through(seed, (step, before, now) => {
-      reached.extend(use_cases(before, now) + [case_of(step, before, now)])
+      reached.extend(
+        use_cases(before, now) + repayment_cases(before, now) + [case_of(step, before, now)]
+      )
     })
   }
 

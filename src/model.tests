@@ -135,6 +135,7 @@ pub data Bill is Json {
   owed: Money = 0,
   refund_due: Money = 0,
   refunded: Money = 0,
+  to_repay: Money = 0,
   lines: List<Line> = [],
 }
 
@@ -334,9 +335,6 @@ fn Model.sum_of(self, status: Str, bill: Int, line: Int? = none) -> Money {
     .sum(each => each.amount)
 }
 
-// What the illustrator has of the client's money.
-fn Model.kept(self, bill: Bill) -> Money { @sum_of("confirmed", bill.id) - bill.refunded }
-
 // The most that a client can still report on a line.
 pub fn Model.payable(self, bill: Bill, line: Line) -> Money {
   if bill.canceled_on is none { return @left_on(bill, line) }
@@ -349,7 +347,9 @@ pub fn Model.left_on(self, bill: Bill, line: Line) -> Money {
 
 // Works out a bill's money afresh from its payments.
 fn Model.added_up(self, take bill: Bill) -> Bill {
-  var left = @kept(bill)
+  confirmed = @sum_of("confirmed", bill.id)
+  bill.to_repay = max(bill.refunded - confirmed, 0)
+  var left = max(confirmed - bill.refunded, 0)
   for edit line in bill.lines {
     line.paid = if bill.canceled_on is none {
       @sum_of("confirmed", bill.id, line.number)
@@ -362,7 +362,7 @@ fn Model.added_up(self, take bill: Bill) -> Bill {
 
   bill.total = bill.lines.sum(line => line.amount - line.credited)
   bill.paid = bill.lines.sum(line => line.paid)
-  bill.owed = bill.lines.sum(line => line.owed())
+  bill.owed = bill.lines.sum(line => line.owed()) + bill.to_repay
   bill.refund_due = left
   bill
 }
@@ -404,8 +404,7 @@ pub fn Model.answer(self, caller: Caller, action: Action) -> Text {
     :confirm(id) | :reject(id) => {
       payment = @payments.get(id - 1) else return "not_found"
       if payment.status == "reported" { return "ok" }
-      if payment.status == "rejected" or action is :confirm(_) { return "wrong_status" }
-      if payment.amount <= @kept(@bills[payment.bill_id - 1]) { "ok" } else { "more_than_paid" }
+      if payment.status == "rejected" or action is :confirm(_) { "wrong_status" } else { "ok" }
     }
     :refund(id, amount) => {
       bill = @bills.get(id - 1) else return "not_found"
