@@ -15,8 +15,6 @@ SPEC.md leaves these open. Each says what the service does today.
 7. **May a client learn how busy the illustrator is?** They can today. Ids count up across all clients,
    so the gaps in a client's own tell how many other quotes, drafts, bills, payments and uses were made,
    though not whose or for what. Random ids would hide that, but change the API's ids and its paging.
-8. **What if a payment bounces after part of it was refunded?** It can't be rejected, so the bill still
-   shows as paid, and nothing is overdue. Recording it would need a debt beyond the agreed share.
 10. **Should a draft's parts be priced together?** Each is priced alone. So a year worldwide is drafted at
     three years' rate if the client already has one country for a month in the middle of it.
 11. **Is a quote that can no longer be accepted still on offer?** Yes, as when another client has taken
@@ -31,7 +29,9 @@ SPEC.md leaves these open. Each says what the service does today.
 3. A canceled picture's total charge is exactly the agreed share for the stage it reached. No picture
    can be canceled once a billed permission on its bill has started, however much of it is paid.
 4. A picture's stages add up to exactly its creation fee, and none is billed early or twice.
-5. Every cent that a client pays is on one of their lines, owed back to them, or refunded.
+5. Every cent that a client pays is on one of their lines, owed back to them, or refunded: on every
+   bill, `paid` + `refund_due` + `refunded` − `to_repay` equals its confirmed payments. While there's
+   something to repay, no line has money on it and nothing is owed back.
 6. A client never sees or changes another client's business, or the illustrator's drafts and rates.
    They may be told that a right or a commission stands in their way, but not whose it is.
 
@@ -46,12 +46,13 @@ SPEC.md leaves these open. Each says what the service does today.
 - A payment on a canceled bill names any of its lines, void or not. It has to fit the bill's `owed`,
   less all that awaits confirming. The illustrator can record more when nothing on the bill awaits
   confirming, and the excess is owed back.
-- A payment that the illustrator records needs no confirming. A confirmed one can be rejected later,
-  unless refunds have left less of the client's money than that.
+- A payment that the illustrator records needs no confirming. A confirmed one can always be rejected.
+- A bill's `to_repay` is how far its refunds exceed its confirmed payments. It counts in `owed`, but it's
+  no charge, so it isn't in `total` and is never overdue.
 - A permission has started on its first day, and one that isn't billed yet stops no cancellation. A
   bill that's canceled stays so, even if its permission had started.
 - A cancellation keeps the stages that were billed, with their due dates, up to the share. It adds a
-  line for any rest. From then on the client's money pays the oldest lines first.
+  line for any rest. From then on the client's money pays off `to_repay` first, and then the oldest lines.
 - Rights are held from acceptance, paid or not. Sending a quote reserves nothing, and it stays open
   until it's answered or withdrawn.
 - A picture has one commission at a time, and that has to be the first quote for it that the client

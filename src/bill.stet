@@ -55,7 +55,6 @@ pub type Refusal =
   | canceled
   | in_use
   | more_than_owed
-  | more_than_paid
   | more_than_refund_due
 
 // A client who only licenses a picture has no commission.
@@ -64,6 +63,7 @@ pub type Bill {
   pub readonly lines: List<Line>,
   pub readonly refund_due: Total = 0,
   pub readonly refunded: Total = 0,
+  pub readonly to_repay: Total = 0,  // How far the refunds exceed the payments that still stand.
 }
   // The stages add up to the creation fee.
   claim if @commission is some(agreed) {
@@ -77,6 +77,8 @@ pub type Bill {
 
   claim every line in @lines { line.fits(@commission) }
   claim is_refund_fair(@commission, @lines, @refund_due)
+  claim 0 <= @to_repay <= @refunded
+  claim is_repaid_first(@commission, @lines, @refund_due, @to_repay)
   claim if @commission?.canceled_on is not none { is_paid_oldest_first(@lines) }
 
   // What was agreed is never rewritten, and a cancellation is final.
@@ -133,6 +135,12 @@ fn is_refund_fair(commission: Commission?, lines: [Line], refund_due: Total) -> 
       and lines.all(line => line.owed() == 0))
 }
 
+// There's only something to repay after a cancellation, and while no money is anywhere else.
+fn is_repaid_first(commission: Commission?, lines: [Line], refund_due: Total, to_repay: Total) -> Bool {
+  to_repay == 0
+    or (commission?.canceled_on is not none and refund_due == 0 and lines.all(line => line.paid == 0))
+}
+
 // No line has any money on it while an earlier one is short.
 fn is_paid_oldest_first(lines: [Line]) -> Bool {
   every at, line in lines {
@@ -142,10 +150,10 @@ fn is_paid_oldest_first(lines: [Line]) -> Bool {
 
 pub fn Bill.is_canceled(self) -> Bool { @commission?.canceled_on is not none }
 
-pub fn Bill.owed(self) -> Total { @lines.sum(line => line.owed()) }
+pub fn Bill.owed(self) -> Total { @lines.sum(line => line.owed()) + @to_repay }
 
 // Each function below says how it moves this, so no money is made up or lost.
-pub spec fn Bill.received(self) -> Total { @lines.sum(line => line.paid) + @refund_due + @refunded }
+pub spec fn Bill.received(self) -> Total { @lines.sum(line => line.paid) + @refund_due + @refunded - @to_repay }
 
 // Makes a Bill from its saved parts. It panics if another program has made them break a rule.
 pub fn Bill.restore(
@@ -153,6 +161,7 @@ pub fn Bill.restore(
   take lines: List<Line>,
   refund_due: Total,
   refunded: Total,
+  to_repay: Total,
 ) -> Bill {
   require if commission is some(agreed) {
     lines.sum(line => line.for_creation()) == agreed.terms.fee
@@ -164,11 +173,14 @@ pub fn Bill.restore(
 
   require every line in lines { line.fits(commission) }
   require is_refund_fair(commission, lines, refund_due)
+  require 0 <= to_repay <= refunded
+  require is_repaid_first(commission, lines, refund_due, to_repay)
   require if commission?.canceled_on is not none { is_paid_oldest_first(lines) }
   claim result.commission == commission and result.lines == lines
   claim result.refund_due == refund_due and result.refunded == refunded
+  claim result.to_repay == to_repay
 
-  Bill { commission, lines, refund_due, refunded }
+  Bill { commission, lines, refund_due, refunded, to_repay }
 }
 
 // Opens a bill, with `terms` if the client is commissioning the picture. That bills the deposit.
@@ -262,7 +274,7 @@ spec fn is_same_but_for_paid(lines: [Line], before: [Line]) -> Bool {
 }
 
 // Puts a payment on the line at this position. Once the picture is canceled that line may be void,
-// so the payment goes to whatever is still charged.
+// so the payment goes to what's to repay, and then to whatever is still charged.
 pub fn Bill.receive(edit self, at: Size, amount: Amount) {
   require at < @lines.size
   claim succeeds == (@is_canceled() or amount <= (old @lines)[at].owed())
@@ -275,35 +287,29 @@ pub fn Bill.receive(edit self, at: Size, amount: Amount) {
   }
 
   if @is_canceled() {
-    @refund_due = spread(edit @lines, @kept() + amount)
+    @settle(@kept() + amount)
   } else {
     if amount > @lines[at].owed() { fail Refusal.more_than_owed }
     @lines[at].paid += amount
   }
 }
 
-// Undoes `receive`, for a payment that has bounced.
+// Undoes `receive`, for a payment that has bounced. Any money that was received can, whatever has
+// been refunded since.
+// allow(slow-guard): it goes through a canceled bill's lines anyway.
 pub fn Bill.take_back(edit self, at: Size, amount: Amount) {
   require at < @lines.size
-
-  // Any money that was received can bounce, whatever has been refunded since.
+  require amount <= if @is_canceled() { @kept() + @refunded } else { @lines[at].paid }
   claim succeeds
-    == (amount <= if @is_canceled() { (old self).received() } else { (old @lines)[at].paid })
-  claim @received() == (old self).received() - if succeeds { amount } else { 0 }
+  claim @received() == (old self).received() - amount
   claim is_same_but_for_paid(@lines, old @lines)
-  claim if succeeds and not @is_canceled() { @lines[at].paid == (old @lines)[at].paid - amount }
+  claim if not @is_canceled() { @lines[at].paid == (old @lines)[at].paid - amount }
 
   claim every other, line in old @lines {
     if other != at and not @is_canceled() { @lines[other] == line }
   }
 
-  if @is_canceled() {
-    if amount > @kept() { fail Refusal.more_than_paid }
-    @refund_due = spread(edit @lines, @kept() - amount)
-  } else {
-    if amount > @lines[at].paid { fail Refusal.more_than_paid }
-    @lines[at].paid -= amount
-  }
+  if @is_canceled() { @settle(@kept() - amount) } else { @lines[at].paid -= amount }
 }
 
 // Records that the illustrator has paid back some of what a cancellation left over.
@@ -379,8 +385,16 @@ fn Bill.is_in_use(self, started: [Int]) -> Bool {
   @lines.any(line => line.due_on is not none and line.permission_id is some(id) and started.has(id))
 }
 
-// The client's money that the illustrator has.
-fn Bill.kept(self) -> Total { @lines.sum(line => line.paid) + @refund_due }
+// The client's money that the illustrator has. It's negative if more than that has been refunded.
+fn Bill.kept(self) -> Total { @lines.sum(line => line.paid) + @refund_due - @to_repay }
+
+// Works out a canceled bill's money afresh from what the illustrator has kept.
+fn Bill.settle(edit self, kept: Total) {
+  proved require @is_canceled() and kept + @refunded >= 0
+
+  @to_repay = max(-kept, 0)
+  @refund_due = spread(edit @lines, max(kept, 0))
+}
 
 // Keeps the stages that were billed, up to `share`, and credits everything else. They keep their
 // due dates, so canceling doesn't put off a debt. Returns the part of `share` that they don't

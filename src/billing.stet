@@ -34,7 +34,7 @@ pub data Summary is Json, Row {
   canceled_on: Day?,
 }
 
-data BillRow is Row { summary: Summary, terms: AsText<Terms>?, refund_due: Total, refunded: Total }
+data BillRow is Row { summary: Summary, terms: AsText<Terms>?, refund_due: Total, refunded: Total, to_repay: Total }
 
 // A bill's lines are numbered from 1.
 data LineRow { bill_id: Int, number: Int, line: Line }
@@ -49,7 +49,7 @@ pub fn load(edit tx: Tx, party: Party, id: Int) -> (Summary, Bill) {
   })
 
   lines = tx.all<Line>("select * from {access.lines(party)} where bill_id = {id} order by number")
-  (saved.summary, Bill.restore(commission, lines, saved.refund_due, saved.refunded))
+  (saved.summary, Bill.restore(commission, lines, saved.refund_due, saved.refunded, saved.to_repay))
 }
 
 fn save_lines(edit tx: Tx, party: Party, bill_id: Int, before: [Line], after: [Line]) {
@@ -81,7 +81,7 @@ pub fn change(
   tx.must_change("""
     update {access.bills(party)}
     set stage = {after.commission?.stage}, canceled_on = {after.commission?.canceled_on},
-      refund_due = {after.refund_due}, refunded = {after.refunded}
+      refund_due = {after.refund_due}, refunded = {after.refunded}, to_repay = {after.to_repay}
     where id = {id}
     """)
   save_lines(edit tx, party, id, before.lines, after.lines)
@@ -95,7 +95,6 @@ pub fn as_error(refusal: Refusal) -> error.Error {
     :canceled => "this client has canceled the picture"
     :in_use => "a permission that's been billed has started, so it's too late to cancel"
     :more_than_owed => "that's more than is left to pay"
-    :more_than_paid => "that's more than the illustrator has kept of the client's money"
     :more_than_refund_due => "that's more than is owed back"
   }
 
@@ -153,9 +152,10 @@ pub data Statement {
   canceled_on: Day?,
   total: Total,  // All that's agreed, whether or not it has been billed yet.
   paid: Total,
-  owed: Total,  // What has been billed and not paid.
+  owed: Total,  // What has been billed and not paid, and what's to repay.
   refund_due: Total,
   refunded: Total,
+  to_repay: Total,
   lines: List<LineView>,
 }
 
@@ -168,7 +168,13 @@ fn statement(summary: Summary, bill: Bill) -> Statement {
   }
 
   claim result.total == bill.lines.sum(line => line.charge())
-  claim result.paid + result.refund_due + result.refunded == bill.received()
+  claim result.paid + result.refund_due + result.refunded - result.to_repay == bill.received()
+  claim result.to_repay == max(bill.refunded - bill.received(), 0)
+
+  // A bill never hides a debt, in either direction.
+  claim result.owed - result.refund_due
+    == bill.lines.sum(line => if line.due_on is none { 0 } else { line.charge() })
+      - (bill.received() - bill.refunded)
 
   var lines = List<LineView>()
   for at, line in bill.lines {
@@ -196,6 +202,7 @@ fn statement(summary: Summary, bill: Bill) -> Statement {
     owed: bill.owed(),
     refund_due: bill.refund_due,
     refunded: bill.refunded,
+    to_repay: bill.to_repay,
     lines,
   }
 }

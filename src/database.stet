@@ -257,5 +257,25 @@ pub Migrations is db.Schema {
             and permission.starts_on <= new.canceled_on)
         """,
     ),
+    db.step(
+      "add_to_repay",
+      """
+        alter table bill
+          add to_repay numeric(18, 2) not null default 0 check (to_repay between 0 and refunded)
+        """,
+    ),
+    db_rules.always(
+      "money_balances",
+      "bill",
+      """
+        refund_due + refunded - to_repay
+          + (select coalesce(sum(paid), 0) from line where bill_id = bill.id)
+        = (select coalesce(sum(amount), 0) from payment
+          where bill_id = bill.id and status = 'confirmed')
+        and (to_repay = 0
+          or refund_due = 0 and not exists (select 1 from line where bill_id = bill.id and paid > 0))
+        """,
+    ),
+    db_rules.drop("money_adds_up"),
   ]
 }

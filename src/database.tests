@@ -1,6 +1,9 @@
 // Sends the database writes that no route would, as another program or a later bug might.
 import keys
+import sql
 import server/scenarios
+import server/test_db
+import ./main
 import ./studio {
   agree, cover, new_client, new_picture, open_studio, permission, rule_against, send_quote,
   usual_terms, with_server,
@@ -111,5 +114,47 @@ test "a permission's line has the fee, the client and the picture of an accepted
     late = send_quote(ash, owl, offered)
     expect ash.director.post("/bills/{for_owl}/cancel", "").status() == 200
     expect rule_against_line(late, "accepted", for_owl, 0) == "line_is_as_quoted"
+  })
+}
+
+// It was canceled after its permission's five years, with 4,999.99 paid and 3,999.99 refunded.
+const old_bill: List<sql.Sql> = [
+  "insert into client (name, days_to_pay) values ('Ash', 30)",
+  "insert into picture (title) values ('Fox')",
+  "insert into medium values ('book_cover', 60, 200)",
+  "insert into quote (picture_id, client_id) values (1, 1)",
+  """
+    insert into permission (quote_id, medium, territory, starts_on, ends_on, is_exclusive, fee)
+    values (1, 'book_cover', 'GB', '2020-01-01', '2024-12-31', true, 5000)
+    """,
+  "update quote set status = 'accepted'",
+  """
+    insert into bill (picture_id, client_id, stage, terms) values (1, 1, 'final_approved', '\{
+      "fee":1000, "billed_percent":\{"commissioned":100,"sketch_approved":0,"final_approved":0},
+      "canceled_percent":\{"commissioned":100,"sketch_approved":100,"final_approved":100}}')
+    """,
+  """
+    insert into line (bill_id, number, kind, permission_id, amount, due_on) values
+      (1, 1, 'deposit', null, 1000, '2020-01-01'), (1, 2, 'sketch', null, 0, '2020-01-01'),
+      (1, 3, 'final', null, 0, '2020-01-01'), (1, 4, 'permission', 1, 5000, '2020-01-01')
+    """,
+  """
+    with sent as (
+      insert into payment (bill_id, line, amount, status, reported_on)
+      values (1, 4, 4999.99, 'confirmed', '2020-01-01')),
+    paid as (update line set paid = 1000 where number = 1),
+    struck as (update line set is_void = true, credited = amount where number = 4)
+    update bill set canceled_on = '2025-01-01', refunded = 3999.99
+    """,
+]
+
+test "a bill that was canceled in use before that was refused stays so, and can still change" {
+  // The server runs the rest, from canceled_before_use on.
+  test_db.run(main.main, Migrations.steps[..22], inserts: old_bill, () => {
+    opened = studio.illustrator().get("/bills/1")
+    expect opened.text_at("canceled_on") == "2025-01-01" and opened.json_at("to_repay") == "0.00"
+    expect studio.illustrator().post("/payments/1/reject", "").status() == 200
+    bounced = studio.illustrator().get("/bills/1")
+    expect bounced.json_at("to_repay") == "3999.99" and bounced.json_at("owed") == "4999.99"
   })
 }

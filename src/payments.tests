@@ -32,7 +32,7 @@ test "a line is paid in parts, each of which counts once it's confirmed" {
     expect report_payment(illustrator(), bill, 1, "149.50").text_at("status") == "confirmed"
     expect owed(bill) == "0.00"
     expect ash.director.get("/payments?bill_id={bill}").int_at("items.size") == 2
-    expect rule_against("update line set paid = 0") == "money_adds_up"
+    expect rule_against("update line set paid = 0") == "money_balances"
   })
 }
 
@@ -194,6 +194,19 @@ test "a payment that bounces after a refund leaves that to repay, ahead of the l
       == "100.00 0.00 0.00 150.00 150.00 250.00"
     expect report_payment(illustrator(), bill, 1, "200").status() == 201
     expect amounts(bill, "to_repay paid owed refunded") == "0.00 50.00 50.00 150.00"
+  })
+}
+
+test "no program can put money on a line, or owe it back, while there's something to repay" {
+  with_server(() => {
+    (ash, bill) = bounced_after_a_refund()
+    _ = pay(ash, bill, 1, "100")
+    expect rule_against("update bill set to_repay = 0") == "money_balances"
+    expect rule_against("update bill set to_repay = 150, refund_due = 100") == "money_balances"
+    expect rule_against("""
+      with moved as (update line set paid = 100 where number = 1) update bill set to_repay = 150
+      """)
+      == "money_balances"
   })
 }
 
