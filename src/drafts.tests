@@ -86,3 +86,46 @@ test "a use is recorded even if there's no room for its draft" {
     expect illustrator().post("/uses/{use}/draft", "").text_at("code") == "too_many_permissions"
   })
 }
+
+// Has a client who holds these declare a use, at rates of 60 and 200. Returns each drafted part.
+fn drafted(held: [Text], use: Str) -> List<(Text, Text)> {
+  (ash, fox) = open_studio()
+  rates = `{"country_year":60,"world_year":200}`
+  expect illustrator().put("/media/book_cover", rates).status() == 204
+  _ = agree(ash, fox, held.map(scope => permission(scope)))
+  expect declare_use(ash, fox, use).status() == 201
+  draft = only_draft()
+  List.filled_by(
+    draft.int_at("permissions.size"),
+    at => (draft.json_at("permissions.{at}.scope"), draft.json_at("permissions.{at}.fee")),
+  )
+}
+
+test "a year that's drafted in three parts is charged once" {
+  with_server(() => {
+    held = [cover("GB", "2028-04-01", "2028-09-30")]
+    expect drafted(held, cover("world", "2028-01-01", "2028-12-31")) == [
+      (cover("world", "2028-01-01", "2028-03-31"), "66.67"),
+      (cover("world except GB", "2028-04-01", "2028-09-30"), "66.66"),
+      (cover("world", "2028-10-01", "2028-12-31"), "66.67"),
+    ]
+  })
+}
+
+test "a draft's price year by year is shared in proportion to its parts' prices alone" {
+  with_server(() => {
+    held = [cover("GB", "2028-01-01", "2032-12-31")]
+    expect drafted(held, cover("GB,IE", "2028-06-01", "2033-05-31")) == [
+      (cover("IE", "2028-06-01", "2032-12-31"), "257.14"),
+      (cover("GB,IE", "2033-01-01", "2033-05-31"), "102.86"),
+    ]
+  })
+}
+
+test "a draft keeps its parts' prices alone when those are lower" {
+  with_server(() => {
+    held = [cover("GB", "2028-01-01", "2028-06-30"), cover("GB", "2029-07-01", "2029-12-31")]
+    expect drafted(held, cover("GB", "2028-01-01", "2029-12-31"))
+      == [(cover("GB", "2028-07-01", "2029-06-30"), "60.00")]
+  })
+}
