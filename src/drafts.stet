@@ -15,6 +15,13 @@ pub fn draft_quote(
   client_id: Int,
   wanted: Scope,
 ) -> Quote? {
+  // Having some of a use already never makes the rest cost more than all of it.
+  claim before quotes.add_quote(_, _, new) {
+    last catalog.rates_for(_, _, medium) returned rates
+      and medium == wanted.medium
+      and new.permissions.sum(each => each.fee) <= rates.price(wanted)
+  }
+
   party = illustrator.party
   if billing.has_canceled(edit tx, party, picture_id, client_id) { return none }
 

@@ -302,6 +302,22 @@ fn expect_fair_answer(caller: Caller, bill_id: Int, amount: Money, is_taken: Boo
   }
 }
 
+// Returns the use that this step drafted a quote for, which is then the newest quote.
+fn drafted_use(step: Step, before: Model, now: Model) -> Use? {
+  if now.quotes.size == before.quotes.size { return none }
+  match step.action {
+    :declare(_, _) => now.uses.last()
+    :draft_again(id) => now.uses[id - 1]
+    else => none
+  }
+}
+
+// However a use is cut up, its draft costs no more than the whole of it.
+fn expect_no_overcharge(use: Use, now: Model) {
+  draft = read<Quote>(illustrator(), "/quotes/{now.quotes.size}")
+  expect draft.permissions.sum(each => each.fee) <= now.rates_for(use).price(use.scope)
+}
+
 test "the server agrees with a plain model" (seed: sim.Seed)
     with scenarios, Keys, keys.KeyChecks = studio.secrets() {
   set_time_limit(5m)
@@ -314,6 +330,7 @@ test "the server agrees with a plain model" (seed: sim.Seed)
       }
 
       expect answer == step.answer
+      if drafted_use(step, before, now) is some(use) { expect_no_overcharge(use, now) }
       stage.expect_changes(before, now)
       if step.action is :wait_a_day { stage.expect_lists(now) }
     })
@@ -341,8 +358,13 @@ fn case_of(step: Step, before: Model, now: Model) -> Text {
 
   match step.action {
     :declare(_, _) | :draft_again(_) => {
-      if now.quotes.size == before.quotes.size { return "no draft" }
-      "draft in {min(now.quotes[now.quotes.size - 1].permissions.size, 3)} parts"
+      use = drafted_use(step, before, now) else return "no draft"
+      parts = now.quotes[now.quotes.size - 1].permissions.map(each => each.scope)
+      rates = now.rates_for(use)
+      (alone, together) =
+        (parts.sum(part => rates.price(part)), rates.year_by_year(use.scope, parts))
+      if alone < together { return "draft that's cheaper in parts" }
+      "draft in {min(parts.size, 3)} parts{if together < alone { ", shared" } else { "" }}"
     }
     :cancel(id) => {
       bill = now.bills[id - 1]
@@ -395,6 +417,7 @@ const cases: Str = """
   in_use; out_of_order; not_commissioned; more_than_owed; more_than_refund_due
   more than the bill owes; in use, unpaid
   to repay: begins; to repay: rises; to repay: falls; to repay: ends
+  draft in 2 parts, shared; draft in 3 parts, shared; draft that's cheaper in parts
   paid beyond the bill; paid beyond the line; paid on a void line
   reported to confirmed: open; reported to confirmed: canceled; reported to confirmed: void
   reported to confirmed: refunded; reported to rejected: open; confirmed to rejected: open

@@ -76,7 +76,7 @@ fn Scope.without(self, held: [Permission]) -> List<Scope> {
 
 pub data Rates is Json { country_year: Money = 0, world_year: Money = 0 }
 
-fn Rates.price(self, scope: Scope) -> Money {
+pub fn Rates.price(self, scope: Scope) -> Money {
   yearly: Money = match scope.territory {
     "FR" | "GB" => min(@country_year, @world_year)
     "FR,GB" => min(@country_year * 2, @world_year)
@@ -89,6 +89,36 @@ fn Rates.price(self, scope: Scope) -> Money {
   }
 
   price
+}
+
+// In a year with no 29 February, that anniversary still sorts between the right days.
+pub fn Rates.year_by_year(self, use: Scope, parts: [Scope]) -> Money {
+  var price: Money = 0
+  for year in 2026..=2031 {
+    (first, next) = ("{year}{use.starts_on[4..]}", "{year + 1}{use.starts_on[4..]}")
+    territories = parts
+      .filter(part => part.starts_on < next and first <= part.ends_on)
+      .map(part => part.territory)
+    countries = ["FR", "GB"].count(code => territories.any(territory => territory.contains(code)))
+    price += if territories.any(territory => territory.starts_with("world")) {
+      @world_year
+    } else {
+      min(@country_year * countries, @world_year)
+    }
+  }
+
+  price
+}
+
+fn Rates.fee_for_part(self, use: Scope, parts: [Scope], at: Int) -> Money {
+  (alone, together) = (parts.map(part => @price(part)), @year_by_year(use, parts))
+  if alone.sum() <= together { return alone[at] }
+  portion(together, alone[..at + 1].sum(), alone.sum())
+    - portion(together, alone[..at].sum(), alone.sum())
+}
+
+fn portion(whole: Money, part: Money, out_of: Money) -> Money {
+  Money.units((whole.units * part.units * 2 + out_of.units) / (out_of.units * 2))
 }
 
 // ## Records
@@ -320,10 +350,15 @@ fn Model.others_exclusives(self, use: Use) -> List<Permission> {
 fn Model.left_to_offer(self, use: Use) -> List<Wanted> {
   if @has_canceled(use.picture_id, use.client_id) { return [] }
   quoted = @quotes_for(use.picture_id, use.client_id, ["draft", "sent", "accepted"])
-  rates = @rates.get(use.scope.medium) else Rates {}
-  use.scope.without(quoted.flat_map(quote => quote.permissions) + @others_exclusives(use))
-    .map(scope => Wanted { scope, is_exclusive: false, fee: rates.price(scope) })
+  parts = use.scope.without(quoted.flat_map(quote => quote.permissions) + @others_exclusives(use))
+  List.filled_by(parts.size, at => Wanted {
+    scope: parts[at],
+    is_exclusive: false,
+    fee: @rates_for(use).fee_for_part(use.scope, parts, at),
+  })
 }
+
+pub fn Model.rates_for(self, use: Use) -> Rates { @rates.get(use.scope.medium) else Rates {} }
 
 // ## Money
 
