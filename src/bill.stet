@@ -136,9 +136,16 @@ fn is_refund_fair(commission: Commission?, lines: [Line], refund_due: Total) -> 
 }
 
 // There's only something to repay after a cancellation, and while no money is anywhere else.
-fn is_repaid_first(commission: Commission?, lines: [Line], refund_due: Total, to_repay: Total) -> Bool {
+fn is_repaid_first(
+  commission: Commission?,
+  lines: [Line],
+  refund_due: Total,
+  to_repay: Total,
+) -> Bool {
   to_repay == 0
-    or (commission?.canceled_on is not none and refund_due == 0 and lines.all(line => line.paid == 0))
+    or (commission?.canceled_on is not none
+      and refund_due == 0
+      and lines.all(line => line.paid == 0))
 }
 
 // No line has any money on it while an earlier one is short.
@@ -153,7 +160,9 @@ pub fn Bill.is_canceled(self) -> Bool { @commission?.canceled_on is not none }
 pub fn Bill.owed(self) -> Total { @lines.sum(line => line.owed()) + @to_repay }
 
 // Each function below says how it moves this, so no money is made up or lost.
-pub spec fn Bill.received(self) -> Total { @lines.sum(line => line.paid) + @refund_due + @refunded - @to_repay }
+pub spec fn Bill.received(self) -> Total {
+  @lines.sum(line => line.paid) + @refund_due + @refunded - @to_repay
+}
 
 // Makes a Bill from its saved parts. It panics if another program has made them break a rule.
 pub fn Bill.restore(

@@ -34,7 +34,13 @@ pub data Summary is Json, Row {
   canceled_on: Day?,
 }
 
-data BillRow is Row { summary: Summary, terms: AsText<Terms>?, refund_due: Total, refunded: Total, to_repay: Total }
+data BillRow is Row {
+  summary: Summary,
+  terms: AsText<Terms>?,
+  refund_due: Total,
+  refunded: Total,
+  to_repay: Total,
+}
 
 // A bill's lines are numbered from 1.
 data LineRow { bill_id: Int, number: Int, line: Line }
