@@ -15,8 +15,6 @@ SPEC.md leaves these open. Each says what the service does today.
 7. **May a client learn how busy the illustrator is?** They can today. Ids count up across all clients,
    so the gaps in a client's own tell how many other quotes, drafts, bills, payments and uses were made,
    though not whose or for what. Random ids would hide that, but change the API's ids and its paging.
-10. **Should a draft's parts be priced together?** Each is priced alone. So a year worldwide is drafted at
-    three years' rate if the client already has one country for a month in the middle of it.
 11. **Is a quote that can no longer be accepted still on offer?** Yes, as when another client has taken
     the commission. A use that it would cover gets no draft until the illustrator withdraws it and
     drafts the use again.
@@ -34,6 +32,7 @@ SPEC.md leaves these open. Each says what the service does today.
    something to repay, no line has money on it and nothing is owed back.
 6. A client never sees or changes another client's business, or the illustrator's drafts and rates.
    They may be told that a right or a commission stands in their way, but not whose it is.
+7. A draft, as it's made, never costs more than its whole use would for a client who held nothing.
 
 ## Other rules
 - Money is in one currency, with two decimal places and no tax. Shares are whole percents, and half a
@@ -61,8 +60,12 @@ SPEC.md leaves these open. Each says what the service does today.
   adds up to `world`.
 - A client sees a picture, and can declare its uses, once they've been sent a quote for it.
 - Declaring a use drafts non-exclusive permissions for what isn't already held, on offer or drafted,
-  and isn't another client's exclusively. Each is priced at the medium's rates for every year that's
-  begun, and never above the world's rate. Withdrawing the use leaves the draft.
+  and isn't another client's exclusively. Withdrawing the use leaves the draft.
+- A part's price alone is the medium's rates for every year that's begun, never above the world's rate.
+  A year from 29 February begins again on 1 March, unless it's a leap year.
+- A draft's total is the lower of its parts' prices alone and its price year by year. That counts years
+  from the use's first day, and charges each once, for all the places that the draft has on any of its
+  days. It's shared in proportion to the prices alone, with each running total rounded to the cent.
 - For one picture, a client can have 1,000 uses, and 200 permissions that are drafted, on offer or
   accepted. Withdrawn uses count. A use whose draft wouldn't fit is recorded without one.
 - A line can have 100 unconfirmed payments, which don't stop the illustrator recording one. A fee is at

@@ -39,8 +39,12 @@ pub fn draft_quote(
   missing = scope.gaps(wanted, spoken_for + exclusives)
   if missing.is_empty() { return none }
 
-  rates = catalog.rates_for(edit tx, illustrator, wanted.medium)
-  permissions =
-    missing.map(gap => NewPermission { scope: gap, is_exclusive: false, fee: rates.price(gap) })
+  fees = catalog.rates_for(edit tx, illustrator, wanted.medium).fees(wanted, missing)
+  permissions = List.filled_by(missing.size, at => NewPermission {
+    scope: missing[at],
+    is_exclusive: false,
+    fee: fees[at],
+  })
+
   quotes.add_quote(illustrator, edit tx, NewQuote { picture_id, client_id, permissions }).value
 }

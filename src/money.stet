@@ -22,3 +22,35 @@ test share {
   0.01, 50  => 0.01
   99.99, 33 => 33
 }
+
+// Shares `total` in proportion to `weights`. It's each running total that's rounded, as in `share`,
+// so no cent is lost.
+pub fn apportion(total: Amount, weights: [Amount]) -> List<Amount> {
+  require weights.sum() > 0
+  claim result.size == weights.size and result.sum() == total
+
+  // No share is a cent or more from its exact proportion.
+  claim every at, part in result {
+    (part.units * weights.sum().units - total.units * weights[at].units).abs() < weights.sum().units
+  }
+
+  all = weights.sum()
+  var shares = List<Amount>(), weighed: Total = 0, shared: Total = 0
+  for at, weight in weights {
+    invariant -all.units < 2 * (shared.units * all.units - total.units * weighed.units) <= all.units
+
+    weighed += weight
+    running = total.mul_div_decimal(weighed, all, :half_up) else panic("it's at most `total`")
+    shares.push(running - shared)
+    shared = running
+  }
+
+  shares
+}
+
+test apportion {
+  200, [200, 200, 200]                             => [66.67, 66.66, 66.67]
+  0.01, [1, 1]                                     => [0.01, 0]
+  1, [0, 3, 0]                                     => [0, 1, 0]
+  10_000_000_000, [10_000_000_000, 10_000_000_000] => [5_000_000_000, 5_000_000_000]
+}

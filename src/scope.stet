@@ -53,8 +53,16 @@ pub fn gaps(wanted: Scope, held: [Scope]) -> List<Scope> {
     covers(result, spot) == (wanted.includes(spot) and not covers(held, spot))
   }
 
+  claim every gap in result { gap.territory.is_within(wanted.territory) }
+
   var found = List<Scope>()
   add_gaps(edit found, wanted, held.filter(taken => taken.medium == wanted.medium))
+  prove every gap in found {
+    every place: Place {
+      if gap.territory.has(place) { covers(found, Spot { ..gap.first_spot(), place }) }
+    }
+  }
+
   found
 }
 

@@ -51,6 +51,36 @@ pub fn Territory.overlaps(self, other: Territory) -> Bool {
   false
 }
 
+pub spec fn Territory.is_within(self, other: Territory) -> Bool {
+  every place: Place { not @has(place) or other.has(place) }
+}
+
+pub proof fn has_no_more_countries(part: Territory, whole: Territory) {
+  require part.is_within(whole)
+  claim part.country_count() <= whole.country_count()
+  claim if part.is_worldwide() { whole.is_worldwide() }
+
+  counts_no_more(part, whole, elsewhere)
+}
+
+proof fn counts_no_more(part: Territory, whole: Territory, end: Int) {
+  require part.is_within(whole), 0 <= end <= elsewhere
+  claim part.places[..end].count(has => has) <= whole.places[..end].count(has => has)
+
+  if end > 0 {
+    prove not part.has(end - 1) or whole.has(end - 1)
+    counts_no_more(part, whole, end - 1)
+  }
+}
+
+pub fn Territory.union(self, other: Territory) -> Territory {
+  claim every place: Place { result.has(place) == (@has(place) or other.has(place)) }
+
+  var places = [false; place_count]
+  for place in 0..place_count { places[place] = @has(place) or other.has(place) }
+  Territory { places }
+}
+
 // Returns none if nothing is left.
 pub fn Territory.without(self, other: Territory) -> Territory? {
   claim every place: Place {
