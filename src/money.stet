@@ -37,6 +37,8 @@ pub fn apportion(total: Amount, weights: [Amount]) -> List<Amount> {
   all = weights.sum()
   var shares = List<Amount>(), weighed: Total = 0, shared: Total = 0
   for at, weight in weights {
+    // The running total is right to half a cent, so it ends at exactly `total`.
+    invariant weighed == weights[..at].sum() and shared == shares.sum()
     invariant -all.units < 2 * (shared.units * all.units - total.units * weighed.units) <= all.units
 
     weighed += weight
