@@ -1,25 +1,7 @@
 # Notes
 
 ## Open questions
-SPEC.md leaves these open. Each says what the service does today.
-
-1. **What is a cancellation's share a share of?** The creation fee. The client's permissions for that
-   picture end and cost nothing, and whatever they paid beyond the share is owed back to them.
-3. **Whose "total charge" is it?** That of the client who commissioned the picture. Other clients can
-   still license a canceled picture, on bills of their own. The one who canceled it can't.
-4. **Which stage has a picture "reached"?** The last one that the client approved. Work that was
-   delivered and not approved doesn't count, and only the client can cancel.
-5. **Who says that money has arrived?** The illustrator. The service moves no money, so a payment
-   that an art director reports counts once the illustrator confirms it.
-6. **Does a use wait for the creation fee?** No. Only the lines of the permissions have to be paid.
-7. **May a client learn how busy the illustrator is?** They can today. Ids count up across all clients,
-   so the gaps in a client's own tell how many other quotes, drafts, bills, payments and uses were made,
-   though not whose or for what. Random ids would hide that, but change the API's ids and its paging.
-11. **Is a quote that can no longer be accepted still on offer?** Yes, as when another client has taken
-    the commission. A use that it would cover gets no draft until the illustrator withdraws it and
-    drafts the use again.
-12. **Should a use's drafts count toward the 200 permissions?** They do, so a client who declares 200
-    separate uses stops the illustrator quoting them for that picture until some drafts are discarded.
+None.
 
 ## Rules that must always hold
 1. A use is cleared only when fully paid lines cover its medium, territory and whole duration.
@@ -45,17 +27,27 @@ SPEC.md leaves these open. Each says what the service does today.
 - A payment on a canceled bill names any of its lines, void or not. It has to fit the bill's `owed`,
   less all that awaits confirming. The illustrator can record more when nothing on the bill awaits
   confirming, and the excess is owed back.
-- A payment that the illustrator records needs no confirming. A confirmed one can always be rejected.
-- A bill's `to_repay` is how far its refunds exceed its confirmed payments. It counts in `owed`, but it's
-  no charge, so it isn't in `total` and is never overdue.
+- The service moves no money, so a payment that an art director reports counts once the illustrator
+  confirms it. One that the illustrator records needs no confirming. Either can always be rejected.
+- A bill's `to_repay` is how far its refunds exceed its confirmed payments. It counts in `owed`, but
+  it's no charge, so it isn't in `total` and is never overdue.
+- Only the client can cancel. The stage that a picture has reached is the last that they approved, and
+  work that was delivered and not approved doesn't count.
+- A cancellation's share is of the creation fee. The client's permissions for that picture end and cost
+  nothing, and whatever they paid beyond the share is owed back to them.
+- A canceled picture's total charge is that of the client who commissioned it. Other clients can still
+  license it, on bills of their own. The one who canceled it can't.
 - A permission has started on its first day, and one that isn't billed yet stops no cancellation. A
   bill that's canceled stays so, even if its permission had started.
 - A cancellation keeps the stages that were billed, with their due dates, up to the share. It adds a
-  line for any rest. From then on the client's money pays off `to_repay` first, and then the oldest lines.
+  line for any rest. From then on the client's money pays off `to_repay` first, and then the oldest
+  lines.
 - Rights are held from acceptance, paid or not. Sending a quote reserves nothing, and it stays open
-  until it's answered or withdrawn.
+  until it's answered or withdrawn, even if it can no longer be accepted. A use that it would cover
+  gets no draft until the illustrator withdraws it and drafts the use again.
 - A picture has one commission at a time, and that has to be the first quote for it that the client
   accepts. A picture can also be licensed with no commission.
+- A use doesn't wait for the creation fee. Only the lines of its permissions have to be paid.
 - Several permissions can cover a use together. No medium includes another, and no list of countries
   adds up to `world`.
 - A client sees a picture, and can declare its uses, once they've been sent a quote for it.
@@ -67,6 +59,9 @@ SPEC.md leaves these open. Each says what the service does today.
   from the use's first day, and charges each once, for all the places that the draft has on any of its
   days. It's shared in proportion to the prices alone, with each running total rounded to the cent.
 - For one picture, a client can have 1,000 uses, and 200 permissions that are drafted, on offer or
-  accepted. Withdrawn uses count. A use whose draft wouldn't fit is recorded without one.
+  accepted. Withdrawn uses count, and so do the drafts for uses, which can block a new quote until some
+  are discarded. A use whose draft wouldn't fit is recorded without one.
 - A line can have 100 unconfirmed payments, which don't stop the illustrator recording one. A fee is at
   most 10,000,000,000, and a yearly rate 1,000,000.
+- Ids count up across all clients. So the gaps in a client's own tell how many other quotes, drafts,
+  bills, payments and uses were made, though not whose or for what.

@@ -12,8 +12,8 @@ import ./studio {
 with scenarios
 with Keys, keys.KeyChecks = studio.secrets()
 
-// Ids come from counters, so their gaps do tell how many rows are hidden (NOTES.md asks the owner
-// about that). This sets the counters alike in both worlds, so that any other difference shows.
+// Ids come from counters, so their gaps do tell how many rows are hidden (NOTES.md allows that).
+// This sets the counters alike in both worlds, so that any other difference shows.
 fn level_ids() {
   expect rule_against("""
     select setval(name || '_id_seq', 2000) from unnest(array[
