@@ -100,11 +100,37 @@ def largest_bill(client, token, countries):
     bill = call(token, "POST", f"/quotes/{quote}/accept")["id"]
     call(token, "POST", f"/bills/{bill}/approve_sketch")
     assert call(token, "POST", f"/bills/{bill}/approve_final")["owed"] == 201 * TERMS["fee"]
-    for line in range(4, 9):
-        call(ILLUSTRATOR, "POST", f"/bills/{bill}/payments", {"line": line, "amount": TERMS["fee"]})
+
+    def record(line):
+        body = {"line": line, "amount": TERMS["fee"]}
+        return call(ILLUSTRATOR, "POST", f"/bills/{bill}/payments", body)["id"]
+
+    payments = [record(line) for line in range(4, 9)]
     assert len(call(token, "GET", f"/bills/{bill}/permissions")["items"]) == MAX_PERMISSIONS
     canceled = call(token, "POST", f"/bills/{bill}/cancel")
     assert (canceled["total"], canceled["refund_due"]) == (TERMS["fee"], 4 * TERMS["fee"])
+
+    # One more check arrives late. Then the excess is refunded, and they all bounce.
+    payments.append(record(3 + MAX_PERMISSIONS))
+    for _ in range(5):
+        call(ILLUSTRATOR, "POST", f"/bills/{bill}/refunds", {"amount": TERMS["fee"]})
+    for payment in payments:
+        call(ILLUSTRATOR, "POST", f"/payments/{payment}/reject")
+    bounced = call(token, "GET", f"/bills/{bill}")
+    assert (bounced["to_repay"], bounced["owed"]) == (5 * TERMS["fee"], 6 * TERMS["fee"])
+
+
+def longest_draft(client, token, countries):
+    """A use of every day that there is, cut into as many parts as a draft has room for."""
+    picture = new_picture()
+    scopes = [scope(countries[n], n + 1, 9998 - n) for n in range((MAX_PERMISSIONS - 1) // 3)]
+    call(token, "POST", f"/quotes/{send_quote(client, picture, scopes)}/accept")
+    use = {**scope("world"), "starts_on": "0001-01-01", "ends_on": "9999-12-31"}
+    call(token, "POST", "/uses", {"picture_id": picture, "scope": use})
+    [draft] = call(ILLUSTRATOR, "GET", f"/quotes?picture_id={picture}&status=draft")["items"]
+    parts = call(ILLUSTRATOR, "GET", f"/quotes/{draft['id']}")["permissions"]
+    assert len(parts) == 2 * len(scopes) + 1
+    assert sum(round(part["fee"] * 100) for part in parts) == 9999 * 1_000_000 * 100
 
 
 def most_gaps(client, token, countries):
@@ -150,6 +176,7 @@ try:
     assert len(countries) == 250
     largest_bill(*clients[0], countries)
     most_gaps(*clients[0], countries)
+    longest_draft(*clients[0], countries)
     race_for_exclusive_rights(clients)
 finally:
     for server in servers:
