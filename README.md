@@ -74,6 +74,7 @@ call $me GET /quotes/2
   both its first and its last day.
 - A use's `status` is `cleared`, `awaiting_payment` or `not_covered`. Its `not_paid_for` and
   `not_covered` list the parts that are missing. The illustrator also sees `breaks_exclusivity`.
+- A bill's `owed` is what's billed and unpaid, plus `to_repay`: refunds of money that has since bounced.
 - A list has `items`, and a `next` to send as `after` for the next page. With `/uses?status=`, even an
   empty page may have a `next`.
 - Send an `idempotency-key` header with a write, such as a payment, to make it safe to retry.
@@ -92,35 +93,47 @@ amounts is only tested.
   lines add up to its creation fee, and each is within a cent of its stage's percent.
 - A line is billed once its stage is reached and not before. What it's for, its amount and its due date
   then never change.
+- Given which permissions have started, a standing commission can be canceled exactly when none of
+  those has been billed.
 - A canceled bill's lines add up to the agreed share for its stage, to the nearest cent. All of its
   permissions are void, for good. The billed stages keep their due dates, any credit comes off the
   newest, and the client's money is on the oldest.
-- No line shows more paid than it charges. On a canceled bill, any excess is owed back. Refusing a
-  reported payment that's too large is only tested.
-- Only a payment or a bounced one changes the sum of what's paid, owed back and refunded, and by exactly
-  its amount. Until a cancellation, that changes its own line and no other.
-- A payment can bounce exactly when its line has that much on it. After a cancellation, the bill has to
-  have that much that hasn't been refunded.
+- No line shows more paid than it charges. On a canceled bill, any excess is owed back. Which new
+  payments are refused as too large is only tested.
+- Only a payment or a bounced one changes the sum of what's paid, owed back and refunded, less what's to
+  repay, and by exactly its amount. Until a cancellation, that changes its own line and no other.
+- A bill's `to_repay` is exactly how far its refunds exceed the money that it has received. While
+  there's any, no line has money on it and nothing is owed back.
+- A bill never refuses a bounce of money that it has received, whatever has been refunded. That it did
+  receive that much, on that line unless it's canceled, is checked on every call.
 - Money goes on a bill only for a caller who was admitted as the illustrator. Signing in is only tested.
-- A bill is shown with its own lines and their total. An art director's list of media has no rates.
+- A bill is shown with its own lines and their total. Its `owed` less its `refund_due` is exactly
+  what's billed, less the client's money that hasn't been refunded.
+- A draft's fees, as it's made, add up to no more than the price of its whole use. Working out that
+  price, and the fees' exact amounts, are only tested.
+- An art director's list of media has no rates.
 
 **Checked at run time.** At each commit, whichever program writes, Postgres checks that:
 - A new right breaks no exclusivity, and no update makes a void line stand again or moves a right to
   another picture or client.
 - A permission's new line has the fee, client and picture of an accepted quote, and a sent quote's fees
   and permissions don't change. Nor do a line's amount and due date, or a bill's terms.
-- A canceled bill has the right total and stays canceled, and a bill agrees with its confirmed payments.
+- A bill isn't canceled on or after the first day of a billed permission. One that's canceled has the
+  right total, and stays canceled.
+- A bill agrees with its confirmed payments, and has no money on a line or owed back while there's
+  something to repay.
 
 The server also checks a bill's rules whenever it loads one to show or change it, and fails that
 request if another program has broken them.
 
 **Only tested.** That's finding the rows that the proved functions are given and saving their results,
 who may see and do what, which stage a route approves, which permissions have started when a client
-cancels, working out due dates, a bill's `owed`, overdue lines, drafts and their prices, the limits,
-retries, and requests that come at once.
+cancels, working out due dates, overdue lines, drafts' parts and prices, the limits, retries, and
+requests that come at once.
 - src/history.tests plays 128 histories of 120 steps on the server and on a plain model, and compares
   the refusals, quotes, bills, payments, uses, drafts and overdue lines. It also checks that no payment
-  takes what a client has sent past what they've been billed.
+  takes what a client has sent past what they've been billed, unless the illustrator records it on a
+  canceled bill with nothing to confirm, and that a canceled bill refuses no other.
 - src/access.tests tries each route as another client, and searches for a request that breaks one of
   the database's rules or crashes.
 - src/secrets.tests checks that a client gets the same replies whatever the illustrator's drafts and
