@@ -159,6 +159,12 @@ test "a bill lists the permissions that stand, and which are paid for" {
       and held.json_at("items.1.is_paid_for") == "true"
     expect held.int_at("items.1.line") == 5 and held.json_at("items.1.scope") == cover("FR")
 
+    // Having a bill for the same picture doesn't let another client see these.
+    birch = new_client("Birch")
+    own = agree(birch, fox, [permission(cover("US"))])
+    expect birch.director.get("/bills/{bill}/permissions").status() == 404
+    expect birch.director.get("/bills/{own}/permissions").int_at("items.size") == 1
+
     expect ash.director.post("/bills/{bill}/cancel", "").status() == 200
     expect ash.director.get("/bills/{bill}/permissions").int_at("items.size") == 0
   })
