@@ -1,7 +1,10 @@
 # Notes
 
 ## Open questions
-None.
+- Should `/clients/:id/unpaid` show a bill's `to_repay` on its line 1, where a transfer pays it? For now
+  it doesn't, as `/overdue` doesn't. So the list can add up to less than the bills' `owed`.
+- Which day is a transfer's payment `reported_on`? For now it's the day that the payment was made from
+  the transfer, which for credit can be long after the transfer's own.
 
 ## Rules that must always hold
 1. A use is cleared only when fully paid lines cover its medium, territory and whole duration.
@@ -9,12 +12,17 @@ None.
 3. A canceled picture's total charge is exactly the agreed share for the stage it reached. No picture
    can be canceled once a billed permission on its bill has started, however much of it is paid.
 4. A picture's stages add up to exactly its creation fee, and none is billed early or twice.
-5. Every cent that a client pays is on one of their lines, owed back to them, or refunded: on every
-   bill, `paid` + `refund_due` + `refunded` − `to_repay` equals its confirmed payments. While there's
-   something to repay, no line has money on it and nothing is owed back.
+5. Every cent that's paid on a bill is on one of its lines, owed back to the client, or refunded:
+   `paid` + `refund_due` + `refunded` − `to_repay` equals its confirmed payments. While it has
+   something to repay, no line has money on it and nothing is owed back. No line is paid before it's
+   billed.
 6. A client never sees or changes another client's business, or the illustrator's drafts and rates.
    They may be told that a right or a commission stands in their way, but not whose it is.
 7. A draft, as it's made, never costs more than its whole use would for a client who held nothing.
+8. A confirmed transfer's amount is exactly its payments plus its `credit`, `refunded` and `repaid`.
+   One that's reported or rejected pays for nothing, and so clears no use.
+9. A client never has credit while there's something that it could pay, and their money never pays
+   another client's debt.
 
 ## Other rules
 - Money is in one currency, with two decimal places and no tax. Shares are whole percents, and half a
@@ -29,6 +37,19 @@ None.
   confirming, and the excess is owed back.
 - The service moves no money, so a payment that an art director reports counts once the illustrator
   confirms it. One that the illustrator records needs no confirming. Either can always be rejected.
+  The same goes for a transfer, which reserves nothing while it's reported, and may exceed what's owed.
+- A confirmed transfer pays the account's `to_repay`, then the billed lines of its `bill_ids`, and then
+  the client's other billed lines. Within each, it goes by due date, bill id and line number. A bill's
+  `to_repay` counts as owed on its line 1. No line takes more than an art director could report on it,
+  so on a canceled bill it's the last lines that are left for what awaits confirming.
+- What a transfer has left is its credit. That pays whatever a later request leaves to pay, in that
+  request, from the lowest transfer id and with no regard to `bill_ids`. It can be refunded. A canceled
+  bill's `refund_due` isn't credit.
+- A transfer's payments are only rejected with it, and all together. Rejecting one alone gets
+  `part_of_transfer`, whatever its status. A rejected transfer keeps its `refunded`, and has no `credit`
+  or `repaid`.
+- An account's `to_repay` is the `refunded` of its rejected transfers, less the `repaid` of its confirmed
+  ones. It counts in the account's `owed`, is never overdue, and only a transfer can pay it.
 - A bill's `to_repay` is how far its refunds exceed its confirmed payments. It counts in `owed`, but
   it's no charge, so it isn't in `total` and is never overdue.
 - Only the client can cancel. The stage that a picture has reached is the last that they approved, and
@@ -61,7 +82,8 @@ None.
 - For one picture, a client can have 1,000 uses, and 200 permissions that are drafted, on offer or
   accepted. Withdrawn uses count, and so do the drafts for uses, which can block a new quote until some
   are discarded. A use whose draft wouldn't fit is recorded without one.
-- A line can have 100 unconfirmed payments, which don't stop the illustrator recording one. A fee is at
-  most 10,000,000,000, and a yearly rate 1,000,000.
+- A line can have 100 unconfirmed payments, and a client 100 unconfirmed transfers, which don't stop the
+  illustrator recording one. A transfer can name 200 bills. A fee, a payment or a transfer is at most
+  10,000,000,000, and a yearly rate 1,000,000.
 - Ids count up across all clients. So the gaps in a client's own tell how many other quotes, drafts,
-  bills, payments and uses were made, though not whose or for what.
+  bills, payments, transfers and uses were made, though not whose or for what.
