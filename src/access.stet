@@ -40,6 +40,15 @@ pub check Party { pub readonly client_id: Int? }
 
 pub fn Party.is_illustrator(self) -> Bool { @client_id is none }
 
+// Returns a party that reaches only this client's rows, as their own art director does.
+pub fn Party.for_client(self, client_id: Int) -> Party {
+  claim succeeds == (@client_id is none or @client_id == client_id)
+  claim if succeeds { result.client_id == client_id }
+
+  if @client_id is some(own) and own != client_id { fail error.not_found() }
+  Party { client_id }
+}
+
 pub Party is verbs.Caller<Text> {
   checks = ["party"]
   fn admit(take by: MaybeStaff<Text>, _: (), edit tx: Tx) -> Party {

@@ -56,7 +56,17 @@ fn set_up(name: Str) -> Customer {
   // By now several lines are overdue, and each of the client's lists has a second page.
   _ = illustrator().put("/media/poster", `{"country_year":100,"world_year":250}`)
   scenarios.move_clock(24h * 31)
-  for path in ["/bills", "/media", "/overdue", "/payments", "/pictures", "/quotes", "/uses"] {
+  unpaid = "/clients/{client.id}/unpaid"
+  for path in [
+    "/bills",
+    "/media",
+    "/overdue",
+    "/payments",
+    "/pictures",
+    "/quotes",
+    "/uses",
+    unpaid,
+  ] {
     after = client.director.get("{path}?limit=1").text_at("next")
     expect client.director.get("{path}?after={after}").status() == 200
   }

@@ -9,6 +9,7 @@ import server/config
 import server/db { Db }
 import server/http
 import ./access { Role }
+import ./accounts
 import ./bill
 import ./billing
 import ./catalog
@@ -42,6 +43,7 @@ fn add_routes(edit router: http.Router<Text>) {
   billing.add_routes(edit router)
   payments.add_routes(edit router)
   overdue.add_routes(edit router)
+  accounts.add_routes(edit router)
   uses.add_routes(edit router)
   router.health("/healthz", () => true)
 }

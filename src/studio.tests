@@ -110,6 +110,35 @@ pub fn finish(client: Client, bill: Int) {
   }
 }
 
+// A commission of a new picture on the usual terms, whose line 4 is a permission for 300. Returns
+// its bill's id.
+pub fn new_job(client: Client) -> Int {
+  agree(client, new_picture("Job"), [permission(job_scope())], usual_terms)
+}
+
+pub fn job_scope() -> Text { cover("GB", "2090-01-01", "2094-12-31") }
+
+pub fn finished_job(client: Client) -> Int {
+  bill = new_job(client)
+  finish(client, bill)
+  bill
+}
+
+// Returns the fields with these names, with a space between each.
+pub fn fields(reply: Reply, names: Str, under: Str = "") -> Text {
+  names.words().map(name => reply.json_at("{under}{name}").replace("\"", "")).join(" ")
+}
+
+// The same for each item of a list.
+pub fn listed(path: Str, names: Str) -> List<Text> {
+  page = illustrator().get(path)
+  List.filled_by(page.int_at("items.size"), at => fields(page, names, under: "items.{at}."))
+}
+
+pub fn account(client: Client, names: Str) -> Text {
+  fields(client.director.get("/clients/{client.id}/account"), names)
+}
+
 pub fn report_payment(payer: TestClient, bill: Int, line: Int, amount: Str) -> Reply {
   payer.post("/bills/{bill}/payments", "\{\"line\":{line},\"amount\":{amount}}")
 }
