@@ -205,6 +205,23 @@ pub fn payments(party: Party) -> Rows<Payments> {
   Payments.rows().where("bill_id in (select bill.id from {bills(party)})")
 }
 
+pub type Transfers {}
+
+Transfers is tables.Shared {
+  name = "transfer"
+  fixed = ["client_id", "amount"]
+}
+
+pub Transfers is row_ids.Table {
+  Key = Int
+  fn column() -> row_ids.Column { Transfers.whole().ids_in("id") }
+}
+
+pub fn transfers(party: Party) -> Rows<Transfers> {
+  client_id = party.client_id else return Transfers.rows()
+  Transfers.rows().where("client_id = {client_id}")
+}
+
 pub type Uses {}
 
 Uses is tables.Shared {

@@ -26,6 +26,11 @@ fn set_up(name: Str) -> Customer {
     "/bills/{bill}/payments",
     "\{\"line\":1,\"amount\":1,\"reference\":\"{name}'s check\"}",
   )
+  transfer = "\{\"amount\":1,\"reference\":\"{name}'s transfer\",\"bill_ids\":[{bill}]}"
+  for _ in 0..2 {
+    _ = client.director.post("/clients/{client.id}/transfers", transfer)
+  }
+
   use = declare_use(client, fox, cover("FR")).int_at("id")
   drafted = illustrator().get("/quotes?picture_id={fox}&status=draft").int_at("items.0.id")
   _ = illustrator().delete("/quotes/{drafted}")
@@ -64,6 +69,7 @@ fn set_up(name: Str) -> Customer {
     "/payments",
     "/pictures",
     "/quotes",
+    "/transfers",
     "/uses",
     unpaid,
   ] {
@@ -83,6 +89,7 @@ fn set_up(name: Str) -> Customer {
       "/quotes/:id/withdraw",
       "/payments/:id/*",
       "/bills/:id/refunds",
+      "/transfers/:id/reject",
       "/uses/:id/draft",
     ],
     never_changes: [

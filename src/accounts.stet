@@ -20,6 +20,7 @@ pub fn add_routes(edit router: http.Router<Text>) {
 data Account is Json { owed: Total, overdue: Total, awaiting: Total, refund_due: Total }
 
 data OfBills is Row { refund_due: Total, to_repay: Total }
+data OfTransfers is Row { reported: Total }
 
 fn show_account(party: Party, edit tx: Tx, id: Int) -> Account {
   clients.check_client(edit tx, party, id)
@@ -33,11 +34,15 @@ fn show_account(party: Party, edit tx: Tx, id: Int) -> Account {
       "select coalesce(sum(amount), 0) from {access.payments(client)} where status = 'reported'"
     )
   )
+  transfers = row.required(tx.one<OfTransfers>("""
+    select coalesce(sum(amount) filter (where status = 'reported'), 0) as reported
+    from {access.transfers(client)}
+    """))
 
   Account {
     owed: owed_on(edit tx, overdue.unpaid_lines(client, today)) + bills.to_repay,
     overdue: owed_on(edit tx, overdue.overdue_lines(client, today)),
-    awaiting: reported,
+    awaiting: reported + transfers.reported,
     refund_due: bills.refund_due,
   }
 }

@@ -277,5 +277,23 @@ pub Migrations is db.Schema {
         """,
     ),
     db_rules.drop("money_adds_up"),
+    db.step(
+      "create_transfer",
+      """
+        create table transfer (
+          id bigserial primary key,
+          client_id bigint not null references client,
+          amount numeric(15, 2) not null check (amount > 0),
+          reference text,
+          bill_ids bigint[] not null,
+          status text not null default 'reported',
+          reported_on date not null,
+          credit numeric(15, 2) not null default 0 check (credit >= 0),
+          refunded numeric(15, 2) not null default 0 check (refunded >= 0),
+          repaid numeric(15, 2) not null default 0 check (repaid >= 0));
+        create index on transfer (client_id, id);
+        create index on transfer (status, id)
+        """,
+    ),
   ]
 }

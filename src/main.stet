@@ -18,6 +18,7 @@ import ./database
 import ./overdue
 import ./payments
 import ./quotes
+import ./transfers
 import ./uses
 
 // A permission goes on a bill only at its quoted fee, and only if the same transaction has found
@@ -42,6 +43,7 @@ fn add_routes(edit router: http.Router<Text>) {
   quotes.add_routes(edit router)
   billing.add_routes(edit router)
   payments.add_routes(edit router)
+  transfers.add_routes(edit router)
   overdue.add_routes(edit router)
   accounts.add_routes(edit router)
   uses.add_routes(edit router)

@@ -25,13 +25,13 @@ pub fn add_routes(edit router: http.Router<Text>) {
 // For one line.
 const max_unconfirmed = 100
 
-type Status = reported | confirmed | rejected
-Status is Json
-Status is Row
+pub type Status = reported | confirmed | rejected
+pub Status is Json
+pub Status is Row
 
 type LineNumber = Int where it >= 1
-type Part = Amount where it > 0
-type Reference = Text where it.char_count() <= 200
+pub type Part = Amount where it > 0
+pub type Reference = Text where it.char_count() <= 200
 
 data NewPayment is Json { line: LineNumber, amount: Part, reference: Reference? = none }
 

@@ -5,8 +5,8 @@ import server/scenarios { Reply }
 import server/two_worlds
 import ./studio {
   Client, accept_quote, agree, cover, declare_use, draft_quote, finish, illustrator, new_client,
-  new_picture, open_studio, pay, permission, report_payment, rule_against, send_quote, usual_terms,
-  with_server,
+  new_picture, open_studio, pay, permission, report_payment, report_transfer, rule_against,
+  send_quote, usual_terms, with_server,
 }
 
 with scenarios
@@ -17,7 +17,8 @@ with Keys, keys.KeyChecks = studio.secrets()
 fn level_ids() {
   expect rule_against("""
     select setval(name || '_id_seq', 2000) from unnest(array[
-      'client', 'director', 'picture', 'quote', 'permission', 'bill', 'payment', 'declared_use'
+      'client', 'director', 'picture', 'quote', 'permission', 'bill', 'payment', 'declared_use',
+      'transfer'
     ]) name
     """)
     is none
@@ -29,6 +30,7 @@ fn do_others_business(birch: Client, picture: Int) {
   bill = agree(birch, picture, offered)
   _ = pay(birch, bill, 1, "300")
   _ = report_payment(birch.director, bill, 2, "1")
+  _ = report_transfer(birch.director, birch, "5", [bill])
   _ = declare_use(birch, picture, cover("GB"))
   _ = send_quote(birch, picture, [permission(cover("GB"), is_exclusive: true)])
   _ = send_quote(birch, new_picture("Birch's alone"), [], usual_terms)
@@ -47,6 +49,7 @@ fn do_own_business(ash: Client, fox: Int, owl: Int) {
   finish(ash, bill)
   _ = pay(ash, bill, 4, "300")
   expect report_payment(ash.director, bill, 1, "251").status() == 409
+  expect report_transfer(ash.director, ash, "7", [bill]).status() == 201
   for territory in ["GB", "US", "world"] {
     expect declare_use(ash, fox, cover(territory)).status() == 201
   }
@@ -57,6 +60,7 @@ fn pry(ash: Client) {
   for id in 1..=5 {
     _ = declare_use(ash, id, cover("DE"))
     _ = report_payment(ash.director, id, 1, "1")
+    _ = report_transfer(ash.director, ash, "1", [id])
     _ = ash.director.post("/bills/{id}/refunds", `{"amount":1}`)
     _ = ash.director.put("/quotes/{id}", "\{\"creation\":{usual_terms}}")
     for path in [

@@ -150,6 +150,11 @@ pub fn pay(client: Client, bill: Int, line: Int, amount: Str) -> Int {
   id
 }
 
+pub fn report_transfer(payer: TestClient, client: Client, amount: Str, bills: [Int] = []) -> Reply {
+  body = "\{\"amount\":{amount},\"bill_ids\":{bills}}"
+  payer.post("/clients/{client.id}/transfers", body)
+}
+
 pub fn declare_use(client: Client, picture: Int, scope: Str) -> Reply {
   client.director.post("/uses", "\{\"picture_id\":{picture},\"scope\":{scope}}")
 }

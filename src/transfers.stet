@@ -1,0 +1,82 @@
+// A transfer is one payment for any number of a client's bills. Like a payment, it counts once the
+// illustrator confirms that it has arrived.
+import error
+import json { Json }
+import server/db { Page, Tx }
+import server/http { Created }
+import server/owned
+import server/row
+import server/verbs { Verbs }
+import ./access { Director, Illustrator, Party }
+import ./clients
+import ./day
+import ./payments { Part, Reference, Status }
+import ./transfer { Transfer }
+
+pub fn add_routes(edit router: http.Router<Text>) {
+  router.change("POST /clients/:id/transfers", add_transfer)
+  router.query("GET /transfers", list_transfers)
+  router.query("GET /transfers/:id", show_transfer)
+  router.change("POST /transfers/:id/reject", reject)
+}
+
+// For one client.
+const max_unconfirmed = 100
+
+type BillIds = List<Int> where it.size <= 200
+
+data NewTransfer is Json { amount: Part, reference: Reference? = none, bill_ids: BillIds? = none }
+
+fn add_transfer(director: Director, edit tx: Tx, id: Int, new: NewTransfer) -> Created<Transfer> {
+  party = director.party
+  clients.check_client(edit tx, party, id)
+  (client, bill_ids) = (party.for_client(id), new.bill_ids else [])
+  own = tx.all<Int>("select id from {access.bills(client)} where id = any({bill_ids})")
+  if not bill_ids.all(bill_id => own.has(bill_id)) { fail error.not_found() }
+  check_room(edit tx, client)
+
+  Created(row.required(tx.execute_one<Transfer>("""
+    insert into {access.transfers(client)} (client_id, amount, reference, bill_ids, reported_on)
+    values ({id}, {new.amount}, {new.reference}, {own}::bigint[], {day.today()}) returning *
+    """)))
+}
+
+fn check_room(edit tx: Tx, client: Party) {
+  unconfirmed = row.required(
+    tx.one<Int>("select count(*) from {access.transfers(client)} where status = 'reported'")
+  )
+  if unconfirmed >= max_unconfirmed {
+    fail error.conflict("too many transfers are waiting to be confirmed", code: "too_many_payments")
+  }
+}
+
+fn show_transfer(party: Party, edit tx: Tx, id: Int) -> Transfer {
+  error.found(tx.find<Transfer>(access.transfers(party), id))
+}
+
+data Filter is http.Query { client_id: Int? = none, status: Status? = none }
+
+fn list_transfers(
+  party: Party,
+  edit tx: Tx,
+  filter: Filter,
+  paging: owned.Wanted<100>,
+) -> Page<Transfer> {
+  var rows = access.transfers(party)
+  if filter.client_id is some(client_id) { rows = rows.where("client_id = {client_id}") }
+  if filter.status is some(status) { rows = rows.where("status = {status}") }
+  tx.page<Transfer>(rows, "id", paging.page())
+}
+
+fn reject(illustrator: Illustrator, edit tx: Tx, id: Int) -> Transfer {
+  before = show_transfer(illustrator.party, edit tx, id)
+  if before.status == :rejected { fail already(before.status) }
+  var after = copy before
+  after.reject()
+  tx.save(access.transfers(illustrator.party), before, after)
+  after
+}
+
+fn already(status: Status) -> error.Error {
+  error.conflict("the transfer has been {status} already", code: "wrong_status")
+}
