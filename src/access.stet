@@ -192,7 +192,7 @@ pub type Payments {}
 
 Payments is tables.Shared {
   name = "payment"
-  fixed = ["bill_id", "line", "amount"]
+  fixed = ["bill_id", "line", "amount", "transfer_id"]
 }
 
 pub Payments is row_ids.Table {

@@ -89,6 +89,7 @@ fn set_up(name: Str) -> Customer {
       "/quotes/:id/withdraw",
       "/payments/:id/*",
       "/bills/:id/refunds",
+      "/transfers/:id/confirm",
       "/transfers/:id/reject",
       "/uses/:id/draft",
     ],

@@ -17,10 +17,16 @@ pub fn add_routes(edit router: http.Router<Text>) {
   router.query("GET /clients/:id/unpaid", list_unpaid)
 }
 
-data Account is Json { owed: Total, overdue: Total, awaiting: Total, refund_due: Total }
+data Account is Json {
+  owed: Total,
+  overdue: Total,
+  awaiting: Total,
+  credit: Total,
+  refund_due: Total,
+}
 
 data OfBills is Row { refund_due: Total, to_repay: Total }
-data OfTransfers is Row { reported: Total }
+data OfTransfers is Row { reported: Total, credit: Total }
 
 fn show_account(party: Party, edit tx: Tx, id: Int) -> Account {
   clients.check_client(edit tx, party, id)
@@ -35,7 +41,8 @@ fn show_account(party: Party, edit tx: Tx, id: Int) -> Account {
     )
   )
   transfers = row.required(tx.one<OfTransfers>("""
-    select coalesce(sum(amount) filter (where status = 'reported'), 0) as reported
+    select coalesce(sum(amount) filter (where status = 'reported'), 0) as reported,
+      coalesce(sum(credit), 0) as credit
     from {access.transfers(client)}
     """))
 
@@ -43,6 +50,7 @@ fn show_account(party: Party, edit tx: Tx, id: Int) -> Account {
     owed: owed_on(edit tx, overdue.unpaid_lines(client, today)) + bills.to_repay,
     overdue: owed_on(edit tx, overdue.overdue_lines(client, today)),
     awaiting: reported + transfers.reported,
+    credit: transfers.credit,
     refund_due: bills.refund_due,
   }
 }

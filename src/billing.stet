@@ -46,16 +46,51 @@ data BillRow is Row {
 data LineRow { bill_id: Int, number: Int, line: Line }
 LineRow is Row { keyed_by = ["bill_id", "number"] }
 
-pub fn load(edit tx: Tx, party: Party, id: Int) -> (Summary, Bill) {
-  saved = error.found(tx.find<BillRow>(access.bills(party), id))
-  commission = saved.terms.map(terms => Commission {
+fn BillRow.with_lines(self, take lines: List<Line>) -> Bill {
+  commission = @terms.map(terms => Commission {
     terms: terms.value,
-    stage: saved.summary.stage else panic("the table has a stage wherever it has terms"),
-    canceled_on: saved.summary.canceled_on,
+    stage: @summary.stage else panic("the table has a stage wherever it has terms"),
+    canceled_on: @summary.canceled_on,
   })
 
+  Bill.restore(commission, lines, @refund_due, @refunded, @to_repay)
+}
+
+pub fn load(edit tx: Tx, party: Party, id: Int) -> (Summary, Bill) {
+  saved = error.found(tx.find<BillRow>(access.bills(party), id))
   lines = tx.all<Line>("select * from {access.lines(party)} where bill_id = {id} order by number")
-  (saved.summary, Bill.restore(commission, lines, saved.refund_due, saved.refunded, saved.to_repay))
+  (saved.summary, saved.with_lines(lines))
+}
+
+// It takes two statements, however many bills there are.
+pub fn load_all(edit tx: Tx, party: Party, ids: [Int]) -> Map<Int, Bill> {
+  rows = tx.all<BillRow>("select * from {access.bills(party)} where id = any({ids}) order by id")
+  lines = tx.all<LineRow>(
+    "select * from {access.lines(party)} where bill_id = any({ids}) order by bill_id, number"
+  ).group_by(each => each.bill_id)
+
+  Map.of(rows, saved => {
+    own = lines.get(saved.summary.id) else []
+    (saved.summary.id, saved.with_lines(own.map(each => each.line)))
+  })
+}
+
+fn save(edit tx: Tx, party: Party, id: Int, before: Bill, after: Bill) {
+  tx.must_change("""
+    update {access.bills(party)}
+    set stage = {after.commission?.stage}, canceled_on = {after.commission?.canceled_on},
+      refund_due = {after.refund_due}, refunded = {after.refunded}, to_repay = {after.to_repay}
+    where id = {id}
+    """)
+  save_lines(edit tx, party, id, before.lines, after.lines)
+}
+
+// Saves those that have changed since `load_all`.
+pub fn save_all(edit tx: Tx, party: Party, before: Map<Int, Bill>, after: Map<Int, Bill>) {
+  for id, was in before {
+    now = after.get(id) else panic("no bill is ever removed")
+    if now != was { save(edit tx, party, id, was, now) }
+  }
 }
 
 fn save_lines(edit tx: Tx, party: Party, bill_id: Int, before: [Line], after: [Line]) {
@@ -83,14 +118,7 @@ pub fn change(
   var after = copy before
   due_on = clients.due_date(edit tx, party, summary.client_id)
   action(edit after, due_on) catch refusal { fail as_error(refusal) }
-
-  tx.must_change("""
-    update {access.bills(party)}
-    set stage = {after.commission?.stage}, canceled_on = {after.commission?.canceled_on},
-      refund_due = {after.refund_due}, refunded = {after.refunded}, to_repay = {after.to_repay}
-    where id = {id}
-    """)
-  save_lines(edit tx, party, id, before.lines, after.lines)
+  save(edit tx, party, id, before, after)
   statement(summary, after)
 }
 

@@ -295,5 +295,13 @@ pub Migrations is db.Schema {
         create index on transfer (status, id)
         """,
     ),
+    db.step("index_credit", "create index on transfer (client_id, id) where credit > 0"),
+    db.step(
+      "add_transfer_id",
+      """
+        alter table payment add transfer_id bigint references transfer;
+        create index on payment (transfer_id, id) where transfer_id is not null
+        """,
+    ),
   ]
 }

@@ -14,10 +14,12 @@ import ./bill
 import ./billing
 import ./catalog
 import ./clients
+import ./credit
 import ./database
 import ./overdue
 import ./payments
 import ./quotes
+import ./transfer
 import ./transfers
 import ./uses
 
@@ -34,8 +36,10 @@ claim before bill.Bill.open(terms, _) inside db.change {
   any quotes.check_available(_, _, quote) returned _ { quote.creation == terms }
 }
 
-// Money only reaches a bill through the function that requires the illustrator.
-claim never uses bill.Bill.receive except [payments.count]
+// Money only reaches a bill through a function that requires the illustrator, or from the credit
+// that a transfer was given by another such function.
+claim never uses bill.Bill.receive except [payments.count, credit.spend]
+claim never uses transfer.Transfer.confirm except [transfers.count]
 
 fn add_routes(edit router: http.Router<Text>) {
   clients.add_routes(edit router)

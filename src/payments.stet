@@ -43,6 +43,7 @@ data Payment is Json, Row {
   reference: Text?,
   status: Status,
   reported_on: Day,
+  transfer_id: Int?,
 }
 
 // The illustrator can record a payment too, and that needs no confirming.
@@ -100,6 +101,10 @@ fn count(edit tx: Tx, party: Party, payment: Payment) -> Payment {
 fn reject(illustrator: Illustrator, edit tx: Tx, id: Int) -> Payment {
   party = illustrator.party
   payment = error.found(tx.find<Payment>(access.payments(party), id))
+  if payment.transfer_id is not none {
+    fail error.conflict("only its whole transfer can be rejected", code: "part_of_transfer")
+  }
+
   match payment.status {
     :reported => {}
     :confirmed => {
@@ -126,7 +131,7 @@ fn set_status(edit tx: Tx, party: Party, payment: Payment, status: Status) -> Pa
   changed
 }
 
-data Filter is http.Query { bill_id: Int? = none, status: Status? = none }
+data Filter is http.Query { bill_id: Int? = none, transfer_id: Int? = none, status: Status? = none }
 
 fn list_payments(
   party: Party,
@@ -136,6 +141,7 @@ fn list_payments(
 ) -> Page<Payment> {
   var rows = access.payments(party)
   if filter.bill_id is some(bill_id) { rows = rows.where("bill_id = {bill_id}") }
+  if filter.transfer_id is some(transfer_id) { rows = rows.where("transfer_id = {transfer_id}") }
   if filter.status is some(status) { rows = rows.where("status = {status}") }
   tx.page<Payment>(rows, "id", paging.page())
 }

@@ -155,6 +155,16 @@ pub fn report_transfer(payer: TestClient, client: Client, amount: Str, bills: [I
   payer.post("/clients/{client.id}/transfers", body)
 }
 
+// The illustrator records a transfer. Returns its id.
+pub fn record_transfer(client: Client, amount: Str, bills: [Int] = []) -> Int {
+  report_transfer(illustrator(), client, amount, bills).int_at("id")
+}
+
+// A transfer's payments, each as its bill, its line and its amount.
+pub fn shares(transfer: Int) -> List<Text> {
+  listed("/payments?transfer_id={transfer}", "bill_id line amount")
+}
+
 pub fn declare_use(client: Client, picture: Int, scope: Str) -> Reply {
   client.director.post("/uses", "\{\"picture_id\":{picture},\"scope\":{scope}}")
 }

@@ -5,6 +5,7 @@ import sql { Row }
 import server/row_ids { Id }
 import ./access { Transfers }
 import ./day { Day }
+import ./debts { Debt }
 import ./money { Amount }
 import ./payments { Status }
 
@@ -22,5 +23,29 @@ pub type Transfer {
 
 pub Transfer is Json
 pub Transfer is Row
+
+// All of it is credit until it's spent.
+pub fn Transfer.confirm(edit self) {
+  proved require @status == :reported
+
+  @status = :confirmed
+  @credit = @amount
+}
+
+// Pays the debts in order for as long as the credit lasts, and leaves the rest of them. Returns how
+// much it paid of each.
+pub fn Transfer.pay(edit self, edit debts: List<Debt>) -> List<Debt> {
+  var paid = List<Debt>(), settled = 0
+  while @credit > 0 and settled < debts.size {
+    amount = min(debts[settled].amount, @credit)
+    paid.push(Debt { ..debts[settled], amount })
+    @credit -= amount
+    debts[settled].amount -= amount
+    if debts[settled].amount == 0 { settled += 1 }
+  }
+
+  debts.remove_range(0, settled)
+  paid
+}
 
 pub fn Transfer.reject(edit self) { @status = :rejected }

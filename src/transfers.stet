@@ -7,8 +7,9 @@ import server/http { Created }
 import server/owned
 import server/row
 import server/verbs { Verbs }
-import ./access { Director, Illustrator, Party }
+import ./access { Illustrator, Party }
 import ./clients
+import ./credit
 import ./day
 import ./payments { Part, Reference, Status }
 import ./transfer { Transfer }
@@ -17,6 +18,7 @@ pub fn add_routes(edit router: http.Router<Text>) {
   router.change("POST /clients/:id/transfers", add_transfer)
   router.query("GET /transfers", list_transfers)
   router.query("GET /transfers/:id", show_transfer)
+  router.change("POST /transfers/:id/confirm", confirm)
   router.change("POST /transfers/:id/reject", reject)
 }
 
@@ -27,18 +29,19 @@ type BillIds = List<Int> where it.size <= 200
 
 data NewTransfer is Json { amount: Part, reference: Reference? = none, bill_ids: BillIds? = none }
 
-fn add_transfer(director: Director, edit tx: Tx, id: Int, new: NewTransfer) -> Created<Transfer> {
-  party = director.party
+// The illustrator can record a transfer too, and that needs no confirming.
+fn add_transfer(party: Party, edit tx: Tx, id: Int, new: NewTransfer) -> Created<Transfer> {
   clients.check_client(edit tx, party, id)
   (client, bill_ids) = (party.for_client(id), new.bill_ids else [])
   own = tx.all<Int>("select id from {access.bills(client)} where id = any({bill_ids})")
   if not bill_ids.all(bill_id => own.has(bill_id)) { fail error.not_found() }
-  check_room(edit tx, client)
+  if not party.is_illustrator() { check_room(edit tx, client) }
 
-  Created(row.required(tx.execute_one<Transfer>("""
+  added = row.required(tx.execute_one<Transfer>("""
     insert into {access.transfers(client)} (client_id, amount, reference, bill_ids, reported_on)
     values ({id}, {new.amount}, {new.reference}, {own}::bigint[], {day.today()}) returning *
-    """)))
+    """))
+  Created(if party.is_illustrator() { count(edit tx, party, added) } else { added })
 }
 
 fn check_room(edit tx: Tx, client: Party) {
@@ -68,9 +71,29 @@ fn list_transfers(
   tx.page<Transfer>(rows, "id", paging.page())
 }
 
+fn confirm(illustrator: Illustrator, edit tx: Tx, id: Int) -> Transfer {
+  count(edit tx, illustrator.party, show_transfer(illustrator.party, edit tx, id))
+}
+
+fn count(edit tx: Tx, party: Party, before: Transfer) -> Transfer {
+  proved require party.is_illustrator()
+
+  if before.status != :reported { fail already(before.status) }
+  var after = copy before
+  after.confirm()
+  tx.save(access.transfers(party), before, after)
+
+  // No other transfer has credit if there's anything to pay, so only this one goes by its bills.
+  first = row.required(
+    tx.one<List<Int>>("select bill_ids from {access.transfers(party)} where id = {after.id}")
+  )
+  credit.spend(edit tx, party, after.client_id, first)
+  row.required(tx.find<Transfer>(access.transfers(party), after.id))
+}
+
 fn reject(illustrator: Illustrator, edit tx: Tx, id: Int) -> Transfer {
   before = show_transfer(illustrator.party, edit tx, id)
-  if before.status == :rejected { fail already(before.status) }
+  if before.status != :reported { fail already(before.status) }
   var after = copy before
   after.reject()
   tx.save(access.transfers(illustrator.party), before, after)

@@ -3,8 +3,8 @@ import keys
 import tasks
 import server/scenarios
 import ./studio {
-  account, fields, finished_job, illustrator, listed, new_client, open_studio, report_payment,
-  report_transfer, with_server,
+  account, fields, finished_job, illustrator, listed, new_client, new_job, open_studio,
+  record_transfer, report_payment, report_transfer, shares, with_server,
 }
 
 with scenarios
@@ -74,8 +74,84 @@ test "a client can have 100 reported transfers" {
     expect statuses.sorted() == [201, 201, 409]
     expect report_transfer(ash.director, ash, "1").text_at("code") == "too_many_payments"
     expect report_transfer(birch.director, birch, "1").status() == 201
+    expect report_transfer(illustrator(), ash, "1").text_at("status") == "confirmed"
 
     expect illustrator().post("/transfers/1/reject", "").status() == 200
     expect report_transfer(ash.director, ash, "1").status() == 201
+  })
+}
+
+// ## What it pays
+
+test "a transfer pays the bills that it names first, and is no other client's business" {
+  with_server(() => {
+    ((ash, _), birch) = (open_studio(), new_client("Birch"))
+    (a, b, others) = (finished_job(ash), finished_job(ash), finished_job(birch))
+    expect report_transfer(illustrator(), ash, "1400", [others]).status() == 404
+    expect listed("/transfers", "id").is_empty()
+
+    id = record_transfer(ash, "1400", [b])
+    expect shares(id)
+      == ["{b} 1 250.00", "{b} 2 250.00", "{b} 3 500.00", "{b} 4 300.00", "{a} 1 100.00"]
+    expect account(birch, "owed") == "1300.00"
+    for path in ["/transfers/{id}", "/clients/{ash.id}/account", "/clients/{ash.id}/unpaid"] {
+      expect birch.director.get(path).status() == 404
+    }
+
+    expect report_transfer(birch.director, ash, "1").status() == 404
+    expect birch.director.get("/payments?transfer_id={id}").int_at("items.size") == 0
+    expect ash.director.post("/transfers/{id}/reject", "").status() == 403
+  })
+}
+
+test "a transfer pays the earliest due date first" {
+  with_server(() => {
+    (ash, _) = open_studio()
+    studio.skip_days(366)  // It's now 2028-03-01.
+    a = new_job(ash)
+    scenarios.move_clock(24h)
+    b = new_job(ash)
+    scenarios.move_clock(24h)
+    expect ash.director.post("/bills/{a}/approve_sketch", "").status() == 200
+
+    scenarios.move_clock(24h * 29)
+    expect account(ash, "owed overdue") == "750.00 250.00"
+    expect listed("/clients/{ash.id}/unpaid", "bill_id line due_on days_late")
+      == ["{a} 1 2028-03-31 1", "{b} 1 2028-04-01 0", "{a} 2 2028-04-02 0"]
+    expect shares(record_transfer(ash, "600")) == ["{a} 1 250.00", "{b} 1 250.00", "{a} 2 100.00"]
+    expect account(ash, "overdue") == "0.00"
+  })
+}
+
+test "a report keeps its bills and its reference until it's confirmed, and the rest is credit" {
+  with_server(() => {
+    (ash, _) = open_studio()
+    (a, b) = (new_job(ash), new_job(ash))
+    body = "\{\"amount\":600,\"reference\":\"May\",\"bill_ids\":[{b}]}"
+    expect ash.director.post("/clients/{ash.id}/transfers", body).status() == 201
+    expect ash.director.post("/transfers/1/confirm", "").status() == 403
+
+    scenarios.move_clock(24h)
+    expect fields(illustrator().post("/transfers/1/confirm", ""), "status credit reported_on")
+      == "confirmed 100.00 2027-03-01"
+    expect illustrator().post("/transfers/1/confirm", "").text_at("code") == "wrong_status"
+    expect listed("/payments", "bill_id status reference transfer_id reported_on")
+      == ["{b} confirmed May 1 2027-03-02", "{a} confirmed May 1 2027-03-02"]
+    expect illustrator().post("/payments/1/reject", "").text_at("code") == "part_of_transfer"
+    expect account(ash, "owed awaiting credit") == "0.00 0.00 100.00"
+  })
+}
+
+test "a canceled bill leaves room for a report on any of its lines" {
+  with_server(() => {
+    (ash, _) = open_studio()
+    bill = finished_job(ash)
+    expect report_payment(ash.director, bill, 4, "300").status() == 201
+    expect ash.director.post("/bills/{bill}/cancel", "").json_at("owed") == "1000.00"
+    expect shares(record_transfer(ash, "1000"))
+      == ["{bill} 1 250.00", "{bill} 2 250.00", "{bill} 3 200.00"]
+
+    expect illustrator().post("/payments/1/confirm", "").status() == 200
+    expect account(ash, "owed credit refund_due") == "0.00 300.00 0.00"
   })
 }
