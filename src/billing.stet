@@ -10,6 +10,7 @@ import server/verbs { Verbs }
 import ./access { Director, Party }
 import ./bill { Bill, Commission, Kind, Line, Refusal }
 import ./clients
+import ./credit
 import ./day { Day }
 import ./money { Amount, Total }
 import ./scope { Scope }
@@ -107,7 +108,8 @@ fn save_lines(edit tx: Tx, party: Party, bill_id: Int, before: [Line], after: [L
   _ = tx.insert_all(access.lines(party), added)
 }
 
-// Applies `action` to a bill and saves the result. It's given the due date for what it bills.
+// Applies `action` to a bill and saves the result. It's given the due date for what it bills. The
+// client's credit then pays what it can.
 pub fn change(
   edit tx: Tx,
   party: Party,
@@ -119,6 +121,8 @@ pub fn change(
   due_on = clients.due_date(edit tx, party, summary.client_id)
   action(edit after, due_on) catch refusal { fail as_error(refusal) }
   save(edit tx, party, id, before, after)
+
+  if credit.spend(edit tx, party, summary.client_id) { return show_bill(party, edit tx, id) }
   statement(summary, after)
 }
 

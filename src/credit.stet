@@ -22,12 +22,13 @@ data Share is Row {
   reported_on: Day,
 }
 
-// Pays all that the credit can, beginning with the bills in `first`.
-pub fn spend(edit tx: Tx, party: Party, client_id: Int, first: [Int] = []) {
+// Pays all that the credit can, beginning with the bills in `first`, and returns whether that
+// changed any bill. Call it once a request has saved anything that may leave more to pay.
+pub fn spend(edit tx: Tx, party: Party, client_id: Int, first: [Int] = []) -> Bool {
   client = party.for_client(client_id)
   transfers =
     tx.all<Transfer>("select * from {access.transfers(client)} where credit > 0 order by id")
-  if transfers.is_empty() { return }
+  if transfers.is_empty() { return false }
 
   bills = billing.load_all(edit tx, client, owing(edit tx, client))
   var unpaid = debts.in_order(payable(edit tx, client, bills), Set.of(first))
@@ -52,6 +53,7 @@ pub fn spend(edit tx: Tx, party: Party, client_id: Int, first: [Int] = []) {
 
   _ = tx.insert_all(access.payments(client), shares)
   billing.save_all(edit tx, client, bills, with_shares(bills, shares))
+  not shares.is_empty()
 }
 
 // The ids of the bills that owe anything.

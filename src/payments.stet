@@ -88,13 +88,14 @@ fn confirm(illustrator: Illustrator, edit tx: Tx, id: Int) -> Payment {
 fn count(edit tx: Tx, party: Party, payment: Payment) -> Payment {
   proved require party.is_illustrator()
 
+  confirmed = set_status(edit tx, party, payment, :confirmed)
   _ = billing.change(
     edit tx,
     party,
     payment.bill_id,
     (bill, _) => bill.receive(payment.line - 1, payment.amount),
   )
-  set_status(edit tx, party, payment, :confirmed)
+  confirmed
 }
 
 // This is for a payment that never arrived, and for one that was confirmed and then bounced.
@@ -105,20 +106,15 @@ fn reject(illustrator: Illustrator, edit tx: Tx, id: Int) -> Payment {
     fail error.conflict("only its whole transfer can be rejected", code: "part_of_transfer")
   }
 
-  match payment.status {
-    :reported => {}
-    :confirmed => {
-      _ = billing.change(
-        edit tx,
-        party,
-        payment.bill_id,
-        (bill, _) => bill.take_back(payment.line - 1, payment.amount),
-      )
-    }
-    :rejected => fail already(payment.status)
-  }
+  if payment.status == :rejected { fail already(payment.status) }
+  rejected = set_status(edit tx, party, payment, :rejected)
 
-  set_status(edit tx, party, payment, :rejected)
+  // A report has nothing to take back, but credit can now pay what was left for it.
+  _ = billing.change(edit tx, party, payment.bill_id, (bill, _) => {
+    if payment.status == :confirmed { bill.take_back(payment.line - 1, payment.amount) }
+  })
+
+  rejected
 }
 
 fn already(status: Status) -> error.Error {

@@ -87,7 +87,7 @@ fn count(edit tx: Tx, party: Party, before: Transfer) -> Transfer {
   first = row.required(
     tx.one<List<Int>>("select bill_ids from {access.transfers(party)} where id = {after.id}")
   )
-  credit.spend(edit tx, party, after.client_id, first)
+  _ = credit.spend(edit tx, party, after.client_id, first)
   row.required(tx.find<Transfer>(access.transfers(party), after.id))
 }
 
