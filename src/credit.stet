@@ -1,4 +1,5 @@
-// Pays a client's debts from what their confirmed transfers have left.
+// Pays a client's debts from what their confirmed transfers have left, and undoes that for a
+// bounce.
 import sql { Row }
 import server/db { Tx }
 import server/row_ids { Id }
@@ -84,6 +85,26 @@ fn with_shares(take bills: Map<Int, Bill>, shares: [Share]) -> Map<Int, Bill> {
   for share in shares {
     edit bill = bills.get(share.bill_id) else panic("a share is for one of these bills' debts")
     bill.receive(share.line - 1, share.amount) catch _ { panic("a debt fits its line") }
+  }
+
+  bills
+}
+
+// Rejects all of a transfer's payments, as if each had bounced.
+pub fn take_back(edit tx: Tx, party: Party, transfer: Transfer) {
+  client = party.for_client(transfer.client_id)
+  shares = tx.execute_all<Share>("""
+    update {access.payments(client)} set status = 'rejected' where transfer_id = {transfer.id}
+    returning *
+    """)
+  bills = billing.load_all(edit tx, client, Set.of(shares.map(share => share.bill_id)).keys())
+  billing.save_all(edit tx, client, bills, without_shares(bills, shares))
+}
+
+fn without_shares(take bills: Map<Int, Bill>, shares: [Share]) -> Map<Int, Bill> {
+  for share in shares {
+    edit bill = bills.get(share.bill_id) else panic("each share's bill was loaded")
+    bill.take_back(share.line - 1, share.amount)
   }
 
   bills

@@ -11,7 +11,7 @@ with Keys, keys.KeyChecks = studio.secrets()
 
 fn credits() -> List<Text> { listed("/transfers", "credit") }
 
-test "credit pays a stage as it's billed, from the oldest transfer" {
+test "credit pays a stage as it's billed, and a bounce, from the oldest transfer" {
   with_server(() => {
     (ash, _) = open_studio()
     bill = new_job(ash)
@@ -22,6 +22,14 @@ test "credit pays a stage as it's billed, from the oldest transfer" {
     expect fields(sketched, "lines.1.paid lines.2.paid owed") == "250.00 0.00 0.00"
     expect shares(first) == ["{bill} 1 250.00", "{bill} 2 150.00"]
     expect shares(second) == ["{bill} 2 100.00"]
+
+    expect illustrator().post("/transfers/{first}/reject", "").status() == 200
+    expect shares(second) == ["{bill} 2 100.00", "{bill} 1 250.00", "{bill} 2 150.00"]
+    expect credits() == ["0.00", "200.00"]
+
+    finished = ash.director.post("/bills/{bill}/approve_final", "")
+    expect fields(finished, "lines.2.paid owed") == "200.00 600.00"
+    expect account(ash, "credit") == "0.00"
   })
 }
 

@@ -48,4 +48,7 @@ pub fn Transfer.pay(edit self, edit debts: List<Debt>) -> List<Debt> {
   paid
 }
 
-pub fn Transfer.reject(edit self) { @status = :rejected }
+pub fn Transfer.reject(edit self) {
+  @status = :rejected
+  @credit = 0
+}

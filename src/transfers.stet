@@ -91,12 +91,18 @@ fn count(edit tx: Tx, party: Party, before: Transfer) -> Transfer {
   row.required(tx.find<Transfer>(access.transfers(party), after.id))
 }
 
+// This is for a transfer that never arrived, and for one that was confirmed and then bounced.
 fn reject(illustrator: Illustrator, edit tx: Tx, id: Int) -> Transfer {
-  before = show_transfer(illustrator.party, edit tx, id)
-  if before.status != :reported { fail already(before.status) }
+  party = illustrator.party
+  before = show_transfer(party, edit tx, id)
+  if before.status == :rejected { fail already(before.status) }
   var after = copy before
   after.reject()
-  tx.save(access.transfers(illustrator.party), before, after)
+  tx.save(access.transfers(party), before, after)
+
+  // The client's other transfers only pay once all of it is taken back, so that they go in order.
+  credit.take_back(edit tx, party, after)
+  _ = credit.spend(edit tx, party, after.client_id)
   after
 }
 

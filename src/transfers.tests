@@ -155,3 +155,91 @@ test "a canceled bill leaves room for a report on any of its lines" {
     expect account(ash, "owed credit refund_due") == "0.00 300.00 0.00"
   })
 }
+
+// ## Bounces
+
+test "one transfer pays many lines and clears their uses, until it bounces" {
+  with_server(() => {
+    (ash, _) = open_studio()
+    (a, b) = (finished_job(ash), finished_job(ash))
+    for bill in [a, b] {
+      picture = ash.director.get("/bills/{bill}").int_at("picture_id")
+      expect studio.declare_use(ash, picture, studio.job_scope()).status() == 201
+    }
+
+    id = report_transfer(ash.director, ash, "2000").int_at("id")
+    expect account(ash, "owed awaiting") == "2600.00 2000.00"
+    expect listed("/uses", "status") == ["awaiting_payment", "awaiting_payment"]
+
+    expect illustrator().post("/transfers/{id}/confirm", "").status() == 200
+    expect shares(id) == [
+      "{a} 1 250.00",
+      "{a} 2 250.00",
+      "{a} 3 500.00",
+      "{a} 4 300.00",
+      "{b} 1 250.00",
+      "{b} 2 250.00",
+      "{b} 3 200.00",
+    ]
+    expect listed("/uses", "status") == ["cleared", "awaiting_payment"]
+    expect account(ash, "owed awaiting") == "600.00 0.00"
+    expect listed("/clients/{ash.id}/unpaid", "bill_id line owed")
+      == ["{b} 3 300.00", "{b} 4 300.00"]
+    alone = illustrator().post("/payments/4/reject", "")
+    expect alone.status() == 409 and alone.text_at("code") == "part_of_transfer"
+
+    expect illustrator().post("/transfers/{id}/reject", "").text_at("status") == "rejected"
+    expect listed("/payments?transfer_id={id}", "status") == List.filled(7, Text("rejected"))
+    expect account(ash, "owed") == "2600.00"
+    expect listed("/uses", "status") == ["awaiting_payment", "awaiting_payment"]
+    again = illustrator().post("/transfers/{id}/confirm", "")
+    expect again.status() == 409 and again.text_at("code") == "wrong_status"
+  })
+}
+
+test "a bill's refund_due isn't credit, and its to_repay is paid on line 1" {
+  with_server(() => {
+    (ash, _) = open_studio()
+    a = new_job(ash)
+    id = record_transfer(ash, "250")
+    expect ash.director.post("/bills/{a}/cancel", "").status() == 200
+    b = new_job(ash)
+    expect account(ash, "owed refund_due credit") == "250.00 150.00 0.00"
+
+    expect illustrator().post("/bills/{a}/refunds", `{"amount":150}`).status() == 200
+    expect illustrator().post("/transfers/{id}/reject", "").status() == 200
+    expect fields(ash.director.get("/bills/{a}"), "to_repay") == "150.00"
+    expect account(ash, "owed") == "500.00"
+
+    expect shares(record_transfer(ash, "300")) == ["{a} 1 250.00", "{b} 1 50.00"]
+    expect fields(ash.director.get("/bills/{a}"), "paid to_repay owed") == "100.00 0.00 0.00"
+  })
+}
+
+test "a bill that charges nothing can still be repaid by a transfer" {
+  with_server(() => {
+    (ash, fox) = open_studio()
+    bill = studio.agree(ash, fox, [], studio.terms_with_first_share(0))
+    id = record_transfer(ash, "250")
+    expect ash.director.post("/bills/{bill}/cancel", "").status() == 200
+    expect illustrator().post("/bills/{bill}/refunds", `{"amount":250}`).status() == 200
+    spare = record_transfer(ash, "300")
+
+    expect illustrator().post("/transfers/{id}/reject", "").status() == 200
+    expect shares(spare) == ["{bill} 1 250.00"] and account(ash, "owed credit") == "0.00 50.00"
+  })
+}
+
+test "a transfer that's confirmed twice and rejected at once ends up paying nothing" {
+  with_server(() => {
+    (ash, _) = open_studio()
+    _ = finished_job(ash)
+    id = report_transfer(ash.director, ash, "2000").int_at("id")
+    statuses = tasks.map(
+      ["confirm", "confirm", "reject"],
+      answer => illustrator().post("/transfers/{id}/{answer}", "").status(),
+    )
+    expect statuses is [200, 409, 200] | [409, 200, 200] | [409, 409, 200]
+    expect account(ash, "owed awaiting credit") == "1300.00 0.00 0.00"
+  })
+}
