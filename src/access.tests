@@ -18,6 +18,14 @@ fn set_up(name: Str) -> Customer {
   client = new_client(name)
   offered = [permission(cover("GB"))]
 
+  // One transfer bounces after a refund. The next repays that, and its credit goes on the first
+  // bill.
+  bounced = studio.record_transfer(client, "5")
+  _ = illustrator().post("/transfers/{bounced}/refunds", `{"amount":1}`)
+  _ = illustrator().post("/transfers/{bounced}/reject", "")
+  early = studio.report_transfer(client.director, client, "5").int_at("id")
+  _ = illustrator().post("/transfers/{early}/confirm", "")
+
   fox = new_picture("{name}'s fox")
   bill = agree(client, fox, offered, usual_terms)
   finish(client, bill)
@@ -91,6 +99,7 @@ fn set_up(name: Str) -> Customer {
       "/bills/:id/refunds",
       "/transfers/:id/confirm",
       "/transfers/:id/reject",
+      "/transfers/:id/refunds",
       "/uses/:id/draft",
     ],
     never_changes: [
@@ -101,6 +110,7 @@ fn set_up(name: Str) -> Customer {
       ([client.director], "select * from permission where quote_id = {draft}"),
       ([client.director], "select * from medium"),
       ([client.director], "select * from payment where status <> 'reported'"),
+      ([client.director], "select * from transfer where status <> 'reported'"),
     ],
     never_sees: [
       (

@@ -8,6 +8,7 @@ import server/row
 import server/verbs { Verbs }
 import ./access { Party }
 import ./clients
+import ./credit
 import ./day
 import ./money { Total }
 import ./overdue { UnpaidLine }
@@ -23,6 +24,7 @@ data Account is Json {
   awaiting: Total,
   credit: Total,
   refund_due: Total,
+  to_repay: Total,  // Refunds of transfers that have since bounced. The bills have their own.
 }
 
 data OfBills is Row { refund_due: Total, to_repay: Total }
@@ -45,13 +47,15 @@ fn show_account(party: Party, edit tx: Tx, id: Int) -> Account {
       coalesce(sum(credit), 0) as credit
     from {access.transfers(client)}
     """))
+  to_repay = credit.to_repay(edit tx, client)
 
   Account {
-    owed: owed_on(edit tx, overdue.unpaid_lines(client, today)) + bills.to_repay,
+    owed: owed_on(edit tx, overdue.unpaid_lines(client, today)) + bills.to_repay + to_repay,
     overdue: owed_on(edit tx, overdue.overdue_lines(client, today)),
     awaiting: reported + transfers.reported,
     credit: transfers.credit,
     refund_due: bills.refund_due,
+    to_repay,
   }
 }
 

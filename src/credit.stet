@@ -2,6 +2,7 @@
 // bounce.
 import sql { Row }
 import server/db { Tx }
+import server/row
 import server/row_ids { Id }
 import ./access { Party, Transfers }
 import ./bill { Bill }
@@ -33,10 +34,11 @@ pub fn spend(edit tx: Tx, party: Party, client_id: Int, first: [Int] = []) -> Bo
 
   bills = billing.load_all(edit tx, client, owing(edit tx, client))
   var unpaid = debts.in_order(payable(edit tx, client, bills), Set.of(first))
-  var shares = List<Share>()
+  var shares = List<Share>(), unrepaid = to_repay(edit tx, client)
   today = day.today()
   for before in transfers {
     var after = copy before
+    after.repay(edit unrepaid)
     for paid in after.pay(edit unpaid) {
       shares.push(Share {
         transfer_id: after.id,
@@ -55,6 +57,15 @@ pub fn spend(edit tx: Tx, party: Party, client_id: Int, first: [Int] = []) -> Bo
   _ = tx.insert_all(access.payments(client), shares)
   billing.save_all(edit tx, client, bills, with_shares(bills, shares))
   not shares.is_empty()
+}
+
+// The account's own `to_repay`, which leaves out its bills'.
+pub fn to_repay(edit tx: Tx, client: Party) -> Total {
+  row.required(tx.one<Total>("""
+    select coalesce(sum(refunded) filter (where status = 'rejected'), 0)
+      - coalesce(sum(repaid) filter (where status = 'confirmed'), 0)
+    from {access.transfers(client)}
+    """))
 }
 
 // The ids of the bills that owe anything.

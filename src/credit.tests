@@ -1,6 +1,6 @@
 import keys
 import tasks
-import server/scenarios
+import server/scenarios { Reply }
 import ./studio {
   Client, accept_quote, account, fields, illustrator, listed, new_client, new_job, open_studio, pay,
   permission, record_transfer, report_payment, send_quote, shares, with_server,
@@ -112,5 +112,94 @@ test "stages and a transfer at the same time spend each cent once, and leave non
     )
     expect statuses == [200, 200, 201, 200]
     expect account(ash, "owed credit") == "150.00 0.00"
+  })
+}
+
+// ## Refunds
+
+fn refund(transfer: Int, amount: Str) -> Reply {
+  illustrator().post("/transfers/{transfer}/refunds", "\{\"amount\":{amount}}")
+}
+
+fn reject(transfer: Int) -> Reply { illustrator().post("/transfers/{transfer}/reject", "") }
+
+test "credit that was refunded is to repay once its transfer bounces, ahead of the lines" {
+  with_server(() => {
+    (ash, _) = open_studio()
+    bill = new_job(ash)
+    first = record_transfer(ash, "400")
+    expect ash.director.post("/transfers/{first}/refunds", `{"amount":1}`).status() == 403
+    expect refund(first, "150.01").text_at("code") == "more_than_credit"
+    expect fields(refund(first, "150"), "credit refunded") == "0.00 150.00"
+    expect fields(reject(first), "credit refunded") == "0.00 150.00"
+    expect account(ash, "to_repay owed") == "150.00 400.00"
+
+    second = studio.report_transfer(illustrator(), ash, "200", [bill])
+    expect fields(second, "id repaid credit") == "2 150.00 0.00" and shares(2) == ["{bill} 1 50.00"]
+    expect account(ash, "to_repay owed") == "0.00 200.00"
+
+    expect fields(reject(2), "repaid") == "0.00"
+    expect account(ash, "to_repay owed") == "150.00 400.00"
+  })
+}
+
+test "other transfers' credit repays a bounced refund at once" {
+  with_server(() => {
+    (ash, _) = open_studio()
+    for amount in ["100", "30", "200"] { _ = record_transfer(ash, amount) }
+    expect refund(1, "80").status() == 200 and reject(1).status() == 200
+    expect listed("/transfers", "credit repaid") == ["0.00 0.00", "0.00 30.00", "150.00 50.00"]
+
+    expect reject(2).status() == 200
+    expect listed("/transfers", "credit repaid") == ["0.00 0.00", "0.00 0.00", "120.00 80.00"]
+    expect account(ash, "to_repay owed credit") == "0.00 0.00 120.00"
+  })
+}
+
+test "a transfer that's reported or rejected has nothing to refund" {
+  with_server(() => {
+    (ash, _) = open_studio()
+    _ = (studio.report_transfer(ash.director, ash, "100"), record_transfer(ash, "100"), reject(2))
+    for id in [1, 2] {
+      expect refund(id, "0.01").text_at("code") == "more_than_credit"
+    }
+
+    expect refund(3, "0.01").status() == 404 and refund(1, "0").status() == 400
+  })
+}
+
+test "credit that's refunded as a stage is billed goes to one or the other" {
+  with_server(() => {
+    (ash, _) = open_studio()
+    bill = new_job(ash)
+    id = record_transfer(ash, "500")
+    statuses = tasks.map(
+      [
+        (illustrator(), "/transfers/{id}/refunds", `{"amount":250}`),
+        (ash.director, "/bills/{bill}/approve_sketch", ""),
+      ],
+      ((caller, path, body)) => caller.post(path, body).status(),
+    )
+    shown = account(ash, "owed credit")
+    expect (statuses == [200, 200] and shown == "250.00 0.00")
+      or (statuses == [409, 200] and shown == "0.00 0.00")
+  })
+}
+
+test "a retry doesn't record, confirm, refund or reject a transfer twice" {
+  with_server(() => {
+    (ash, _) = open_studio()
+    _ = (new_job(ash), studio.report_transfer(ash.director, ash, "50"))
+    for (path, body, shown) in [
+      ("/clients/{ash.id}/transfers", `{"amount":400}`, "0.00 150.00"),
+      ("/transfers/1/confirm", "", "0.00 200.00"),
+      ("/transfers/1/refunds", `{"amount":20}`, "0.00 180.00"),
+      ("/transfers/1/reject", "", "0.00 130.00"),
+    ] {
+      caller = illustrator().with_header("idempotency-key", path.replace("/", "-"))
+      _ = simulate(only: [:lost_reply], () => caller.post(path, body))
+      expect caller.post(path, body).status() < 300
+      expect account(ash, "owed credit") == shown
+    }
   })
 }

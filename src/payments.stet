@@ -142,7 +142,7 @@ fn list_payments(
   tx.page<Payment>(rows, "id", paging.page())
 }
 
-data Refund is Json { amount: Part }
+pub data Refund is Json { amount: Part }
 
 fn refund(illustrator: Illustrator, edit tx: Tx, id: Int, paid_back: Refund) -> Statement {
   billing.change(edit tx, illustrator.party, id, (bill, _) => bill.refund(paid_back.amount))

@@ -1,12 +1,13 @@
 // One sum of money from a client, and what has become of it. Only this module can change a
 // Transfer.
+import error
 import json { Json }
 import sql { Row }
 import server/row_ids { Id }
 import ./access { Transfers }
 import ./day { Day }
 import ./debts { Debt }
-import ./money { Amount }
+import ./money { Amount, Total }
 import ./payments { Status }
 
 pub type Transfer {
@@ -32,6 +33,16 @@ pub fn Transfer.confirm(edit self) {
   @credit = @amount
 }
 
+// Pays what it can of the account's `to_repay`.
+pub fn Transfer.repay(edit self, edit to_repay: Total) {
+  require to_repay >= 0
+
+  amount = min(to_repay, @credit)
+  @credit -= amount
+  @repaid += amount
+  to_repay -= amount
+}
+
 // Pays the debts in order for as long as the credit lasts, and leaves the rest of them. Returns how
 // much it paid of each.
 pub fn Transfer.pay(edit self, edit debts: List<Debt>) -> List<Debt> {
@@ -48,7 +59,19 @@ pub fn Transfer.pay(edit self, edit debts: List<Debt>) -> List<Debt> {
   paid
 }
 
+// Records that the illustrator has paid back some of its credit.
+pub fn Transfer.refund(edit self, amount: Amount) {
+  if amount > @credit {
+    fail error.conflict("that's more than the transfer has left", code: "more_than_credit")
+  }
+
+  @credit -= amount
+  @refunded += amount
+}
+
+// What was refunded stays, since the client now has that to repay.
 pub fn Transfer.reject(edit self) {
   @status = :rejected
   @credit = 0
+  @repaid = 0
 }

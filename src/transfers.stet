@@ -11,7 +11,7 @@ import ./access { Illustrator, Party }
 import ./clients
 import ./credit
 import ./day
-import ./payments { Part, Reference, Status }
+import ./payments { Part, Reference, Refund, Status }
 import ./transfer { Transfer }
 
 pub fn add_routes(edit router: http.Router<Text>) {
@@ -20,6 +20,7 @@ pub fn add_routes(edit router: http.Router<Text>) {
   router.query("GET /transfers/:id", show_transfer)
   router.change("POST /transfers/:id/confirm", confirm)
   router.change("POST /transfers/:id/reject", reject)
+  router.change("POST /transfers/:id/refunds", refund)
 }
 
 // For one client.
@@ -108,4 +109,12 @@ fn reject(illustrator: Illustrator, edit tx: Tx, id: Int) -> Transfer {
 
 fn already(status: Status) -> error.Error {
   error.conflict("the transfer has been {status} already", code: "wrong_status")
+}
+
+fn refund(illustrator: Illustrator, edit tx: Tx, id: Int, paid_back: Refund) -> Transfer {
+  before = show_transfer(illustrator.party, edit tx, id)
+  var after = copy before
+  after.refund(paid_back.amount)
+  tx.save(access.transfers(illustrator.party), before, after)
+  after
 }

@@ -209,7 +209,7 @@ test "a bill's refund_due isn't credit, and its to_repay is paid on line 1" {
     expect illustrator().post("/bills/{a}/refunds", `{"amount":150}`).status() == 200
     expect illustrator().post("/transfers/{id}/reject", "").status() == 200
     expect fields(ash.director.get("/bills/{a}"), "to_repay") == "150.00"
-    expect account(ash, "owed") == "500.00"
+    expect account(ash, "owed to_repay") == "500.00 0.00"
 
     expect shares(record_transfer(ash, "300")) == ["{a} 1 250.00", "{b} 1 50.00"]
     expect fields(ash.director.get("/bills/{a}"), "paid to_repay owed") == "100.00 0.00 0.00"
