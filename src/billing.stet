@@ -76,21 +76,26 @@ pub fn load_all(edit tx: Tx, party: Party, ids: [Int]) -> Map<Int, Bill> {
   })
 }
 
-fn save(edit tx: Tx, party: Party, id: Int, before: Bill, after: Bill) {
+fn save_row(edit tx: Tx, party: Party, id: Int, bill: Bill) {
   tx.must_change("""
     update {access.bills(party)}
-    set stage = {after.commission?.stage}, canceled_on = {after.commission?.canceled_on},
-      refund_due = {after.refund_due}, refunded = {after.refunded}, to_repay = {after.to_repay}
+    set stage = {bill.commission?.stage}, canceled_on = {bill.commission?.canceled_on},
+      refund_due = {bill.refund_due}, refunded = {bill.refunded}, to_repay = {bill.to_repay}
     where id = {id}
     """)
-  save_lines(edit tx, party, id, before.lines, after.lines)
 }
 
-// Saves those that have changed since `load_all`.
-pub fn save_all(edit tx: Tx, party: Party, before: Map<Int, Bill>, after: Map<Int, Bill>) {
-  for id, was in before {
-    now = after.get(id) else panic("no bill is ever removed")
-    if now != was { save(edit tx, party, id, was, now) }
+// Saves the money that has been received or taken back since `load_all`. That changes nothing of a
+// line but its `paid`, so one statement does all of a bill's lines.
+pub fn save_money(edit tx: Tx, party: Party, before: Map<Int, Bill>, after: Map<Int, Bill>) {
+  for id, bill in after {
+    if before.get(id) == bill { continue }
+    save_row(edit tx, party, id, bill)
+    paid = bill.lines.map(line => line.paid)
+    tx.execute("""
+      update {access.lines(party)} set paid = ({paid}::numeric[])[number]
+      where bill_id = {id} and paid <> ({paid}::numeric[])[number]
+      """)
   }
 }
 
@@ -120,10 +125,14 @@ pub fn change(
   var after = copy before
   due_on = clients.due_date(edit tx, party, summary.client_id)
   action(edit after, due_on) catch refusal { fail as_error(refusal) }
-  save(edit tx, party, id, before, after)
 
-  if credit.spend(edit tx, party, summary.client_id) { return show_bill(party, edit tx, id) }
-  statement(summary, after)
+  has_credit = credit.lock(edit tx, party, summary.client_id)
+  save_row(edit tx, party, id, after)
+  save_lines(edit tx, party, id, before.lines, after.lines)
+  if not has_credit { return statement(summary, after) }
+
+  credit.spend(edit tx, party, summary.client_id)
+  show_bill(party, edit tx, id)
 }
 
 pub fn as_error(refusal: Refusal) -> error.Error {

@@ -24,14 +24,19 @@ data Share is Row {
   reported_on: Day,
 }
 
-// Pays all that the credit can, beginning with the bills in `first`, and returns whether that
-// changed any bill. Call it once a request has saved anything that may leave more to pay.
-pub fn spend(edit tx: Tx, party: Party, client_id: Int, first: [Int] = []) -> Bool {
+// Returns whether the client has any credit. A request that may spend it calls this before it saves
+// a bill, so that two of them can't deadlock.
+pub fn lock(edit tx: Tx, party: Party, client_id: Int) -> Bool {
+  transfers = access.transfers(party.for_client(client_id))
+  not tx.all<Int>("select id from {transfers} where credit > 0 order by id for update").is_empty()
+}
+
+// Pays all that the credit can, beginning with the bills in `first`. Call it once a request has
+// saved anything that may leave more to pay.
+pub fn spend(edit tx: Tx, party: Party, client_id: Int, first: [Int] = []) {
   client = party.for_client(client_id)
   transfers =
     tx.all<Transfer>("select * from {access.transfers(client)} where credit > 0 order by id")
-  if transfers.is_empty() { return false }
-
   bills = billing.load_all(edit tx, client, owing(edit tx, client))
   var unpaid = debts.in_order(payable(edit tx, client, bills), Set.of(first))
   var shares = List<Share>(), unrepaid = to_repay(edit tx, client)
@@ -55,8 +60,7 @@ pub fn spend(edit tx: Tx, party: Party, client_id: Int, first: [Int] = []) -> Bo
   }
 
   _ = tx.insert_all(access.payments(client), shares)
-  billing.save_all(edit tx, client, bills, with_shares(bills, shares))
-  not shares.is_empty()
+  billing.save_money(edit tx, client, bills, with_shares(bills, shares))
 }
 
 // The account's own `to_repay`, which leaves out its bills'.
@@ -109,7 +113,7 @@ pub fn take_back(edit tx: Tx, party: Party, transfer: Transfer) {
     returning *
     """)
   bills = billing.load_all(edit tx, client, Set.of(shares.map(share => share.bill_id)).keys())
-  billing.save_all(edit tx, client, bills, without_shares(bills, shares))
+  billing.save_money(edit tx, client, bills, without_shares(bills, shares))
 }
 
 fn without_shares(take bills: Map<Int, Bill>, shares: [Share]) -> Map<Int, Bill> {

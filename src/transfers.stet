@@ -88,7 +88,7 @@ fn count(edit tx: Tx, party: Party, before: Transfer) -> Transfer {
   first = row.required(
     tx.one<List<Int>>("select bill_ids from {access.transfers(party)} where id = {after.id}")
   )
-  _ = credit.spend(edit tx, party, after.client_id, first)
+  credit.spend(edit tx, party, after.client_id, first)
   row.required(tx.find<Transfer>(access.transfers(party), after.id))
 }
 
@@ -97,13 +97,14 @@ fn reject(illustrator: Illustrator, edit tx: Tx, id: Int) -> Transfer {
   party = illustrator.party
   before = show_transfer(party, edit tx, id)
   if before.status == :rejected { fail already(before.status) }
+  has_credit = credit.lock(edit tx, party, before.client_id)
   var after = copy before
   after.reject()
   tx.save(access.transfers(party), before, after)
 
   // The client's other transfers only pay once all of it is taken back, so that they go in order.
   credit.take_back(edit tx, party, after)
-  _ = credit.spend(edit tx, party, after.client_id)
+  if has_credit { credit.spend(edit tx, party, after.client_id) }
   after
 }
 

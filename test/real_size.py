@@ -145,6 +145,81 @@ def most_gaps(client, token, countries):
     assert [len(use["not_covered"]) for use in page] == [2 * MAX_PERMISSIONS + 1] * 25
 
 
+def new_job(client, token, permissions=1):
+    """A commission for 1,000, with permissions at 300 each."""
+    terms = {**TERMS, "fee": 1000}
+    terms["billed_percent"] = {"commissioned": 25, "sketch_approved": 25, "final_approved": 50}
+    quote = send_quote(client, new_picture(), [scope("GB")] * permissions, fee=300, creation=terms)
+    return call(token, "POST", f"/quotes/{quote}/accept")["id"]
+
+
+def finished_job(client, token, permissions):
+    bill = new_job(client, token, permissions)
+    call(token, "POST", f"/bills/{bill}/approve_sketch")
+    call(token, "POST", f"/bills/{bill}/approve_final")
+    return bill
+
+
+def count_items(token, path):
+    count, after = 0, ""
+    while after is not None:
+        page = call(token, "GET", f"{path}&after={after}")
+        count, after = count + len(page["items"]), page.get("next")
+    return count
+
+
+def within_10_seconds(path, body=None):
+    began = time.monotonic()
+    reply = call(ILLUSTRATOR, "POST", path, body)
+    assert time.monotonic() - began < 10, path
+    return reply
+
+
+def largest_transfer(jobs, permissions):
+    """One transfer pays every line, and bounces. Then the next does, and a third takes its place."""
+    client, token = new_client("Fir")
+    bills = [finished_job(client, token, permissions) for _ in range(jobs)]
+    total, lines = jobs * (1000 + 300 * permissions), jobs * (3 + permissions)
+
+    def record(**more):
+        return within_10_seconds(f"/clients/{client}/transfers", {"amount": total, **more})["id"]
+
+    def owed_and_credit():
+        account = call(token, "GET", f"/clients/{client}/account")
+        return account["owed"], account["credit"]
+
+    first = record()
+    assert count_items(token, f"/payments?transfer_id={first}") == lines
+    assert owed_and_credit() == (0, 0)
+    within_10_seconds(f"/transfers/{first}/reject")
+    assert owed_and_credit() == (total, 0)
+    assert count_items(token, f"/clients/{client}/unpaid?") == lines
+
+    second, third = record(bill_ids=bills, reference="x" * 200), record()
+    assert owed_and_credit() == (0, total)
+    within_10_seconds(f"/transfers/{second}/reject")
+    assert count_items(token, f"/payments?transfer_id={third}&status=confirmed") == lines
+    assert owed_and_credit() == (0, 0)
+
+
+def race_for_credit():
+    """Four sketches are approved while one transfer arrives and another bounces."""
+    for _ in range(5):
+        client, token = new_client("Gum")
+        bills = [new_job(client, token) for _ in range(4)]
+        transfers = f"/clients/{client}/transfers"
+        bounces = call(ILLUSTRATOR, "POST", transfers, {"amount": 1300})["id"]
+        requests = [(token, "POST", f"/bills/{bill}/approve_sketch") for bill in bills] + [
+            (ILLUSTRATOR, "POST", transfers, {"amount": 2100}),
+            (ILLUSTRATOR, "POST", f"/transfers/{bounces}/reject"),
+        ]
+        with ThreadPoolExecutor(len(requests)) as pool:
+            statuses = list(pool.map(lambda at: send(*requests[at], copy=at % 2)[0], range(6)))
+        assert statuses == [200] * 4 + [201, 200], statuses
+        account = call(token, "GET", f"/clients/{client}/account")
+        assert (account["owed"], account["credit"]) == (0, 100), account
+
+
 def race_for_exclusive_rights(clients):
     for _ in range(10):
         picture = new_picture()
@@ -178,6 +253,9 @@ try:
     most_gaps(*clients[0], countries)
     longest_draft(*clients[0], countries)
     race_for_exclusive_rights(clients)
+    largest_transfer(jobs=200, permissions=1)
+    largest_transfer(jobs=10, permissions=MAX_PERMISSIONS)
+    race_for_credit()
 finally:
     for server in servers:
         server.terminate()
