@@ -303,5 +303,37 @@ pub Migrations is db.Schema {
         create index on payment (transfer_id, id) where transfer_id is not null
         """,
     ),
+    db_rules.always(
+      "transfer_adds_up",
+      "transfer",
+      """
+        not exists (
+          select 1 from payment where transfer_id = transfer.id and status <> transfer.status)
+        and case status
+          when 'confirmed' then amount = credit + refunded + repaid
+            + (select coalesce(sum(amount), 0) from payment where transfer_id = transfer.id)
+          when 'rejected' then credit + repaid = 0
+          else credit + refunded + repaid = 0
+            and not exists (select 1 from payment where transfer_id = transfer.id)
+        end
+        """,
+    ),
+
+    // A client's money never pays another's debt, and no update makes it.
+    db_rules.on_insert(
+      "transfer_pays_own_bills",
+      "payment",
+      """
+        new.transfer_id is null or exists (
+          select 1 from transfer join bill on bill.id = new.bill_id
+          where transfer.id = new.transfer_id and transfer.client_id = bill.client_id)
+        """,
+    ),
+    db_rules.on_update(
+      "payment_is_fixed",
+      "payment",
+      "new.bill_id = old.bill_id and new.transfer_id is not distinct from old.transfer_id",
+    ),
+    db_rules.on_update("transfer_is_fixed", "transfer", "new.client_id = old.client_id"),
   ]
 }

@@ -117,6 +117,50 @@ test "a permission's line has the fee, the client and the picture of an accepted
   })
 }
 
+test "a transfer is its payments and what it has left, and only pays while it's confirmed" {
+  with_server(() => {
+    (ash, _) = open_studio()
+    _ = (studio.new_job(ash), studio.record_transfer(ash, "400"))
+    _ = studio.report_transfer(ash.director, ash, "10")
+    for statement in breaks_a_transfer { expect rule_against(statement) == "transfer_adds_up" }
+    expect rule_against("update transfer set credit = 100, refunded = 50 where id = 1") is none
+  })
+}
+
+// Transfer 1 has paid 250 and has 150 left, and transfer 2 is reported.
+const breaks_a_transfer: List<sql.Sql> = [
+  "update transfer set credit = 150.01 where id = 1",
+  "update transfer set credit = 0 where id = 1",
+  "update transfer set repaid = 1 where id = 1",
+  "update transfer set status = 'rejected', credit = 0 where id = 1",
+  "with unpaid as (update line set paid = 0) update payment set status = 'rejected'",
+  "update transfer set credit = 10 where id = 2",
+  "update transfer set status = 'rejected', credit = 10 where id = 2",
+  "update transfer set status = 'confirmed' where id = 2",
+  "insert into payment (bill_id, line, amount, reported_on, transfer_id) values (1, 1, 1, now(), 2)",
+]
+
+test "a transfer can't pay another client's line" {
+  with_server(() => {
+    ((ash, _), birch) = (open_studio(), new_client("Birch"))
+    (_, others) = (studio.new_job(ash), studio.new_job(birch))
+    _ = studio.record_transfer(ash, "400")
+    expect rule_against("""
+      with spent as (update transfer set credit = 149),
+        paid as (update line set paid = 1 where bill_id = {others} and number = 1)
+      insert into payment (bill_id, line, amount, status, reported_on, transfer_id)
+      values ({others}, 1, 1, 'confirmed', now(), 1)
+      """)
+      == "transfer_pays_own_bills"
+    expect rule_against("""
+      with moved as (update line set paid = 250 - paid where number = 1)
+      update payment set bill_id = {others}
+      """)
+      == "payment_is_fixed"
+    expect rule_against("update transfer set client_id = {birch.id}") == "transfer_is_fixed"
+  })
+}
+
 // It was canceled after its permission's five years, with 4,999.99 paid and 3,999.99 refunded.
 const old_bill: List<sql.Sql> = [
   "insert into client (name, days_to_pay) values ('Ash', 30)",
@@ -156,5 +200,7 @@ test "a bill that was canceled in use before that was refused stays so, and can 
     expect studio.illustrator().post("/payments/1/reject", "").status() == 200
     bounced = studio.illustrator().get("/bills/1")
     expect bounced.json_at("to_repay") == "3999.99" and bounced.json_at("owed") == "4999.99"
+    paid = studio.illustrator().post("/clients/1/transfers", `{"amount":5000}`)
+    expect paid.json_at("credit") == "0.01" and studio.shares(1) == ["1 1 4999.99"]
   })
 }
