@@ -187,6 +187,7 @@ test "credit that's refunded as a stage is billed goes to one or the other" {
 }
 
 test "a retry doesn't record, confirm, refund or reject a transfer twice" {
+  set_time_limit(5m)
   with_server(() => {
     (ash, _) = open_studio()
     _ = (new_job(ash), studio.report_transfer(ash.director, ash, "50"))

@@ -5,8 +5,8 @@ import random { Rng }
 import sim
 import server/scenarios { Reply, TestClient }
 import ./model {
-  Action, Area, Bill, Caller, Model, Money, Offer, Overdue, Payment, Percents, Period, Quote, Rates,
-  Scope, Use, Terms, Wanted,
+  Account, Action, Area, Bill, Caller, Model, Money, Offer, Overdue, Payment, Percents, Period,
+  Quote, Rates, Scope, Use, Terms, Transfer, Wanted,
 }
 import ./studio { illustrator, new_client, new_picture, with_server }
 
@@ -90,8 +90,37 @@ fn any_payment(edit rng: Rng, state: Model, id: Int) -> Action {
   :pay(id, number, any_amount(edit rng, most))
 }
 
-// `kind` is below 100, and its ranges say how often each action is tried.
+// It's often a little more or less than what's owed, and sometimes far more.
+fn any_transfer(edit rng: Rng, state: Model) -> Action {
+  client = rng.between(1, 2)
+  most = state.account(client).owed + if rng.chance(0.4) { any_fee(edit rng) } else { 0 }
+  :transfer(
+    client,
+    any_amount(edit rng, if rng.chance(0.3) { Money.units(most.units / 2) } else { most }),
+    List.filled_by(rng.below(3), _ => rng.between(1, state.bills.size + 1)),
+  )
+}
+
+fn any_transfer_action(edit rng: Rng, state: Model, kind: Int) -> Action {
+  id = rng.between(1, state.transfers.size + 1)
+  match kind {
+    0..=7 => any_transfer(edit rng, state)
+    8..=10 => :confirm_transfer(id)
+    11..=15 => :reject_transfer(id)
+
+    // Few cancellations add a line, and fewer still while there's credit to pay it.
+    16..=19 => {
+      bill = rng.between(1, state.bills.size + 1)
+      client = state.bills.get(bill - 1)?.client_id else 1
+      if state.account(client).credit > 0 { :cancel(bill) } else { :transfer(client, 2000, []) }
+    }
+    else => :refund_transfer(id, any_amount(edit rng, state.transfers.get(id - 1)?.credit else 0))
+  }
+}
+
+// `kind` is below 100, or 125 with transfers, and its ranges say how often each action is tried.
 fn any_action(edit rng: Rng, state: Model, kind: Int) -> Action {
+  if kind >= 100 { return any_transfer_action(edit rng, state, kind - 100) }
   (quote, bill) = (rng.between(1, state.quotes.size + 1), rng.between(1, state.bills.size + 1))
   (payment, use) = (rng.between(1, state.payments.size + 1), rng.between(1, state.uses.size + 1))
   match kind {
@@ -124,11 +153,11 @@ data Step { caller: Caller, action: Action, answer: Text }
 
 // Most requests at random would be from the wrong person, so this first picks how it should end.
 // Only the early kinds of action are tried at first, so that quotes pile up and compete.
-fn any_step(edit rng: Rng, state: Model, steps_taken: Int) -> Step {
+fn any_step(edit rng: Rng, state: Model, steps_taken: Int, kinds: Int) -> Step {
   loop {
     ending = rng.below(10)
     for _ in 0..10 {
-      kind = rng.below(min(12 + steps_taken * 2, 100))
+      kind = rng.below(min(12 + steps_taken * 2, kinds))
       for _ in 0..20 {
         (caller, action) = (pick(edit rng, callers), any_action(edit rng, state, kind))
         answer = state.answer(caller, action)
@@ -144,11 +173,12 @@ fn any_step(edit rng: Rng, state: Model, steps_taken: Int) -> Step {
   }
 }
 
-// Calls `visit` with each step, and the model before and after it.
-fn go_through(seed: Int, visit: fn(Step, Model, Model)) -> Model {
+// Calls `visit` with each step, and the model before and after it. Credit leaves little to pay line
+// by line, so only some histories have transfers.
+fn go_through(seed: Int, has_transfers: Bool, visit: fn(Step, Model, Model)) -> Model {
   var rng = random.new(seed), state = Model {}
   for steps_taken in 0..history_size {
-    step = any_step(edit rng, state, steps_taken)
+    step = any_step(edit rng, state, steps_taken, kinds: if has_transfers { 125 } else { 100 })
     before = state
     if step.answer == "ok" { state.apply(step.caller, step.action) }
     visit(step, before, state)
@@ -205,6 +235,11 @@ fn send(client: TestClient, action: Action) -> Reply {
     :confirm(id) => client.post("/payments/{id}/confirm", "")
     :reject(id) => client.post("/payments/{id}/reject", "")
     :refund(id, amount) => client.post("/bills/{id}/refunds", "\{\"amount\":{amount}}")
+    :transfer(id, amount, bills) =>
+      client.post("/clients/{id}/transfers", "\{\"amount\":{amount},\"bill_ids\":{bills}}")
+    :confirm_transfer(id) => client.post("/transfers/{id}/confirm", "")
+    :reject_transfer(id) => client.post("/transfers/{id}/reject", "")
+    :refund_transfer(id, amount) => client.post("/transfers/{id}/refunds", "\{\"amount\":{amount}}")
     :declare(picture_id, scope) => client.post("/uses", json.encode(NewUse { picture_id, scope }))
     :withdraw_use(id) => client.post("/uses/{id}/withdraw", "")
     :draft_again(id) => client.post("/uses/{id}/draft", "")
@@ -264,6 +299,12 @@ fn Stage.expect_changes(self, before: Model, now: Model) {
     }
   }
 
+  for transfer in now.transfers {
+    if not before.transfers.has(transfer) {
+      expect read<Transfer>(@client(transfer.client_id), "/transfers/{transfer.id}") == transfer
+    }
+  }
+
   uses_before = before.uses_seen(none)
   for use in now.uses_seen(none) {
     if not uses_before.has(use) { expect read<Use>(illustrator(), "/uses/{use.id}") == use }
@@ -279,7 +320,45 @@ fn Stage.expect_lists(self, now: Model) {
     expect list<Payment>(client, "/payments") == now.payments_seen(caller)
     expect list<Overdue>(client, "/overdue") == now.overdue_seen(caller)
     expect list<Use>(client, "/uses") == now.uses_seen(caller)
+    expect list<Transfer>(client, "/transfers") == now.transfers_seen(caller)
+    id = caller else continue
+    expect read<Account>(client, "/clients/{id}/account") == now.account(id)
+    expect list<Overdue>(client, "/clients/{id}/unpaid") == now.unpaid_seen(id)
+    expect_no_money_lost(client, id)
   }
+}
+
+// An account's balance is what the client has sent and not had back, less what they've been billed.
+// This and the next only use the server's replies.
+fn expect_no_money_lost(director: TestClient, id: Int) {
+  bills = ids(director, "/bills").map(bill => read<Bill>(director, "/bills/{bill}"))
+  (payments, transfers) =
+    (list<Payment>(director, "/payments"), list<Transfer>(director, "/transfers"))
+  sent = transfers.filter(each => each.status == "confirmed").sum(each => each.amount)
+    + payments
+      .filter(each => each.status == "confirmed" and each.transfer_id is none)
+      .sum(each => each.amount)
+  refunded = bills.sum(bill => bill.refunded) + transfers.sum(each => each.refunded)
+  account = read<Account>(director, "/clients/{id}/account")
+  expect account.credit + account.refund_due - account.owed
+    == sent - refunded - bills.sum(bill => billed(bill))
+}
+
+// A client who has credit has nothing to repay, and no line on which they could report a cent.
+fn expect_credit_spent(director: TestClient, id: Int) {
+  account = read<Account>(director, "/clients/{id}/account")
+  if account.credit == 0 or account.owed == 0 { return }
+  expect account.to_repay == 0
+  for bill in ids(director, "/bills") {
+    for line in read<Bill>(director, "/bills/{bill}").lines {
+      expect answer_in(studio.report_payment(director, bill, line.number, "0.01"))
+        == "more_than_owed"
+    }
+  }
+}
+
+fn billed(bill: Bill) -> Money {
+  bill.lines.filter(line => line.due_on is not none).sum(line => line.amount - line.credited)
 }
 
 // Whatever a line allows, a payment never takes what the client has sent past all that they've been
@@ -291,9 +370,7 @@ fn expect_fair_answer(caller: Caller, bill_id: Int, amount: Money, is_taken: Boo
   payments = read<Page<Payment>>(illustrator(), "/payments?bill_id={bill_id}")
   expect payments.next is none
   sent = payments.items.filter(each => each.status != "rejected").sum(each => each.amount)
-  billed =
-    bill.lines.filter(line => line.due_on is not none).sum(line => line.amount - line.credited)
-  fits = sent - bill.refunded + (if is_taken { 0 } else { amount }) <= billed
+  fits = sent - bill.refunded + (if is_taken { 0 } else { amount }) <= billed(bill)
   if bill.canceled_on is none {
     expect fits or not is_taken
   } else {
@@ -318,19 +395,39 @@ fn expect_no_overcharge(use: Use, now: Model) {
   expect draft.permissions.sum(each => each.fee) <= now.rates_for(use).price(use.scope)
 }
 
-test "the server agrees with a plain model" (seed: sim.Seed)
-    with scenarios, Keys, keys.KeyChecks = studio.secrets() {
-  set_time_limit(5m)
+// A reply shows its bill or its transfer as it is once credit has been spent.
+fn expect_reply(reply: Reply, action: Action, now: Model) {
+  if action is :accept(_) | :approve_sketch(_) | :approve_final(_) | :cancel(_) | :refund(_, _) {
+    expect now.bills.has(json.decode_strict<Bill>(reply.body))
+  }
+
+  if action is :transfer(_, _, _)
+      | :confirm_transfer(_)
+      | :reject_transfer(_)
+      | :refund_transfer(_, _) {
+    expect now.transfers.has(json.decode_strict<Transfer>(reply.body))
+  }
+}
+
+fn play(seed: Int, has_transfers: Bool) {
   with_server(() => {
     stage = set_stage()
-    last = go_through(seed, (step, before, now) => {
-      answer = answer_in(send(stage.client(step.caller), step.action))
+    last = go_through(seed, has_transfers, (step, before, now) => {
+      reply = send(stage.client(step.caller), step.action)
+      answer = answer_in(reply)
       if step.action is :pay(bill, _, amount) and answer is "ok" | "more_than_owed" {
         expect_fair_answer(step.caller, bill, amount, is_taken: answer == "ok")
       }
 
       expect answer == step.answer
       if drafted_use(step, before, now) is some(use) { expect_no_overcharge(use, now) }
+      if answer == "ok" { expect_reply(reply, step.action, now) }
+      for id in 1..=2 {
+        if answer == "ok" and now.transfers_seen(id).any(each => each.status == "confirmed") {
+          expect_credit_spent(stage.client(id), id)
+        }
+      }
+
       stage.expect_changes(before, now)
       if step.action is :wait_a_day { stage.expect_lists(now) }
     })
@@ -338,6 +435,18 @@ test "the server agrees with a plain model" (seed: sim.Seed)
     stage.expect_changes(Model {}, last)
     stage.expect_lists(last)
   })
+}
+
+test "the server agrees with a plain model" (seed: sim.Seed)
+    with scenarios, Keys, keys.KeyChecks = studio.secrets() {
+  set_time_limit(5m)
+  play(seed, has_transfers: false)
+}
+
+test "the server agrees with a plain model of transfers" (seed: sim.Seed)
+    with scenarios, Keys, keys.KeyChecks = studio.secrets() {
+  set_time_limit(5m)
+  play(seed, has_transfers: true)
 }
 
 // ## What the histories reach
@@ -431,7 +540,7 @@ test "the histories reach each of the cases that matter" {
   set_time_limit(5m)
   var reached = Set<Text>()
   for seed in 0..128 {
-    _ = go_through(seed, (step, before, now) => {
+    _ = go_through(seed, has_transfers: false, (step, before, now) => {
       reached.extend(
         use_cases(before, now) + repayment_cases(before, now) + [case_of(step, before, now)]
       )
@@ -439,4 +548,77 @@ test "the histories reach each of the cases that matter" {
   }
 
   for case in cases.replace("\n", "; ").split_text("; ") { expect reached.has(case) }
+}
+
+fn cause_of(step: Step, before: Model) -> Str {
+  match step.action {
+    :transfer(_, _, _) | :confirm_transfer(_) => "arriving"
+    :accept(_) => "a quote"
+    :approve_sketch(_) | :approve_final(_) => "a stage"
+    :cancel(_) => "a cancellation"
+    :reject(id) if before.payments[id - 1].status == "reported" => "a rejected report"
+    :reject(_) => "a payment's bounce"
+    :reject_transfer(_) => "a transfer's bounce"
+    else => "something else"
+  }
+}
+
+fn transfer_cases(step: Step, before: Model, now: Model) -> List<Text> {
+  if step.answer != "ok" { return [step.answer] }
+  shares = now.payments[before.payments.size..].filter(each => each.transfer_id is not none)
+  var found = shares.map(_ => "paid on {cause_of(step, before)}")
+  for at, share in shares {
+    bill = before.bills.get(share.bill_id - 1) else continue
+    state = if bill.canceled_on is none { "open" } else { "canceled" }
+    if bill.to_repay > 0 { found.push("a bill repaid") }
+    if shares.any(other => other.transfer_id != share.transfer_id) {
+      found.push("two transfers spent")
+    }
+
+    oldest = before.unpaid_seen(bill.client_id).first()
+    if at == 0
+        and oldest is some(line)
+        and line.bill_id != bill.id
+        and share.transfer_id is some(id) {
+      named = now.named_bills[id - 1]
+      if named.has(bill.id)
+          and not named.has(line.bill_id)
+          and cause_of(step, before) == "arriving" {
+        found.push("a named bill first")
+      }
+    }
+
+    if now.account(bill.client_id).credit > 0 and now.bills[bill.id - 1].owed > 0 {
+      found.push("room left: {state}")
+    }
+  }
+
+  for transfer in now.transfers {
+    was = before.transfers.get(transfer.id - 1)?.repaid else 0
+    if transfer.repaid > was { found.push("repaid on {cause_of(step, before)}") }
+    if transfer.repaid < was { found.push("a repayment bounced") }
+  }
+
+  found
+}
+
+const cases_with_transfers: Str = """
+  part_of_transfer; more_than_credit; paid on arriving; paid on a quote; paid on a stage
+  paid on a cancellation; paid on a rejected report; paid on a payment's bounce
+  paid on a transfer's bounce; a bill repaid; two transfers spent; a named bill first
+  room left: open; room left: canceled; repaid on arriving; repaid on a transfer's bounce
+  a repayment bounced
+  """
+
+test "the histories with transfers reach each of the cases that matter" {
+  set_time_limit(5m)
+  var reached = Set<Text>()
+  for seed in 0..128 {
+    _ = go_through(seed, has_transfers: true, (step, before, now) => {
+      reached.extend(transfer_cases(step, before, now))
+    })
+  }
+
+  for case in cases_with_transfers.replace("\n", "; ").split_text("; ") { expect reached.has(case) }
+  expect not reached.has("paid on something else")
 }

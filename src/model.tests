@@ -180,6 +180,27 @@ pub data Payment is Json {
   amount: Money,
   status: Text,
   reported_on: Date,
+  transfer_id: Int? = none,
+}
+
+pub data Transfer is Json {
+  id: Int,
+  client_id: Int,
+  amount: Money,
+  status: Text,
+  reported_on: Date,
+  credit: Money = 0,
+  refunded: Money = 0,
+  repaid: Money = 0,
+}
+
+pub data Account is Json {
+  owed: Money,
+  overdue: Money,
+  awaiting: Money,
+  credit: Money,
+  refund_due: Money,
+  to_repay: Money,
 }
 
 pub data Overdue is Json { bill_id: Int, line: Int, owed: Money, due_on: Date, days_late: Int }
@@ -205,7 +226,9 @@ pub data Model {
   permissions_made: Int = 0,
   bills: List<Bill> = [],
   payments: List<Payment> = [],
-  uses: List<Use> = [],  // Just what was declared. `uses_seen` works out the rest.
+  transfers: List<Transfer> = [],
+  named_bills: List<List<Int>> = [],  // For each transfer.
+  uses: List<Use> = [],               // Just what was declared. `uses_seen` works out the rest.
   rates: Map<Text, Rates> = Map(),
 }
 
@@ -224,6 +247,10 @@ pub type Action =
   | confirm(payment: Int)
   | reject(payment: Int)
   | refund(bill: Int, amount: Money)
+  | transfer(client: Int, amount: Money, bills: List<Int>)
+  | confirm_transfer(transfer: Int)
+  | reject_transfer(transfer: Int)
+  | refund_transfer(transfer: Int, amount: Money)
   | declare(picture: Int, scope: Scope)
   | withdraw_use(use: Int)
   | draft_again(use: Int)
@@ -250,13 +277,36 @@ pub fn Model.payments_seen(self, caller: Caller) -> List<Payment> {
   @payments.filter(payment => @bills_seen(caller).any(bill => bill.id == payment.bill_id))
 }
 
+pub fn Model.transfers_seen(self, caller: Caller) -> List<Transfer> {
+  @transfers.filter(transfer => caller is none or caller == transfer.client_id)
+}
+
+pub fn Model.account(self, client: Int) -> Account {
+  (bills, transfers) = (@bills_seen(client), @transfers_seen(client))
+  to_repay = transfers.filter(each => each.status == "rejected").sum(each => each.refunded)
+    - transfers.filter(each => each.status == "confirmed").sum(each => each.repaid)
+  Account {
+    owed: bills.sum(bill => bill.owed) + to_repay,
+    overdue: @overdue_seen(client).sum(line => line.owed),
+    awaiting: bills.sum(bill => @sum_of("reported", bill.id))
+      + transfers.filter(each => each.status == "reported").sum(each => each.amount),
+    credit: transfers.sum(each => each.credit),
+    refund_due: bills.sum(bill => bill.refund_due),
+    to_repay,
+  }
+}
+
 pub fn Model.overdue_seen(self, caller: Caller) -> List<Overdue> {
-  var overdue = List<Overdue>()
+  @unpaid_seen(caller).filter(line => line.due_on < @today)
+}
+
+pub fn Model.unpaid_seen(self, caller: Caller) -> List<Overdue> {
+  var unpaid = List<Overdue>()
   for bill in @bills_seen(caller) {
     for line in bill.lines {
-      if line.due_on is some(due_on) and due_on < @today and line.owed() > 0 {
-        days_late = time.days_between(due_on, @today)
-        overdue.push(Overdue {
+      if line.due_on is some(due_on) and line.owed() > 0 {
+        days_late = if due_on < @today { time.days_between(due_on, @today) } else { 0 }
+        unpaid.push(Overdue {
           bill_id: bill.id,
           line: line.number,
           owed: line.owed(),
@@ -267,7 +317,7 @@ pub fn Model.overdue_seen(self, caller: Caller) -> List<Overdue> {
     }
   }
 
-  overdue.sorted_by(line => line.due_on)
+  unpaid.sorted_by(line => line.due_on)
 }
 
 pub fn Model.uses_seen(self, caller: Caller) -> List<Use> {
@@ -402,6 +452,49 @@ fn Model.added_up(self, take bill: Bill) -> Bill {
   bill
 }
 
+// The first of these bills' lines that a transfer can pay, as its bill, its number and how much.
+fn Model.next_to_pay(self, bills: [Bill]) -> (Int, Int, Money)? {
+  var best: (Date, Int, Int, Money)? = none
+  for bill in bills {
+    for line in bill.lines {
+      due_on = line.due_on else continue
+      owed = line.owed() + if line.number == 1 { bill.to_repay } else { 0 }
+      takes = min(owed, @payable(bill, line))
+      if takes > 0 and (best is not some(other) or due_on < other.0) {
+        best = (due_on, bill.id, line.number, takes)
+      }
+    }
+  }
+
+  best.map(found => (found.1, found.2, found.3))
+}
+
+// Makes one payment at a time, and looks at the bills afresh for the next.
+fn Model.spend(edit self, id: Int, named: [Int]) {
+  client = @transfers[id - 1].client_id
+  repaid = min(@transfers[id - 1].credit, @account(client).to_repay)
+  @transfers[id - 1].repaid += repaid
+  @transfers[id - 1].credit -= repaid
+  while @transfers[id - 1].credit > 0 {
+    bills = @bills_seen(client)
+    next = @next_to_pay(bills.filter(bill => named.has(bill.id))) else @next_to_pay(bills)
+    (bill_id, line, takes) = next else return
+    amount = min(takes, @transfers[id - 1].credit)
+    @transfers[id - 1].credit -= amount
+    @payments.push(Payment {
+      id: @payments.size + 1,
+      bill_id,
+      line,
+      amount,
+      status: "confirmed",
+      reported_on: @today,
+      transfer_id: id,
+    })
+
+    @bills = @bills.map(bill => @added_up(bill))
+  }
+}
+
 // ## Refusals
 
 fn may_try(caller: Caller, action: Action) -> Bool {
@@ -410,9 +503,10 @@ fn may_try(caller: Caller, action: Action) -> Bool {
     :decline(_) | :accept(_) | :approve_sketch(_) | :approve_final(_) | :cancel(_) =>
       caller is not none
     :confirm(_) | :reject(_) | :refund(_, _) => caller is none
+    :confirm_transfer(_) | :reject_transfer(_) | :refund_transfer(_, _) => caller is none
     :draft_again(_) | :set_rates(_, _) => caller is none
     :declare(_, _) | :withdraw_use(_) => caller is not none
-    :pay(_, _, _) | :wait_a_day => true
+    :pay(_, _, _) | :transfer(_, _, _) | :wait_a_day => true
   }
 }
 
@@ -438,12 +532,26 @@ pub fn Model.answer(self, caller: Caller, action: Action) -> Text {
     }
     :confirm(id) | :reject(id) => {
       payment = @payments.get(id - 1) else return "not_found"
+      if payment.transfer_id is not none and action is :reject(_) { return "part_of_transfer" }
       if payment.status == "reported" { return "ok" }
       if payment.status == "rejected" or action is :confirm(_) { "wrong_status" } else { "ok" }
     }
     :refund(id, amount) => {
       bill = @bills.get(id - 1) else return "not_found"
       if amount <= bill.refund_due { "ok" } else { "more_than_refund_due" }
+    }
+    :transfer(client, _, bills) => {
+      is_own = bills.all(id => @bills.get(id - 1)?.client_id == client)
+      if is_own and (caller is none or caller == client) { "ok" } else { "not_found" }
+    }
+    :confirm_transfer(id) | :reject_transfer(id) => {
+      status = (@transfers.get(id - 1) else return "not_found").status
+      can_bounce = status == "confirmed" and action is :reject_transfer(_)
+      if status == "reported" or can_bounce { "ok" } else { "wrong_status" }
+    }
+    :refund_transfer(id, amount) => {
+      transfer = @transfers.get(id - 1) else return "not_found"
+      if amount <= transfer.credit { "ok" } else { "more_than_credit" }
     }
     :declare(picture, _) => if @pictures_seen(caller).has(picture) { "ok" } else { "not_found" }
     :withdraw_use(id) => if @uses.get(id - 1)?.client_id == caller { "ok" } else { "not_found" }
@@ -525,6 +633,29 @@ pub fn Model.apply(edit self, caller: Caller, action: Action) {
     :confirm(id) => @payments[id - 1].status = "confirmed"
     :reject(id) => @payments[id - 1].status = "rejected"
     :refund(id, amount) => @bills[id - 1].refunded += amount
+    :transfer(client_id, amount, bills) => {
+      id = @transfers.size + 1
+      @transfers.push(Transfer { id, client_id, amount, status: "reported", reported_on: @today })
+      @named_bills.push(bills)
+      if caller is none { @confirm_transfer(id) }
+    }
+    :confirm_transfer(id) => @confirm_transfer(id)
+    :reject_transfer(id) => {
+      @transfers[id - 1] = Transfer {
+        ..@transfers[id - 1],
+        status: "rejected",
+        credit: 0,
+        repaid: 0,
+      }
+
+      for edit payment in @payments {
+        if payment.transfer_id == id { payment.status = "rejected" }
+      }
+    }
+    :refund_transfer(id, amount) => {
+      @transfers[id - 1].credit -= amount
+      @transfers[id - 1].refunded += amount
+    }
     :declare(picture_id, scope) => {
       client_id = caller else panic("only a client declares a use")
       @uses.push(Use { id: @uses.size + 1, picture_id, client_id, scope })
@@ -537,6 +668,15 @@ pub fn Model.apply(edit self, caller: Caller, action: Action) {
   }
 
   @bills = @bills.map(bill => @added_up(bill))
+  for id in 1..=@transfers.size {
+    if @transfers[id - 1].credit > 0 { @spend(id, []) }
+  }
+}
+
+fn Model.confirm_transfer(edit self, id: Int) {
+  @transfers[id - 1].status = "confirmed"
+  @transfers[id - 1].credit = @transfers[id - 1].amount
+  @spend(id, @named_bills[id - 1])
 }
 
 fn Model.days_from_now(self, days: Int) -> Date {
