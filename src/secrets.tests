@@ -24,7 +24,8 @@ fn level_ids() {
     is none
 }
 
-// Birch takes rights in the picture, pays, declares a use and falls behind on another line.
+// Birch takes rights in the picture, pays, declares a use and falls behind on another line. Cedar
+// has credit, and a transfer that bounced after a refund.
 fn do_others_business(birch: Client, picture: Int) {
   offered = [permission(cover("US"), is_exclusive: true), permission(cover("FR"))]
   bill = agree(birch, picture, offered)
@@ -34,6 +35,12 @@ fn do_others_business(birch: Client, picture: Int) {
   _ = declare_use(birch, picture, cover("GB"))
   _ = send_quote(birch, picture, [permission(cover("GB"), is_exclusive: true)])
   _ = send_quote(birch, new_picture("Birch's alone"), [], usual_terms)
+
+  cedar = new_client("Cedar")
+  bounced = studio.record_transfer(cedar, "50")
+  _ = studio.record_transfer(cedar, "5000")
+  _ = illustrator().post("/transfers/{bounced}/refunds", `{"amount":20}`)
+  _ = illustrator().post("/transfers/{bounced}/reject", "")
 }
 
 // Ash is billed for a picture and licenses another, with some refusals along the way.
@@ -50,6 +57,7 @@ fn do_own_business(ash: Client, fox: Int, owl: Int) {
   _ = pay(ash, bill, 4, "300")
   expect report_payment(ash.director, bill, 1, "251").status() == 409
   expect report_transfer(ash.director, ash, "7", [bill]).status() == 201
+  _ = studio.record_transfer(ash, "20", [bill])
   for territory in ["GB", "US", "world"] {
     expect declare_use(ash, fox, cover(territory)).status() == 201
   }
@@ -62,13 +70,19 @@ fn pry(ash: Client) {
     _ = report_payment(ash.director, id, 1, "1")
     _ = report_transfer(ash.director, ash, "1", [id])
     _ = ash.director.post("/bills/{id}/refunds", `{"amount":1}`)
+    _ = ash.director.post("/clients/{id}/transfers", `{"amount":1}`)
+    _ = ash.director.post("/transfers/{id}/refunds", `{"amount":1}`)
+    _ = ash.director.delete("/quotes/{id}")
     _ = ash.director.put("/quotes/{id}", "\{\"creation\":{usual_terms}}")
     for path in [
       "/quotes/{id}/accept",
       "/quotes/{id}/decline",
       "/quotes/{id}/withdraw",
       "/bills/{id}/approve_sketch",
+      "/bills/{id}/approve_final",
       "/bills/{id}/cancel",
+      "/transfers/{id}/confirm",
+      "/transfers/{id}/reject",
       "/uses/{id}/withdraw",
       "/uses/{id}/draft",
     ] {
