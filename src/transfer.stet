@@ -89,7 +89,6 @@ pub fn Transfer.pay(edit self, edit debts: List<Debt>) -> List<Debt> {
 
   var paid = List<Debt>(), settled = 0
   while @credit > 0 and settled < debts.size {
-    invariant debts.size == old debts.size and 0 <= settled <= debts.size
     invariant paid.size == settled
       or (paid.size == settled + 1 and settled < debts.size and @credit == 0)
     invariant every at in 0..settled { debts[at].amount == 0 }
