@@ -15,12 +15,16 @@ import ./payments { Part, Reference, Refund, Status }
 import ./transfer { Transfer }
 
 pub fn add_routes(edit router: http.Router<Text>) {
-  router.change("POST /clients/:id/transfers", add_transfer)
   router.query("GET /transfers", list_transfers)
   router.query("GET /transfers/:id", show_transfer)
-  router.change("POST /transfers/:id/confirm", confirm)
-  router.change("POST /transfers/:id/reject", reject)
   router.change("POST /transfers/:id/refunds", refund)
+
+  // Nothing limits how many lines a transfer pays, and 100,000 can take a minute or two.
+  router.with(http.Options { time_limit: 10m, cpu: 5s }, group => {
+    group.change("POST /clients/:id/transfers", add_transfer)
+    group.change("POST /transfers/:id/confirm", confirm)
+    group.change("POST /transfers/:id/reject", reject)
+  })
 }
 
 // For one client.

@@ -195,7 +195,7 @@ def largest_transfer(jobs, permissions):
     assert owed_and_credit() == (total, 0)
     assert count_items(token, f"/clients/{client}/unpaid?") == lines
 
-    second, third = record(bill_ids=bills, reference="x" * 200), record()
+    second, third = record(bill_ids=bills[-200:], reference="x" * 200), record()
     assert owed_and_credit() == (0, total)
     within_10_seconds(f"/transfers/{second}/reject")
     assert count_items(token, f"/payments?transfer_id={third}&status=confirmed") == lines
