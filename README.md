@@ -1,8 +1,9 @@
 # Illustration Fees and Rights
 
 An HTTP service on Postgres for one illustrator. It quotes pictures, bills them by stage, works out
-cancellation fees, and tells clients which of their declared uses they have paid for. It shows the
-illustrator overdue lines, and drafts quotes for the uses that nothing covers.
+cancellation fees, and tells clients which of their declared uses they have paid for. It spreads one
+transfer over many bills, and keeps each client's account. It shows the illustrator overdue lines, and
+drafts quotes for the uses that nothing covers.
 
 ## Running it
 Postgres 14 or later has to be installed. This serves http://127.0.0.1:8080 on a development database:
@@ -46,6 +47,11 @@ call $ann POST /uses '{"picture_id": 1, "scope": {"medium": "book_cover",
 
 # Ireland isn't covered, so there's a draft for it, at 120.00.
 call $me GET /quotes/2
+
+# One transfer pays the three stages, and the 200.00 that's left is credit.
+call $ann POST /clients/1/transfers '{"amount": 1200, "reference": "March"}'
+call $me POST /transfers/1/confirm
+call $ann GET /clients/1/account
 ```
 
 ## Routes
@@ -58,15 +64,20 @@ call $me GET /quotes/2
 | | `POST /quotes/:id/send`, `/withdraw` | Offers it to the client, or takes it back |
 | | `POST /payments/:id/confirm`, `/reject` | Says that a payment arrived, or that it didn't or bounced |
 | | `POST /bills/:id/refunds` | Records an `amount` that was paid back |
+| | `POST /transfers/:id/confirm`, `/reject` | The same as for a payment. Rejecting one rejects all of its payments |
+| | `POST /transfers/:id/refunds` | Records an `amount` of its credit that was paid back |
 | | `POST /uses/:id/draft` | Drafts a use's quote again |
 | Art director | `POST /quotes/:id/accept`, `/decline` | Accepting returns the client's bill for the picture |
 | | `POST /bills/:id/approve_sketch`, `/approve_final`, `/cancel` | Bills the next stage, or the cancellation |
 | | `POST /uses`, `POST /uses/:id/withdraw` | Declares a use, with an optional `description`, or withdraws it |
 | Both | `POST /bills/:id/payments` | Reports an `amount` paid on a `line`, with an optional `reference` |
+| | `POST /clients/:id/transfers` | Reports an `amount` for all of a client's bills, with an optional `reference` and `bill_ids` to pay first |
+| | `GET /clients/:id/account`, `/unpaid` | What a client owes in all, and their billed lines that still owe |
 | | `GET /clients`, `/pictures`, `/media`, `/overdue` | |
 | | `GET /quotes`, `/quotes/:id` | The list takes `picture_id` and `status` |
 | | `GET /bills`, `/bills/:id`, `/bills/:id/permissions` | The list takes `picture_id` |
-| | `GET /payments` | It takes `bill_id` and `status` |
+| | `GET /payments` | It takes `bill_id`, `transfer_id` and `status` |
+| | `GET /transfers`, `/transfers/:id` | The list takes `client_id` and `status` |
 | | `GET /uses`, `/uses/:id` | The list takes `picture_id` and `status` |
 
 - An art director sees only their own client's part of each.
@@ -75,6 +86,10 @@ call $me GET /quotes/2
 - A use's `status` is `cleared`, `awaiting_payment` or `not_covered`. Its `not_paid_for` and
   `not_covered` list the parts that are missing. The illustrator also sees `breaks_exclusivity`.
 - A bill's `owed` is what's billed and unpaid, plus `to_repay`: refunds of money that has since bounced.
+- A confirmed transfer makes a payment on each line that it pays. What's left is its `credit`, which pays
+  new lines as they're billed, and its `repaid` is what it paid of the account's `to_repay`.
+- An account shows `owed`, `overdue`, `awaiting` (reported payments and transfers), `credit`, its bills'
+  `refund_due`, and its own `to_repay`: refunds of transfers that have since bounced.
 - A list has `items`, and a `next` to send as `after` for the next page. With `/uses?status=`, even an
   empty page may have a `next`.
 - Send an `idempotency-key` header with a write, such as a payment, to make it safe to retry.
@@ -106,7 +121,20 @@ amounts is only tested.
   there's any, no line has money on it and nothing is owed back.
 - A bill never refuses a bounce of money that it has received, whatever has been refunded. That it did
   receive that much, on that line unless it's canceled, is checked on every call.
-- Money goes on a bill only for a caller who was admitted as the illustrator. Signing in is only tested.
+- A payment on one line only counts, and a transfer only gets its credit, for a caller who was admitted
+  as the illustrator. The only other way for money to reach a bill is the function that spends credit.
+  Signing in is only tested.
+- A confirmed transfer's amount is exactly what it has paid on lines, plus its `credit`, `refunded` and
+  `repaid`. One that's reported or rejected has no credit and has repaid nothing, so it can't pay. A
+  refund is refused exactly when it's more than the credit.
+- Given a bill and what awaits confirming on it, a transfer is offered only billed lines, and no more
+  than each owes, counting `to_repay` on line 1. It's offered all that's owed less what awaits
+  confirming: line by line, or in all if the bill is canceled. Which of a canceled bill's lines are left
+  short is only tested.
+- Given those debts, they're ordered with the named bills first, and then by due date, bill and line. A
+  transfer pays none while an earlier one is short, and keeps credit only if it has paid them all. Putting
+  those payments on their bills, paying the account's `to_repay` before them, and spending credit in each
+  request from the oldest transfer are only tested.
 - A bill is shown with its own lines and their total. Its `owed` less its `refund_due` is exactly
   what's billed, less the client's money that hasn't been refunded.
 - A draft's fees, as it's made, add up to no more than the price of its whole use. Working out that
@@ -122,22 +150,28 @@ amounts is only tested.
   right total, and stays canceled.
 - A bill agrees with its confirmed payments, and has no money on a line or owed back while there's
   something to repay.
+- A confirmed transfer agrees with its payments, which are all confirmed. One that's reported has none,
+  and a rejected one's are all rejected. A transfer only has payments on its own client's bills.
 
 The server also checks a bill's rules whenever it loads one to show or change it, and fails that
 request if another program has broken them.
 
 **Only tested.** That's finding the rows that the proved functions are given and saving their results,
 who may see and do what, which stage a route approves, which permissions have started when a client
-cancels, working out due dates, overdue lines, drafts' parts and prices, the limits, retries, and
+cancels, working out due dates, overdue lines, accounts, drafts' parts and prices, the limits, retries, and
 requests that come at once.
-- src/history.tests plays 128 histories of 120 steps on the server and on a plain model, and compares
-  the refusals, quotes, bills, payments, uses, drafts and overdue lines. It also checks that no payment
-  takes what a client has sent past what they've been billed, unless the illustrator records it on a
-  canceled bill with nothing to confirm, and that a canceled bill refuses no other.
+- src/history.tests plays 256 histories of 120 steps, half of them with transfers, on the server and on a
+  plain model. It compares the refusals, quotes, bills, payments, transfers, accounts, uses, drafts and
+  overdue lines. It also checks that no payment on one line takes what a client has sent past what
+  they've been billed, unless the illustrator records it on a canceled bill with nothing to confirm, and
+  that a canceled bill refuses no other. An account has to come to what was sent less what was refunded
+  and billed, and a client with credit must have nothing to repay and no line that would take a cent.
+- test/real_size.py pays 200 bills by one transfer and bounces it, in under 10 s each, and races two
+  copies of the server for a client's credit.
 - src/access.tests tries each route as another client, and searches for a request that breaks one of
   the database's rules or crashes.
 - src/secrets.tests checks that a client gets the same replies whatever the illustrator's drafts and
   rates and other clients' business are, and whoever's rights stand in their way. It leaves out how long
   a reply takes, and the gaps between ids, which do tell how many rows are hidden (NOTES.md).
 
-`stet test --thorough` runs them in full, which takes about ten minutes on four cores.
+`stet test --thorough` runs them in full, which takes ten to fifteen minutes on four cores.
