@@ -1,16 +1,19 @@
 # Notes
 
 ## Open questions
-- Should `/clients/:id/unpaid` show a bill's `to_repay` on its line 1, where a transfer pays it? For now
-  it doesn't, as `/overdue` doesn't. So the list can add up to less than the bills' `owed`.
-- Which day is a transfer's payment `reported_on`? For now it's the day that the payment was made from
-  the transfer, which for credit can be long after the transfer's own.
+- Should moving a billed permission that has started to later dates let the client cancel again? For now
+  it doesn't: the move is made, and the cancellation still gets `in_use`. Rule 3 says "once", the client
+  may have used the picture, and a cancellation can't be undone. The catch is that moving a billed
+  permission to a day that has come by mistake also ends the client's right to cancel, for good.
+- Should a move into another client's rights be refused, if either is exclusive? The ticket lists no such
+  refusal, but rule 2 needs one. For now it gets 409 `rights_taken`, as a quote does.
 
 ## Rules that must always hold
 1. A use is cleared only when fully paid lines cover its medium, territory and whole duration.
 2. Two clients never get overlapping rights when either is exclusive.
 3. A canceled picture's total charge is exactly the agreed share for the stage it reached. No picture
-   can be canceled once a billed permission on its bill has started, however much of it is paid.
+   can be canceled once a billed permission on its bill has started, however much of it is paid,
+   and wherever it's moved afterward.
 4. A picture's stages add up to exactly its creation fee, and none is billed early or twice.
 5. Every cent that's paid on a bill is on one of its lines, owed back to the client, or refunded:
    `paid` + `refund_due` + `refunded` − `to_repay` equals its confirmed payments. While it has
@@ -23,6 +26,9 @@
    One that's reported or rejected pays for nothing, and so clears no use.
 9. A client never has credit while there's something that it could pay, and their money never pays
    another client's debt.
+10. A move changes only that permission's dates, and never its medium, its territory or any other
+    permission.
+11. A move changes no money. Every fee, payment and due date stays as it was.
 
 ## Other rules
 - Money is in one currency, with two decimal places and no tax. Shares are whole percents, and half a
@@ -45,13 +51,14 @@
 - What a transfer has left is its credit. That pays whatever a later request leaves to pay, in that
   request, from the lowest transfer id and with no regard to `bill_ids`. It can be refunded. A canceled
   bill's `refund_due` isn't credit.
+- A transfer's payment is dated the day that it's made, which for credit can be long after the transfer.
 - A transfer's payments are only rejected with it, and all together. Rejecting one alone gets
   `part_of_transfer`, whatever its status. A rejected transfer keeps its `refunded`, and has no `credit`
   or `repaid`.
 - An account's `to_repay` is the `refunded` of its rejected transfers, less the `repaid` of its confirmed
   ones. It counts in the account's `owed`, is never overdue, and only a transfer can pay it.
 - A bill's `to_repay` is how far its refunds exceed its confirmed payments. It counts in `owed`, but
-  it's no charge, so it isn't in `total` and is never overdue.
+  it's no charge, so it isn't in `total` or `/unpaid`, and is never overdue.
 - Only the client can cancel. The stage that a picture has reached is the last that they approved, and
   work that was delivered and not approved doesn't count.
 - A cancellation's share is of the creation fee. The client's permissions for that picture end and cost
@@ -66,6 +73,11 @@
 - Rights are held from acceptance, paid or not. Sending a quote reserves nothing, and it stays open
   until it's answered or withdrawn, even if it can no longer be accepted. A use that it would cover
   gets no draft until the illustrator withdraws it and drafts the use again.
+- The illustrator can move a permission on a bill that isn't canceled, billed or not, to any dates that a
+  quote could have, any number of times. Its quote keeps the quoted dates. Uses, new drafts, other
+  clients' rights and cancellations go by the new ones, so the days that it leaves are free again.
+- A move drafts nothing, and leaves drafts and quotes as they are, even if they now overlap it or can no
+  longer be accepted. A move to the dates that a permission already has changes nothing.
 - A picture has one commission at a time, and that has to be the first quote for it that the client
   accepts. A picture can also be licensed with no commission.
 - A use doesn't wait for the creation fee. Only the lines of its permissions have to be paid.
