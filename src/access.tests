@@ -124,9 +124,18 @@ fn set_up(name: Str) -> Customer {
   }
 }
 
+// To repeat a request as the other client, the test has to tell which record its id came from. It
+// can't if a use has the same id as a transfer or a payment, so uses count from far above those.
+fn with_distinct_use_ids(scene: fn()) {
+  with_server(() => {
+    expect studio.rule_against("select setval('declared_use_id_seq', 10000)") is none
+    scene()
+  })
+}
+
 test "each route keeps clients apart" {
   set_time_limit(10m)
-  access_test.run(with_server, set_up, [:shared("/media")], read_rows: test_db.rows)
+  access_test.run(with_distinct_use_ids, set_up, [:shared("/media")], read_rows: test_db.rows)
 }
 
 test "no request breaks a rule or crashes" (seed: request_search.Seed) {
