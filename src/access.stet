@@ -157,7 +157,11 @@ pub fn quotes(party: Party) -> Rows<Quotes> {
 }
 
 pub type Permissions {}
-Permissions is tables.Shared { name = "permission" }
+
+Permissions is tables.Shared {
+  name = "permission"
+  fixed = ["quote_id", "medium", "territory", "is_exclusive", "fee"]
+}
 
 pub fn permissions(party: Party) -> Rows<Permissions> {
   if party.is_illustrator() { return Permissions.rows() }

@@ -335,5 +335,47 @@ pub Migrations is db.Schema {
       "new.bill_id = old.bill_id and new.transfer_id is not distinct from old.transfer_id",
     ),
     db_rules.on_update("transfer_is_fixed", "transfer", "new.client_id = old.client_id"),
+
+    // starts_on and ends_on are the dates that are held now. The quoted ones are null until a move.
+    db.step(
+      "add_quoted_dates",
+      "alter table permission add quoted_starts_on date, add quoted_ends_on date",
+    ),
+    db_rules.on_update(
+      "permission_only_moves",
+      "permission",
+      """
+        new.id = old.id and new.quote_id = old.quote_id and new.medium = old.medium
+        and new.territory = old.territory and new.is_exclusive = old.is_exclusive
+        and new.fee = old.fee
+        and new.quoted_starts_on = coalesce(old.quoted_starts_on, old.starts_on)
+        and new.quoted_ends_on = coalesce(old.quoted_ends_on, old.ends_on)
+        and exists (select 1 from line where permission_id = new.id and not is_void)
+        """,
+    ),
+    db_rules.on_update(
+      "moved_exclusive_rights",
+      "permission",
+      """
+        not exists (
+          select 1
+          from line own_line
+            join bill own_bill on own_bill.id = own_line.bill_id
+            join bill other_bill on other_bill.picture_id = own_bill.picture_id
+            join line other_line on other_line.bill_id = other_bill.id
+            join permission other on other.id = other_line.permission_id
+          where own_line.permission_id = new.id and other_bill.client_id <> own_bill.client_id
+            and not other_line.is_void
+            and (new.is_exclusive or other.is_exclusive) and new.medium = other.medium
+            and new.starts_on <= other.ends_on and other.starts_on <= new.ends_on
+            and case
+              when new.is_worldwide and other.is_worldwide then true
+              when new.is_worldwide then not other.listed <@ new.listed
+              when other.is_worldwide then not new.listed <@ other.listed
+              else new.listed && other.listed
+            end)
+        """,
+    ),
+    db_rules.drop("permission_is_fixed"),
   ]
 }

@@ -117,6 +117,75 @@ test "a permission's line has the fee, the client and the picture of an accepted
   })
 }
 
+fn rule_against_moving(permission: Int, starts_on: Str, ends_on: Str) -> Text? {
+  rule_against("""
+    update permission
+    set starts_on = {starts_on}::text::date, ends_on = {ends_on}::text::date,
+      quoted_starts_on = coalesce(quoted_starts_on, starts_on),
+      quoted_ends_on = coalesce(quoted_ends_on, ends_on)
+    where id = {permission}
+    """)
+}
+
+test "only a standing permission's dates can change, and its quote keeps the first ones" {
+  with_server(() => {
+    ((ash, fox), offered) = (open_studio(), [permission(cover("GB"))])
+    _ = studio.illustrator().put("/media/poster", `{"country_year":1,"world_year":1}`)
+    _ = (agree(ash, fox, offered), send_quote(ash, fox, offered))
+    expect ash.director.post("/bills/{studio.new_job(ash)}/cancel", "").status() == 200
+    for id in [2, 3] {
+      expect rule_against_moving(id, "2040-01-01", "2040-12-31") == "permission_only_moves"
+    }
+
+    expect rule_against("update permission set ends_on = ends_on + 1 where id = 1")
+      == "permission_only_moves"
+
+    quoted = ash.director.get("/quotes/1").body
+    expect rule_against_moving(1, "2040-01-01", "2040-12-31") is none
+    expect ash.director.get("/quotes/1").body == quoted
+    for statement in is_not_a_move { expect rule_against(statement) == "permission_only_moves" }
+  })
+}
+
+const is_not_a_move: List<sql.Sql> = [
+  "update permission set quote_id = 2 where id = 1",
+  "update permission set medium = 'poster' where id = 1",
+  "update permission set territory = 'FR' where id = 1",
+  "update permission set is_exclusive = true where id = 1",
+  "update permission set fee = 0 where id = 1",
+  "update permission set quoted_starts_on = starts_on where id = 1",
+  "update permission set quoted_ends_on = null where id = 1",
+]
+
+test "a permission can't be moved onto another client's, if either is exclusive" {
+  with_server(() => {
+    ((ash, _), birch) = (open_studio(), new_client("Birch"))
+    for (own, others, overlaps) in [
+      ("GB", "FR,GB", true),
+      ("GB", "FR", false),
+      ("world", "world except GB", true),
+      ("world except FR", "GB", true),
+      ("world except GB", "GB", false),
+      ("GB", "world except FR", true),
+      ("GB", "world except GB", false),
+    ] {
+      for (is_own_exclusive, is_others_exclusive) in [
+        (true, false),
+        (false, true),
+        (false, false),
+      ] {
+        (owl, later) = (new_picture("Owl"), cover(others, "2040-01-01", "2040-12-31"))
+        bill = agree(ash, owl, [permission(cover(own), is_exclusive: is_own_exclusive)])
+        _ = agree(birch, owl, [permission(later, is_exclusive: is_others_exclusive)])
+        id = ash.director.get("/bills/{bill}").int_at("lines.0.permission_id")
+        expect rule_against_moving(id, "2030-01-01", "2039-12-31") is none
+        expect (rule_against_moving(id, "2030-01-01", "2040-01-01") == "moved_exclusive_rights")
+          == (overlaps and (is_own_exclusive or is_others_exclusive))
+      }
+    }
+  })
+}
+
 test "a transfer is its payments and what it has left, and only pays while it's confirmed" {
   with_server(() => {
     (ash, _) = open_studio()

@@ -55,6 +55,7 @@ pub data Quote is Json {
 
 pub Quote is row_ids.Searchable { skip permissions }
 
+// A permission that has been moved is still shown here with the dates that were quoted.
 fn show_quote(party: Party, edit tx: Tx, id: Int) -> Quote {
   Saved { summary, creation } = error.found(tx.find<Saved>(access.quotes(party), id))
   Quote {
@@ -63,9 +64,12 @@ fn show_quote(party: Party, edit tx: Tx, id: Int) -> Quote {
     client_id: summary.client_id,
     status: summary.status,
     creation: creation?.value,
-    permissions: tx.all<Permission>(
-      "select * from {access.permissions(party)} where quote_id = {id} order by id"
-    ),
+    permissions: tx.all<Permission>("""
+      select id, medium, territory, is_exclusive, fee,
+        coalesce(quoted_starts_on, starts_on) as starts_on,
+        coalesce(quoted_ends_on, ends_on) as ends_on
+      from {access.permissions(party)} where quote_id = {id} order by id
+      """),
   }
 }
 

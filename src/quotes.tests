@@ -40,7 +40,7 @@ test "only a draft can be revised or discarded" {
     sent = send_quote(ash, fox, [permission(cover("GB"))], usual_terms)
     expect illustrator().put("/quotes/{sent}", offer).status() == 409
     expect illustrator().delete("/quotes/{sent}").status() == 409
-    expect rule_against("update permission set fee = 1") == "permission_is_fixed"
+    expect rule_against("update permission set fee = 1") == "permission_only_moves"
     expect rule_against("delete from permission") == "permission_leaves_a_draft"
     expect rule_against("update quote set creation = null") == "sent_quote_is_fixed"
   })
