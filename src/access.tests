@@ -39,6 +39,9 @@ fn set_up(name: Str) -> Customer {
     _ = client.director.post("/clients/{client.id}/transfers", transfer)
   }
 
+  // The illustrator has to have seen those, for the test to find one to confirm.
+  _ = illustrator().get("/transfers?client_id={client.id}&status=reported")
+
   use = declare_use(client, fox, cover("FR")).int_at("id")
   drafted = illustrator().get("/quotes?picture_id={fox}&status=draft").int_at("items.0.id")
   _ = illustrator().delete("/quotes/{drafted}")
@@ -55,7 +58,8 @@ fn set_up(name: Str) -> Customer {
   _ = pay(client, canceled, 1, "250")
   _ = client.director.post("/bills/{canceled}/cancel", "")
   _ = illustrator().post("/bills/{canceled}/refunds", `{"amount":1}`)
-  _ = agree(client, new_picture("{name}'s hare"), offered, usual_terms)
+  slipped = agree(client, new_picture("{name}'s hare"), offered, usual_terms)
+  _ = studio.send_move(illustrator(), slipped, 4, "2028-07-01", "2033-06-30")
   sketched = agree(client, new_picture("{name}'s wren"), offered, usual_terms)
   _ = client.director.post("/bills/{sketched}/approve_sketch", "")
   _ = send_quote(client, fox, offered)
@@ -96,6 +100,7 @@ fn set_up(name: Str) -> Customer {
       "/quotes/:id/send",
       "/quotes/:id/withdraw",
       "/payments/:id/*",
+      "/bills/:id/move_permission",
       "/bills/:id/refunds",
       "/transfers/:id/confirm",
       "/transfers/:id/reject",
@@ -108,6 +113,10 @@ fn set_up(name: Str) -> Customer {
         "select id, status, creation from quote where status = 'draft' and id = {draft}",
       ),
       ([client.director], "select * from permission where quote_id = {draft}"),
+      (
+        [client.director],
+        "select * from permission where quote_id in (select id from quote where status <> 'draft')",
+      ),
       ([client.director], "select * from medium"),
       ([client.director], "select * from payment where status <> 'reported'"),
       ([client.director], "select * from transfer where status <> 'reported'"),

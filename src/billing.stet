@@ -6,6 +6,7 @@ import server/db { Page, Tx }
 import server/http
 import server/owned
 import server/row
+import server/row_ids
 import server/verbs { Verbs }
 import ./access { Director, Party }
 import ./bill { Bill, Commission, Kind, Line, Refusal }
@@ -272,8 +273,18 @@ fn list_bills(
   tx.page<Summary>(rows, "id", paging.page())
 }
 
-data PermissionRow is Row { number: Int, scope: Scope, is_exclusive: Bool, line: Line }
-data PermissionView is Json { line: Int, scope: Scope, is_exclusive: Bool, is_paid_for: Bool }
+pub data PermissionRow is Row { number: Int, scope: Scope, is_exclusive: Bool, line: Line }
+pub data PermissionView is Json { line: Int, scope: Scope, is_exclusive: Bool, is_paid_for: Bool }
+pub PermissionView is row_ids.Searchable { skip scope }
+
+pub fn PermissionRow.view(self) -> PermissionView {
+  PermissionView {
+    line: @number,
+    scope: @scope,
+    is_exclusive: @is_exclusive,
+    is_paid_for: @line.is_fully_paid(),
+  }
+}
 
 // What the client holds, without having to declare a use.
 fn list_permissions(party: Party, edit tx: Tx, id: Int) -> Page<PermissionView> {
@@ -284,14 +295,7 @@ fn list_permissions(party: Party, edit tx: Tx, id: Int) -> Page<PermissionView> 
     where bill_id = {id} and not is_void
     order by number
     """)
-  items = held.map(each => PermissionView {
-    line: each.number,
-    scope: each.scope,
-    is_exclusive: each.is_exclusive,
-    is_paid_for: each.line.is_fully_paid(),
-  })
-
-  Page { items, next: none }
+  Page { items: held.map(each => each.view()), next: none }
 }
 
 // ## Stages

@@ -16,6 +16,7 @@ import ./catalog
 import ./clients
 import ./credit
 import ./database
+import ./moves
 import ./overdue
 import ./payments
 import ./quotes
@@ -46,6 +47,7 @@ fn add_routes(edit router: http.Router<Text>) {
   catalog.add_routes(edit router)
   quotes.add_routes(edit router)
   billing.add_routes(edit router)
+  moves.add_routes(edit router)
   payments.add_routes(edit router)
   transfers.add_routes(edit router)
   overdue.add_routes(edit router)

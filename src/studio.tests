@@ -124,6 +124,11 @@ pub fn finished_job(client: Client) -> Int {
   bill
 }
 
+pub fn send_move(caller: TestClient, bill: Int, line: Int, starts_on: Str, ends_on: Str) -> Reply {
+  body = json.object().put("line", line).put("starts_on", starts_on).put("ends_on", ends_on)
+  caller.post("/bills/{bill}/move_permission", body.finish())
+}
+
 // Returns the fields with these names, with a space between each.
 pub fn fields(reply: Reply, names: Str, under: Str = "") -> Text {
   names.words().map(name => reply.json_at("{under}{name}").replace("\"", "")).join(" ")
