@@ -334,7 +334,7 @@ pub fn Bill.refund(edit self, amount: Amount) {
 }
 
 // Brings the total charge to the agreed share. `started` has the permissions whose first day has
-// come.
+// come, and those that were in use before a move.
 pub fn Bill.cancel(edit self, started: [Int], today: Day, due_on: Day) {
   claim succeeds
     == (old @commission is some(agreed)

@@ -313,7 +313,7 @@ fn cancel(director: Director, edit tx: Tx, id: Int) -> Statement {
   started = tx.all<Int>("""
     select permission.id
     from {access.lines(party)} join {access.permissions(party)} on permission.id = permission_id
-    where bill_id = {id} and starts_on <= {today}
+    where bill_id = {id} and (starts_on <= {today} or was_in_use)
     """)
   change(edit tx, party, id, (bill, due_on) => bill.cancel(started, today, due_on))
 }

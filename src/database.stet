@@ -377,5 +377,24 @@ pub Migrations is db.Schema {
         """,
     ),
     db_rules.drop("permission_is_fixed"),
+
+    // A permission was in use if it had been billed and had started by the time of a move.
+    db.step(
+      "add_was_in_use",
+      "alter table permission add was_in_use boolean not null default false",
+    ),
+    db_rules.on_update("use_is_never_undone", "permission", "new.was_in_use or not old.was_in_use"),
+    db_rules.on_update(
+      "canceled_before_any_use",
+      "bill",
+      """
+        old.canceled_on is not null or new.canceled_on is null
+        or not exists (
+          select 1 from line join permission on permission.id = line.permission_id
+          where line.bill_id = new.id and line.due_on is not null
+            and (permission.starts_on <= new.canceled_on or permission.was_in_use))
+        """,
+    ),
+    db_rules.drop("canceled_before_use"),
   ]
 }

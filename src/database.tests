@@ -45,8 +45,20 @@ test "a bill can't be canceled from the first day of a billed permission" {
   with_server(() => {
     (ash, fox) = open_studio()
     studio.finish(ash, agree(ash, fox, [permission(cover("GB", "2028-01-01"))], usual_terms))
-    expect rule_against_canceling("2028-01-01") == "canceled_before_use"
+    expect rule_against_canceling("2028-01-01") == "canceled_before_any_use"
     expect rule_against_canceling("2027-12-31") is none
+  })
+}
+
+test "a bill can't be canceled once a permission has been in use, wherever that's moved" {
+  with_server(() => {
+    (ash, fox) = open_studio()
+    bill = agree(ash, fox, [permission(cover("GB", "2020-01-01"))], usual_terms)
+    studio.finish(ash, bill)
+    expect studio.send_move(studio.illustrator(), bill, 4, "2090-01-01", "2094-12-31").status()
+      == 200
+    expect rule_against_canceling("2027-03-01") == "canceled_before_any_use"
+    expect rule_against("update permission set was_in_use = false") == "use_is_never_undone"
   })
 }
 

@@ -32,7 +32,8 @@ fn move_permission(illustrator: Illustrator, edit tx: Tx, id: Int, move: Move) -
   }
 
   after = PermissionRow { ..before, scope }
-  save_dates(edit tx, party, after)
+  is_in_use = before.line.due_on is not none and before.scope.starts_on <= day.today()
+  save_dates(edit tx, party, after, is_in_use)
   after.view()
 }
 
@@ -44,13 +45,15 @@ fn find_permission(edit tx: Tx, party: Party, bill_id: Int, line: Int) -> Permis
     """)
 }
 
-// The first move sets the quoted dates aside, for the quote to show.
-fn save_dates(edit tx: Tx, party: Party, moved: PermissionRow) {
+// The first move sets the quoted dates aside, for the quote to show. A permission that's in use is
+// marked so, and goes on stopping a cancellation wherever it's moved.
+fn save_dates(edit tx: Tx, party: Party, moved: PermissionRow, is_in_use: Bool) {
   tx.must_change("""
     update {access.permissions(party)}
     set starts_on = {moved.scope.starts_on}, ends_on = {moved.scope.ends_on},
       quoted_starts_on = coalesce(quoted_starts_on, starts_on),
-      quoted_ends_on = coalesce(quoted_ends_on, ends_on)
+      quoted_ends_on = coalesce(quoted_ends_on, ends_on),
+      was_in_use = was_in_use or {is_in_use}
     where id = {moved.line.permission_id}
     """)
 }

@@ -196,3 +196,65 @@ test "of two moves and an acceptance that race for the same days, one gets them"
     expect statuses.sorted() == [200, 409, 409]
   })
 }
+
+// ## Canceling
+
+fn cancel(client: Client, bill: Int) -> Reply { client.director.post("/bills/{bill}/cancel", "") }
+
+fn job_from(client: Client, starts_on: Str) -> Int {
+  agree(client, new_picture("Job"), [permission(cover("GB", starts_on))], studio.usual_terms)
+}
+
+test "a billed permission that's brought forward stops a cancellation from its new first day" {
+  with_server(() => {
+    (ash, _) = open_studio()
+    for (starts_on, status) in [("2027-03-01", 409), ("2027-03-02", 200)] {
+      bill = studio.finished_job(ash)
+      expect move(bill, 4, starts_on, "2032-12-31").status() == 200
+      expect cancel(ash, bill).status() == status
+    }
+  })
+}
+
+test "a billed permission that has started stops a cancellation, wherever it's moved" {
+  with_server(() => {
+    (ash, _) = open_studio()
+    bill = job_from(ash, "2027-03-01")
+    finish(ash, bill)
+    for starts_on in ["2090-01-01", "2091-01-01"] {
+      expect move(bill, 4, starts_on, "2094-12-31").status() == 200
+      expect refusal(cancel(ash, bill)) == "409 in_use"
+    }
+  })
+}
+
+test "a permission that's put off before it's both billed and started stops nothing" {
+  with_server(() => {
+    (ash, _) = open_studio()
+    (unbilled, unstarted) = (job_from(ash, "2020-01-01"), job_from(ash, "2027-03-02"))
+    finish(ash, unstarted)
+    for bill in [unbilled, unstarted] {
+      expect move(bill, 4, "2090-01-01", "2094-12-31").status() == 200
+    }
+
+    finish(ash, unbilled)
+    studio.skip_days(2)
+    for bill in [unbilled, unstarted] { expect cancel(ash, bill).status() == 200 }
+  })
+}
+
+test "a permission is either brought into use or canceled, if both are asked for at once" {
+  with_server(() => {
+    (ash, _) = open_studio()
+    bill = studio.finished_job(ash)
+    statuses = tasks.map_index(2, at => {
+      if at == 0 {
+        move(bill, 4, "2020-01-01", "2024-12-31").status()
+      } else {
+        cancel(ash, bill).status()
+      }
+    })
+
+    expect statuses.sorted() == [200, 409]
+  })
+}
