@@ -5,8 +5,8 @@ import random { Rng }
 import sim
 import server/scenarios { Reply, TestClient }
 import ./model {
-  Account, Action, Area, Bill, Caller, Model, Money, Offer, Overdue, Payment, Percents, Period,
-  Quote, Rates, Scope, Use, Terms, Transfer, Wanted,
+  Account, Action, Area, Bill, Caller, Holding, Model, Money, Offer, Overdue, Payment, Percents,
+  Period, Quote, Rates, Scope, Use, Terms, Transfer, Wanted,
 }
 import ./studio { illustrator, new_client, new_picture, with_server }
 
@@ -173,12 +173,46 @@ fn any_step(edit rng: Rng, state: Model, steps_taken: Int, kinds: Int) -> Step {
   }
 }
 
+// It's usually the illustrator's, and usually for a line that's a permission's.
+fn any_move(edit rng: Rng, state: Model) -> Step {
+  id = rng.between(1, state.bills.size)
+  lines = state.bills[id - 1].lines
+  numbers = lines.filter(line => line.permission_id is not none).map(line => line.number)
+  number = if numbers.is_empty() or rng.chance(0.1) {
+    rng.between(0, lines.size + 1)
+  } else {
+    pick(edit rng, numbers)
+  }
+
+  Scope { starts_on, ends_on, .. } = any_scope(edit rng)
+  caller = if rng.chance(0.1) { pick(edit rng, callers) } else { none }
+  action = Action.move(id, number, starts_on, ends_on)
+  Step { caller, action, answer: state.answer(caller, action) }
+}
+
+// Few cancellations would come after a move that took a commission's permissions out of use.
+fn move_or_cancel(edit rng: Rng, state: Model) -> Step {
+  put_off = state.bills.first_where(
+    bill => bill.stage is not none and state.has_been_in_use(bill) and state.in_use(bill).is_empty()
+  )
+  if put_off is not some(bill) or rng.chance(0.5) { return any_move(edit rng, state) }
+  (caller, action) = (bill.client_id, Action.cancel(bill.id))
+  Step { caller, action, answer: state.answer(caller, action) }
+}
+
 // Calls `visit` with each step, and the model before and after it. Credit leaves little to pay line
-// by line, so only some histories have transfers.
+// by line, so only some histories have transfers. Moves come between the other steps.
 fn go_through(seed: Int, has_transfers: Bool, visit: fn(Step, Model, Model)) -> Model {
   var rng = random.new(seed), state = Model {}
-  for steps_taken in 0..history_size {
-    step = any_step(edit rng, state, steps_taken, kinds: if has_transfers { 125 } else { 100 })
+  var steps_taken = 0
+  while steps_taken < history_size {
+    step = if not state.bills.is_empty() and rng.chance(0.08) {
+      move_or_cancel(edit rng, state)
+    } else {
+      steps_taken += 1
+      any_step(edit rng, state, steps_taken - 1, kinds: if has_transfers { 125 } else { 100 })
+    }
+
     before = state
     if step.answer == "ok" { state.apply(step.caller, step.action) }
     visit(step, before, state)
@@ -231,6 +265,7 @@ fn send(client: TestClient, action: Action) -> Reply {
     :approve_sketch(id) => client.post("/bills/{id}/approve_sketch", "")
     :approve_final(id) => client.post("/bills/{id}/approve_final", "")
     :cancel(id) => client.post("/bills/{id}/cancel", "")
+    :move(id, line, starts_on, ends_on) => studio.send_move(client, id, line, starts_on, ends_on)
     :pay(id, line, amount) => studio.report_payment(client, id, line, "{amount}")
     :confirm(id) => client.post("/payments/{id}/confirm", "")
     :reject(id) => client.post("/payments/{id}/reject", "")
@@ -296,6 +331,12 @@ fn Stage.expect_changes(self, before: Model, now: Model) {
   for bill in now.bills {
     if not before.bills.has(bill) {
       expect read<Bill>(@client(bill.client_id), "/bills/{bill.id}") == bill
+    }
+
+    held = now.holdings(bill)
+    if before.bills.get(bill.id - 1).map(was => before.holdings(was)) != held {
+      expect read<Page<Holding>>(@client(bill.client_id), "/bills/{bill.id}/permissions").items
+        == held
     }
   }
 
@@ -379,6 +420,11 @@ fn expect_fair_answer(caller: Caller, bill_id: Int, amount: Money, is_taken: Boo
   }
 }
 
+// What a move of a permission on this bill has to leave as it was, whether or not it's refused.
+fn money_and_quotes(bill: Int) -> List<Text> {
+  ["/bills/{bill}", "/payments?bill_id={bill}", "/quotes"].map(path => illustrator().get(path).body)
+}
+
 // Returns the use that this step drafted a quote for, which is then the newest quote.
 fn drafted_use(step: Step, before: Model, now: Model) -> Use? {
   if now.quotes.size == before.quotes.size { return none }
@@ -401,6 +447,10 @@ fn expect_reply(reply: Reply, action: Action, now: Model) {
     expect now.bills.has(json.decode_strict<Bill>(reply.body))
   }
 
+  if action is :move(bill, line, _, _) {
+    expect json.decode_strict<Holding>(reply.body) == now.holding(bill, line)
+  }
+
   if action is :transfer(_, _, _)
       | :confirm_transfer(_)
       | :reject_transfer(_)
@@ -413,7 +463,9 @@ fn play(seed: Int, has_transfers: Bool) {
   with_server(() => {
     stage = set_stage()
     last = go_through(seed, has_transfers, (step, before, now) => {
+      kept = if step.action is :move(bill, _, _, _) { money_and_quotes(bill) } else { [] }
       reply = send(stage.client(step.caller), step.action)
+      if step.action is :move(bill, _, _, _) { expect money_and_quotes(bill) == kept }
       answer = answer_in(reply)
       if step.action is :pay(bill, _, amount) and answer is "ok" | "more_than_owed" {
         expect_fair_answer(step.caller, bill, amount, is_taken: answer == "ok")
@@ -458,7 +510,16 @@ fn case_of(step: Step, before: Model, now: Model) -> Text {
   }
 
   if step.answer == "in_use" and step.action is :cancel(id) {
-    if before.in_use(before.bills[id - 1]).all(line => line.owed() > 0) { return "in use, unpaid" }
+    in_use = before.in_use(before.bills[id - 1])
+    if in_use.is_empty() { return "in use before a move" }
+    if in_use.all(line => line.owed() > 0) { return "in use, unpaid" }
+  }
+
+  if step.action is :move(id, number, _, _) {
+    if step.answer != "ok" { return "move: {step.answer}" }
+    if before.holding(id, number) == now.holding(id, number) { return "move: the same dates" }
+    (was, bill) = (before.in_use(before.bills[id - 1]), now.bills[id - 1])
+    return if was.is_empty() and not now.in_use(bill).is_empty() { "move: into use" } else { "ok" }
   }
 
   if step.answer != "ok" {
@@ -534,6 +595,8 @@ const cases: Str = """
   pages of overdue lines; no draft; draft in 1 parts; draft in 3 parts; nothing_to_quote
   not_covered to awaiting_payment; awaiting_payment to cleared; cleared to awaiting_payment
   awaiting_payment to not_covered; cleared to not_covered; breaks exclusivity: true
+  move: forbidden; move: not_found; move: canceled; move: rights_taken; move: the same dates
+  move: into use; in use before a move; not_covered to cleared
   """
 
 test "the histories reach each of the cases that matter" {

@@ -173,6 +173,8 @@ fn Bill.add_line(edit self, kind: Str, amount: Money, due_on: Date?, permission_
   @lines.push(Line { number: @lines.size + 1, kind, permission_id, amount, due_on })
 }
 
+pub data Holding is Json { line: Int, scope: Scope, is_exclusive: Bool, is_paid_for: Bool }
+
 pub data Payment is Json {
   id: Int,
   bill_id: Int,
@@ -224,6 +226,8 @@ pub data Model {
   today: Date = Date { year: 2027, month: 3, day: 1 },
   quotes: List<Quote> = [],  // One that's been discarded stays here, with that as its status.
   permissions_made: Int = 0,
+  moved: Map<Int, Scope> = Map(),  // By permission. Its quote has the scope that was quoted.
+  ever_in_use: Set<Int> = Set(),   // The permissions that have been both billed and started.
   bills: List<Bill> = [],
   payments: List<Payment> = [],
   transfers: List<Transfer> = [],
@@ -243,6 +247,7 @@ pub type Action =
   | approve_sketch(bill: Int)
   | approve_final(bill: Int)
   | cancel(bill: Int)
+  | move(bill: Int, line: Int, starts_on: Text, ends_on: Text)
   | pay(bill: Int, line: Int, amount: Money)
   | confirm(payment: Int)
   | reject(payment: Int)
@@ -365,7 +370,28 @@ fn Model.quotes_for(self, picture: Int, client: Int, statuses: [Str]) -> List<Qu
 
 fn Model.held(self, picture: Int, client: Int) -> List<Permission> {
   if @has_canceled(picture, client) { return [] }
-  @quotes_for(picture, client, ["accepted"]).flat_map(quote => quote.permissions)
+  @quotes_for(picture, client, ["accepted"])
+    .flat_map(quote => quote.permissions)
+    .map(quoted => Permission { ..quoted, scope: @moved.get(quoted.id) else quoted.scope })
+}
+
+pub fn Model.holdings(self, bill: Bill) -> List<Holding> {
+  (held, paid) =
+    (@held(bill.picture_id, bill.client_id), @paid_for(bill.picture_id, bill.client_id))
+  bill.lines.filter_map(line => {
+    each = try held.first_where(each => each.id == line.permission_id)
+    Holding {
+      line: line.number,
+      scope: each.scope,
+      is_exclusive: each.is_exclusive,
+      is_paid_for: paid.has(each),
+    }
+  })
+}
+
+pub fn Model.holding(self, bill: Int, line: Int) -> Holding {
+  @holdings(@bills[bill - 1]).first_where(each => each.line == line)
+    else panic("that line is a permission's, and stands")
 }
 
 fn Model.paid_for(self, picture: Int, client: Int) -> List<Permission> {
@@ -377,7 +403,7 @@ fn Model.paid_for(self, picture: Int, client: Int) -> List<Permission> {
   })
 }
 
-// The lines of the permissions that have been billed and have started.
+// The lines of the permissions that have been billed and have started, by their dates today.
 pub fn Model.in_use(self, bill: Bill) -> List<Line> {
   started =
     @held(bill.picture_id, bill.client_id).filter(each => each.scope.starts_on <= "{@today}")
@@ -386,10 +412,19 @@ pub fn Model.in_use(self, bill: Bill) -> List<Line> {
   )
 }
 
+pub fn Model.has_been_in_use(self, bill: Bill) -> Bool {
+  bill.lines.any(line => line.permission_id is some(id) and @ever_in_use.has(id))
+}
+
 fn Model.held_by_others(self, picture: Int, client: Int) -> List<Permission> {
   @bills
     .filter(bill => bill.picture_id == picture and bill.client_id != client)
     .flat_map(bill => @held(picture, bill.client_id))
+}
+
+fn Model.is_taken(self, picture: Int, client: Int, scope: Scope, is_exclusive: Bool) -> Bool {
+  @held_by_others(picture, client)
+    .any(held => (is_exclusive or held.is_exclusive) and scope.meets(held.scope))
 }
 
 fn Model.others_exclusives(self, use: Use) -> List<Permission> {
@@ -399,8 +434,9 @@ fn Model.others_exclusives(self, use: Use) -> List<Permission> {
 // What a draft for this use would offer.
 fn Model.left_to_offer(self, use: Use) -> List<Wanted> {
   if @has_canceled(use.picture_id, use.client_id) { return [] }
-  quoted = @quotes_for(use.picture_id, use.client_id, ["draft", "sent", "accepted"])
-  parts = use.scope.without(quoted.flat_map(quote => quote.permissions) + @others_exclusives(use))
+  quoted = @quotes_for(use.picture_id, use.client_id, ["draft", "sent"])
+  own = quoted.flat_map(quote => quote.permissions) + @held(use.picture_id, use.client_id)
+  parts = use.scope.without(own + @others_exclusives(use))
   List.filled_by(parts.size, at => Wanted {
     scope: parts[at],
     is_exclusive: false,
@@ -504,7 +540,7 @@ fn may_try(caller: Caller, action: Action) -> Bool {
       caller is not none
     :confirm(_) | :reject(_) | :refund(_, _) => caller is none
     :confirm_transfer(_) | :reject_transfer(_) | :refund_transfer(_, _) => caller is none
-    :draft_again(_) | :set_rates(_, _) => caller is none
+    :draft_again(_) | :set_rates(_, _) | :move(_, _, _, _) => caller is none
     :declare(_, _) | :withdraw_use(_) => caller is not none
     :pay(_, _, _) | :transfer(_, _, _) | :wait_a_day => true
   }
@@ -522,6 +558,18 @@ pub fn Model.answer(self, caller: Caller, action: Action) -> Text {
     :approve_sketch(id) | :approve_final(id) | :cancel(id) => {
       bill = @bills_seen(caller).first_where(bill => bill.id == id) else return "not_found"
       @answer_for_stage(bill, action)
+    }
+    :move(id, number, starts_on, ends_on) => {
+      bill = @bills.get(id - 1) else return "not_found"
+      if bill.lines.get(number - 1)?.permission_id is none { return "not_found" }
+      if bill.canceled_on is not none { return "canceled" }
+      was = @holding(id, number)
+      scope = Scope { ..was.scope, starts_on, ends_on }
+      if @is_taken(bill.picture_id, bill.client_id, scope, was.is_exclusive) {
+        "rights_taken"
+      } else {
+        "ok"
+      }
     }
     :pay(id, number, amount) => {
       bill = @bills_seen(caller).first_where(bill => bill.id == id) else return "not_found"
@@ -569,12 +617,8 @@ fn Model.answer_for_quote(self, quote: Quote, action: Action) -> Text {
 
   (picture, client) = (quote.picture_id, quote.client_id)
   if @has_canceled(picture, client) { return "canceled" }
-  for new in quote.permissions {
-    for held in @held_by_others(picture, client) {
-      if (new.is_exclusive or held.is_exclusive) and new.scope.meets(held.scope) {
-        return "rights_taken"
-      }
-    }
+  if quote.permissions.any(new => @is_taken(picture, client, new.scope, new.is_exclusive)) {
+    return "rights_taken"
   }
 
   has_bill = @bill_for(picture, client) is not none
@@ -597,7 +641,7 @@ fn Model.answer_for_stage(self, bill: Bill, action: Action) -> Text {
   stage = bill.stage else return "not_commissioned"
   if bill.canceled_on is not none { return "canceled" }
   if action is :cancel(_) {
-    return if @in_use(bill).is_empty() { "ok" } else { "in_use" }
+    return if @has_been_in_use(bill) { "in_use" } else { "ok" }
   }
 
   needed = if action is :approve_sketch(_) { "commissioned" } else { "sketch_approved" }
@@ -619,6 +663,10 @@ pub fn Model.apply(edit self, caller: Caller, action: Action) {
     :approve_sketch(id) => @approve(id, "sketch_approved", ["sketch"])
     :approve_final(id) => @approve(id, "final_approved", ["final", "permission"])
     :cancel(id) => @cancel(id)
+    :move(id, number, starts_on, ends_on) => {
+      permission = @bills[id - 1].lines[number - 1].permission_id else panic("it's a permission")
+      @moved[permission] = Scope { ..@holding(id, number).scope, starts_on, ends_on }
+    }
     :pay(bill_id, line, amount) => {
       status = if caller is none { "confirmed" } else { "reported" }
       @payments.push(Payment {
@@ -667,6 +715,8 @@ pub fn Model.apply(edit self, caller: Caller, action: Action) {
     :wait_a_day => @today = @days_from_now(1)
   }
 
+  in_use = @bills.flat_map(bill => @in_use(bill))
+  @ever_in_use.extend(in_use.filter_map(line => line.permission_id))
   @bills = @bills.map(bill => @added_up(bill))
   for id in 1..=@transfers.size {
     if @transfers[id - 1].credit > 0 { @spend(id, []) }
