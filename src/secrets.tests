@@ -24,12 +24,13 @@ fn level_ids() {
     is none
 }
 
-// Birch takes rights in the picture, pays, declares a use and falls behind on another line. Cedar
-// has credit, and a transfer that bounced after a refund.
+// Birch takes rights in the picture, pays, has one moved, declares a use and falls behind on
+// another line. Cedar has credit, and a transfer that bounced after a refund.
 fn do_others_business(birch: Client, picture: Int) {
   offered = [permission(cover("US"), is_exclusive: true), permission(cover("FR"))]
   bill = agree(birch, picture, offered)
   _ = pay(birch, bill, 1, "300")
+  _ = studio.send_move(illustrator(), bill, 1, "2028-07-01", "2033-06-30")
   _ = report_payment(birch.director, bill, 2, "1")
   _ = report_transfer(birch.director, birch, "5", [bill])
   _ = declare_use(birch, picture, cover("GB"))
@@ -69,6 +70,7 @@ fn pry(ash: Client) {
     _ = declare_use(ash, id, cover("DE"))
     _ = report_payment(ash.director, id, 1, "1")
     _ = report_transfer(ash.director, ash, "1", [id])
+    _ = studio.send_move(ash.director, id, 1, "2030-01-01", "2030-12-31")
     _ = ash.director.post("/bills/{id}/refunds", `{"amount":1}`)
     _ = ash.director.post("/clients/{id}/transfers", `{"amount":1}`)
     _ = ash.director.post("/transfers/{id}/refunds", `{"amount":1}`)
@@ -81,6 +83,7 @@ fn pry(ash: Client) {
       "/bills/{id}/approve_sketch",
       "/bills/{id}/approve_final",
       "/bills/{id}/cancel",
+      "/payments/{id}/confirm",
       "/transfers/{id}/confirm",
       "/transfers/{id}/reject",
       "/uses/{id}/withdraw",
