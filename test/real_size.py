@@ -145,6 +145,37 @@ def most_gaps(client, token, countries):
     assert [len(use["not_covered"]) for use in page] == [2 * MAX_PERMISSIONS + 1] * 25
 
 
+def move(bill, line, first_day, last_day, copy=0):
+    days = scope("GB", first_day, last_day)
+    body = {"line": line, "starts_on": days["starts_on"], "ends_on": days["ends_on"]}
+    return send(ILLUSTRATOR, "POST", f"/bills/{bill}/move_permission", body, copy)[0]
+
+
+def largest_move(clients, countries):
+    """Each client has a full bill for the picture. The first's has no place that the others' do."""
+    picture, bills, listed = new_picture(), [], ",".join(countries[:-1])
+    for at, (client, token) in enumerate(clients):
+        scopes = [scope(listed if at else f"world except {listed}", at, at)] * MAX_PERMISSIONS
+        quote = send_quote(client, picture, scopes, is_exclusive=True)
+        bills.append(call(token, "POST", f"/quotes/{quote}/accept")["id"])
+    every_day = {"line": MAX_PERMISSIONS, "starts_on": "0001-01-01", "ends_on": "9999-12-31"}
+    moved = within_10_seconds(f"/bills/{bills[0]}/move_permission", every_day)
+    assert moved == call(clients[0][1], "GET", f"/bills/{bills[0]}/permissions")["items"][-1]
+    assert move(bills[1], 1, 0, len(clients)) == 409
+
+
+def race_for_days(clients):
+    """Each client's exclusive permission is moved to the same day."""
+    for _ in range(10):
+        picture, bills = new_picture(), []
+        for at, (client, token) in enumerate(clients):
+            quote = send_quote(client, picture, [scope("GB", at, at)], is_exclusive=True)
+            bills.append(call(token, "POST", f"/quotes/{quote}/accept")["id"])
+        with ThreadPoolExecutor(len(bills)) as pool:
+            statuses = sorted(pool.map(lambda bill: move(bill, 1, 99, 99, copy=bill % 2), bills))
+        assert statuses == [200] + [409] * (len(bills) - 1), statuses
+
+
 def new_job(client, token, permissions=1):
     """A commission for 1,000, with permissions at 300 each."""
     terms = {**TERMS, "fee": 1000}
@@ -253,6 +284,8 @@ try:
     most_gaps(*clients[0], countries)
     longest_draft(*clients[0], countries)
     race_for_exclusive_rights(clients)
+    largest_move(clients, countries)
+    race_for_days(clients)
     largest_transfer(jobs=200, permissions=1)
     largest_transfer(jobs=10, permissions=MAX_PERMISSIONS)
     race_for_credit()
