@@ -8,7 +8,7 @@ import ./access { Illustrator, Party }
 import ./billing { PermissionRow, PermissionView, Summary }
 import ./day { Day }
 import ./rights { Right }
-import ./scope { Scope }
+import ./scope { Scope, Spot }
 
 pub fn add_routes(edit router: http.Router<Text>) {
   router.change("POST /bills/:id/move_permission", move_permission)
@@ -18,8 +18,38 @@ data Move is Json { line: Int, starts_on: Day, ends_on: Day }
   where starts_on <= ends_on, "can't end before it starts"
 
 fn move_permission(illustrator: Illustrator, edit tx: Tx, id: Int, move: Move) -> PermissionView {
+  // What's saved is that line's permission, with the new dates and nothing else changed. It's
+  // marked as in use exactly when it's billed and its old first day has come.
+  claim before save_dates(_, _, moved, is_in_use) {
+    last find_permission(_, _, bill_id, line) returned some(was)
+      and last day.today() returned today
+      and (bill_id, line) == (id, move.line)
+      and moved == PermissionRow {
+        ..was,
+        scope: Scope { ..was.scope, starts_on: move.starts_on, ends_on: move.ends_on },
+      }
+      and is_in_use == (was.line.due_on is not none and was.scope.starts_on <= today)
+  }
+
+  // A move never revives a canceled right, or has two clients share a spot that either has
+  // exclusively.
+  claim before save_dates(_, _, moved, _) {
+    last find_bill(_, _, bill_id) returned own
+      and last access.rights_held(_, picture_id) returned held
+      and bill_id == id
+      and picture_id == own.picture_id
+      and own.canceled_on is none
+      and every other in held {
+        if other.client_id != own.client_id and (moved.is_exclusive or other.is_exclusive) {
+          every spot: Spot {
+            not (moved.scope.includes(spot) and other.scope.includes(spot))
+          }
+        }
+      }
+  }
+
   party = illustrator.party
-  bill = error.found(tx.find<Summary>(access.bills(party), id))
+  bill = find_bill(edit tx, party, id)
   before = error.found(find_permission(edit tx, party, id, move.line))
   if bill.canceled_on is not none { fail billing.as_error(:canceled) }
 
@@ -32,9 +62,13 @@ fn move_permission(illustrator: Illustrator, edit tx: Tx, id: Int, move: Move) -
   }
 
   after = PermissionRow { ..before, scope }
-  is_in_use = before.line.due_on is not none and before.scope.starts_on <= day.today()
+  is_in_use = before.scope.starts_on <= day.today() and before.line.due_on is not none
   save_dates(edit tx, party, after, is_in_use)
   after.view()
+}
+
+fn find_bill(edit tx: Tx, party: Party, id: Int) -> Summary {
+  error.found(tx.find<Summary>(access.bills(party), id))
 }
 
 fn find_permission(edit tx: Tx, party: Party, bill_id: Int, line: Int) -> PermissionRow? {
