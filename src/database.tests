@@ -285,3 +285,14 @@ test "a bill that was canceled in use before that was refused stays so, and can 
     expect paid.json_at("credit") == "0.01" and studio.shares(1) == ["1 1 4999.99"]
   })
 }
+
+test "a permission from before moves can be moved, and its quote reads as it did" {
+  test_db.run(main.main, Migrations.steps[..22], inserts: old_bill[..old_bill.size - 1], () => {
+    caller = studio.illustrator()
+    expect studio.send_move(caller, 1, 4, "2090-01-01", "2094-12-31").json_at("scope")
+      == studio.job_scope()
+    expect caller.get("/quotes/1").json_at("permissions.0.scope")
+      == cover("GB", "2020-01-01", "2024-12-31")
+    expect rule_against_canceling("2027-03-01") == "canceled_before_any_use"
+  })
+}
