@@ -2,8 +2,8 @@
 
 An HTTP service on Postgres for one illustrator. It quotes pictures, bills them by stage, works out
 cancellation fees, and tells clients which of their declared uses they have paid for. It spreads one
-transfer over many bills, and keeps each client's account. It shows the illustrator overdue lines, and
-drafts quotes for the uses that nothing covers.
+transfer over many bills, and keeps each client's account. It shows the illustrator overdue lines, drafts
+quotes for the uses that nothing covers, and moves a permission's dates when publication slips.
 
 ## Running it
 Postgres 14 or later has to be installed. This serves http://127.0.0.1:8080 on a development database:
@@ -64,6 +64,7 @@ call $ann GET /clients/1/account
 | | `POST /quotes/:id/send`, `/withdraw` | Offers it to the client, or takes it back |
 | | `POST /payments/:id/confirm`, `/reject` | Says that a payment arrived, or that it didn't or bounced |
 | | `POST /bills/:id/refunds` | Records an `amount` that was paid back |
+| | `POST /bills/:id/move_permission` | Gives the permission on a `line` a new `starts_on` and `ends_on`, at no charge |
 | | `POST /transfers/:id/confirm`, `/reject` | The same as for a payment. Rejecting one rejects all of its payments |
 | | `POST /transfers/:id/refunds` | Records an `amount` of its credit that was paid back |
 | | `POST /uses/:id/draft` | Drafts a use's quote again |
@@ -85,6 +86,8 @@ call $ann GET /clients/1/account
   both its first and its last day.
 - A use's `status` is `cleared`, `awaiting_payment` or `not_covered`. Its `not_paid_for` and
   `not_covered` list the parts that are missing. The illustrator also sees `breaks_exclusivity`.
+- A moved permission has its new dates everywhere but on its quote. A move gets 409 `canceled` on a
+  canceled bill, and `rights_taken` if it would overlap another client's right and either is exclusive.
 - A bill's `owed` is what's billed and unpaid, plus `to_repay`: refunds of money that has since bounced.
 - A confirmed transfer makes a payment on each line that it pays. What's left is its `credit`, which pays
   new lines as they're billed, and its `repaid` is what it paid of the account's `to_repay`.
@@ -104,6 +107,10 @@ amounts is only tested.
 - Given the rights that are held, the check refuses new ones exactly when they overlap another
   client's and either is exclusive. No route puts a permission on a bill unless its quote has passed
   that check in the same transaction.
+- Given a bill, its permission and the rights that are held, a move only goes on to be saved if the bill
+  isn't canceled and the new dates overlap no other client's right where either is exclusive. What's
+  to be saved is that permission with only its dates changed. That other moves are allowed, and that a
+  move changes no money and no other permission, are only tested.
 - Accepting a quote adds one line for each of its permissions, at the quoted fee. A commission's three
   lines add up to its creation fee, and each is within a cent of its stage's percent.
 - A line is billed once its stage is reached and not before. What it's for, its amount and its due date
@@ -142,12 +149,13 @@ amounts is only tested.
 - An art director's list of media has no rates.
 
 **Checked at run time.** At each commit, whichever program writes, Postgres checks that:
-- A new right breaks no exclusivity, and no update makes a void line stand again or moves a right to
-  another picture or client.
+- A new or moved right breaks no exclusivity, and no update makes a void line stand again or moves a right
+  to another picture or client.
+- Only a permission's dates can change, and only while it's on a line that stands.
 - A permission's new line has the fee, client and picture of an accepted quote, and a sent quote's fees
-  and permissions don't change. Nor do a line's amount and due date, or a bill's terms.
-- A bill isn't canceled on or after the first day of a billed permission. One that's canceled has the
-  right total, and stays canceled.
+  and permissions, as quoted, don't change. Nor do a line's amount and due date, or a bill's terms.
+- A bill isn't canceled on or after the first day of a billed permission, or once a move has marked one
+  as in use. One that's canceled has the right total, and stays canceled.
 - A bill agrees with its confirmed payments, and has no money on a line or owed back while there's
   something to repay.
 - A confirmed transfer agrees with its payments, which are all confirmed. One that's reported has none,
@@ -160,14 +168,16 @@ request if another program has broken them.
 who may see and do what, which stage a route approves, which permissions have started when a client
 cancels, working out due dates, overdue lines, accounts, drafts' parts and prices, the limits, retries, and
 requests that come at once.
-- src/history.tests plays 256 histories of 120 steps, half of them with transfers, on the server and on a
-  plain model. It compares the refusals, quotes, bills, payments, transfers, accounts, uses, drafts and
-  overdue lines. It also checks that no payment on one line takes what a client has sent past what
-  they've been billed, unless the illustrator records it on a canceled bill with nothing to confirm, and
-  that a canceled bill refuses no other. An account has to come to what was sent less what was refunded
-  and billed, and a client with credit must have nothing to repay and no line that would take a cent.
+- src/history.tests plays 256 histories of 120 steps, half of them with transfers, on the server and on
+  a plain model, with moves between the steps. It compares the refusals, quotes, bills, permissions,
+  payments, transfers, accounts, uses, drafts and overdue lines, and checks that a move leaves its bill
+  and payments as they were. It also checks that no payment on one line takes what a client has sent
+  past what they've been billed, unless the illustrator records it on a canceled bill with nothing to
+  confirm, and that a canceled bill refuses no other. An account has to come to what was sent less what
+  was refunded and billed, and a client with credit must have nothing to repay and no line that would
+  take a cent.
 - test/real_size.py pays 200 bills by one transfer and bounces it, in under 10 s each, and races two
-  copies of the server for a client's credit.
+  copies of the server for a client's credit, and to move exclusive permissions onto the same day.
 - src/access.tests tries each route as another client, and searches for a request that breaks one of
   the database's rules or crashes.
 - src/secrets.tests checks that a client gets the same replies whatever the illustrator's drafts and
