@@ -98,55 +98,59 @@ call $ann GET /clients/1/account
 - Send an `idempotency-key` header with a write, such as a payment, to make it safe to retry.
 
 ## What's proved, and what's tested
-**Proved for every input.** A proof can't see what a SQL statement does, so each of these begins with
-the rows that were read, and ends before they're saved. Reading a request's territories, dates and
-amounts is only tested.
-- Given a bill's permissions, a use is shown as cleared exactly when fully paid lines that still stand
-  cover its medium in every place and on every day. The missing parts that are worked out are exactly
-  the rest.
-- Given the rights that are held, the check refuses new ones exactly when they overlap another
-  client's and either is exclusive. No route puts a permission on a bill unless its quote has passed
-  that check in the same transaction.
-- Given a bill, its permission and the rights that are held, a move only goes on to be saved if the bill
-  isn't canceled and the new dates overlap no other client's right where either is exclusive. What's
-  to be saved is that permission with only its dates changed. That other moves are allowed, and that a
-  move changes no money and no other permission, are only tested.
+**Proved for every input.** These rules are proved of the functions that work out rights and money. For
+all of them, the work around those functions is only tested:
+- Reading a request, finding the right rows in the database, and saving the result.
+- That a route hands over the right bill, line and amount, and counts a payment or a bounce just once.
+- That a route refuses nothing that it should allow.
+
+Uses and rights:
+- A use is shown as cleared exactly when fully paid lines that aren't void cover its medium in every
+  place and on every day. Its missing parts are worked out exactly, though showing them is only tested.
+- A permission only goes on a bill after a check, in the same transaction, that it overlaps no other
+  client's right where either is exclusive.
+- A move has to pass that check too, and can't be on a canceled bill. The moved permission differs only
+  in its dates. That a move changes no money and no other permission is only tested.
+- A new draft's fees add up to no more than the price of its whole use. That price, and the fees' exact
+  amounts, are only tested.
+- An art director's list of media has no rates.
+
+Billing and canceling:
 - Accepting a quote adds one line for each of its permissions, at the quoted fee. A commission's three
   lines add up to its creation fee, and each is within a cent of its stage's percent.
 - A line is billed once its stage is reached and not before. What it's for, its amount and its due date
-  then never change.
-- Given which permissions have started, a standing commission can be canceled exactly when none of
-  those has been billed.
-- A canceled bill's lines add up to the agreed share for its stage, to the nearest cent. All of its
-  permissions are void, for good. The billed stages keep their due dates, any credit comes off the
-  newest, and the client's money is on the oldest.
+  then never change, though a cancellation can reduce what it charges.
+- A commission can be canceled once, unless a billed permission has started. Finding which have started,
+  now or before a move, is only tested.
+- A canceled bill charges the agreed share for its stage, to the nearest cent, and all of its permissions
+  are void for good. Any reduction comes off the newest stages, and the client's money pays the oldest.
+- A bill is shown with its lines and their total. Its `owed` less its `refund_due` is exactly what's
+  billed, less the client's money that hasn't been refunded.
+
+Payments:
+- A bill's `paid` + `refund_due` + `refunded` − `to_repay` only changes with a payment or a bounce, and
+  by exactly its amount. Until a cancellation, that changes the line that it's for and no other.
 - No line shows more paid than it charges. On a canceled bill, any excess is owed back. Which new
   payments are refused as too large is only tested.
-- Only a payment or a bounced one changes the sum of what's paid, owed back and refunded, less what's to
-  repay, and by exactly its amount. Until a cancellation, that changes its own line and no other.
 - A bill's `to_repay` is exactly how far its refunds exceed the money that it has received. While
   there's any, no line has money on it and nothing is owed back.
-- A bill never refuses a bounce of money that it has received, whatever has been refunded. That it did
-  receive that much, on that line unless it's canceled, is checked on every call.
-- A payment on one line only counts, and a transfer only gets its credit, for a caller who was admitted
-  as the illustrator. The only other way for money to reach a bill is the function that spends credit.
-  Signing in is only tested.
-- A confirmed transfer's amount is exactly what it has paid on lines, plus its `credit`, `refunded` and
-  `repaid`. One that's reported or rejected has no credit and has repaid nothing, so it can't pay. A
-  refund is refused exactly when it's more than the credit.
-- Given a bill and what awaits confirming on it, a transfer is offered only billed lines, and no more
-  than each owes, counting `to_repay` on line 1. It's offered all that's owed less what awaits
-  confirming: line by line, or in all if the bill is canceled. Which of a canceled bill's lines are left
-  short is only tested.
-- Given those debts, they're ordered with the named bills first, and then by due date, bill and line. A
-  transfer pays none while an earlier one is short, and keeps credit only if it has paid them all. Putting
-  those payments on their bills, paying the account's `to_repay` before them, and spending credit in each
-  request from the oldest transfer are only tested.
-- A bill is shown with its own lines and their total. Its `owed` less its `refund_due` is exactly
-  what's billed, less the client's money that hasn't been refunded.
-- A draft's fees, as it's made, add up to no more than the price of its whole use. Working out that
-  price, and the fees' exact amounts, are only tested.
-- An art director's list of media has no rates.
+- A bill never refuses a bounce of money that it has received, whatever has been refunded. That it had
+  received the money is checked on every call.
+- Only the illustrator can make a payment or a transfer count. Other money only reaches a bill when a
+  transfer's credit is spent. Telling who is the illustrator is only tested.
+
+Transfers:
+- A confirmed transfer's amount is exactly the shares that it has given to lines, plus its `credit`,
+  `refunded` and `repaid`. Putting those shares on the bills is only tested.
+- A reported or rejected transfer has no credit to pay with, and has repaid nothing. Taking a rejected
+  one's payments back off the bills, so that they clear no use, is only tested.
+- A transfer can refund up to its credit, and no more.
+- On each bill, a transfer can pay what's billed and owed, less what awaits confirming. That goes line by
+  line, or for the whole bill if it's canceled. A bill's `to_repay` counts on its line 1. Which of a
+  canceled bill's lines are left short is only tested.
+- Those debts are sorted with the named bills first, and then by due date, bill and line. A transfer pays
+  none while an earlier one is short, and keeps credit only if it has paid them all. Paying the account's
+  `to_repay` first, and spending credit in each request from the oldest transfer, are only tested.
 
 **Checked at run time.** At each commit, whichever program writes, Postgres checks that:
 - A new or moved right breaks no exclusivity, and no update makes a void line stand again or moves a right
@@ -156,18 +160,17 @@ amounts is only tested.
   and permissions, as quoted, don't change. Nor do a line's amount and due date, or a bill's terms.
 - A bill isn't canceled on or after the first day of a billed permission, or once a move has marked one
   as in use. One that's canceled has the right total, and stays canceled.
-- A bill agrees with its confirmed payments, and has no money on a line or owed back while there's
-  something to repay.
+- A bill's money adds up to its confirmed payments, and none is on a line or owed back while there's
+  something to repay. Postgres doesn't check that a payment's money is on the right line.
 - A confirmed transfer agrees with its payments, which are all confirmed. One that's reported has none,
   and a rejected one's are all rejected. A transfer only has payments on its own client's bills.
 
 The server also checks a bill's rules whenever it loads one to show or change it, and fails that
 request if another program has broken them.
 
-**Only tested.** That's finding the rows that the proved functions are given and saving their results,
-who may see and do what, which stage a route approves, which permissions have started when a client
-cancels, working out due dates, overdue lines, accounts, drafts' parts and prices, the limits, retries, and
-requests that come at once.
+**Only tested.** Besides the gaps above, that's who may see and do what, which stage a route approves,
+working out due dates, overdue lines, accounts, drafts' parts and prices, the limits, retries, and requests
+that come at once.
 - src/history.tests plays 256 histories of 120 steps, half of them with transfers, on the server and on
   a plain model, with moves between the steps. It compares the refusals, quotes, bills, permissions,
   payments, transfers, accounts, uses, drafts and overdue lines, and checks that a move leaves its bill
