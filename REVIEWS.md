@@ -42,3 +42,55 @@ I saw each of these. None breaks a stated rule, but each could hurt someone.
 5. **Withdrawing a use hides it from `/uses?status=not_covered`,** which neither README.md nor NOTES.md
    says. So a client can take an unlicensed use off that list, though the plain list still has it.
    `POST /uses/:id/draft` still drafts a quote for it.
+
+## 2027-01-08, at d1168fa
+**No bug found.** This review looked where the one above didn't.
+
+### What I tried
+All but midnight was over HTTP, with built servers on Postgres 15.
+- Upgrades from four older builds (60f3092, 9858551, 6aa5cfd and 2c70a06), directly and in turn, in 12
+  histories of 400 random steps on each build. Bills, quotes, payments, uses and overdue lines read as
+  before. I then confirmed every reported payment and bounced every confirmed payment and transfer, and
+  the bills and accounts added up. A database restored from `pg_dump` also read the same, and went on.
+- Midnight on a running server, on a test's simulated clock. Overdue lines, due dates, `in_use` with and
+  without a move, and a retry under yesterday's key were right just before and just after it.
+- Cutting the database's connections about 400 times during 600 transfers, 157 times at the reply to a
+  commit. Each that was retried under a key counted once. Of those without a key, none counted twice,
+  and none was saved after a plain refusal. The server and the database were set to UTC+14, and the
+  database to day-first dates, which changed no date.
+- 800 random uses, with 631 drafts, against my own day-by-day pricing. They had moves, others'
+  exclusives, earlier drafts, rates of 0, and dates around 29 February 2096 and the year 2100. Every part
+  and every cent agreed.
+- Altered page cursors and another client's, a key used on another route or by another client, a repeat
+  with a revoked token, and unknown or doubled fields.
+- Credit in 3,000 small transfers, credit beside 250 reported payments, a picture with 60,000
+  permissions, and a transfer to 20,600 lines with stale table statistics. No timed request took 3 s.
+
+I didn't try a pooler, a failover, or any other version of Postgres.
+
+### For the owner to decide
+I saw each of these, and the five above still stand open. I count none as a bug, but each could hurt
+someone.
+1. **A client who used the picture and then canceled can never be billed for that use.** A commission has
+   an exclusive permission for 2020 to 2030, at 5,000, and the client declares a use for all of 2026. They
+   approve only the sketch, and cancel for 600.00, since an unbilled permission stops nothing. The use is
+   `not_covered` for good: drafting it gets `nothing_to_quote`, and sending a quote for it gets
+   `canceled`. Both rules are in NOTES.md. Should the illustrator be able to license a past use to them?
+2. **A client can decline the creation fee and still take the license.** With a commission of 1,000 on
+   offer, they declare a use, and its draft of 300.00 is sent. Accepting that gets `commission_first`, but
+   succeeds once they've declined the commission. Paying the 300 clears the use, and sending the
+   commission again gets `already_billed`.
+3. **Confirming ignores an `amount`.** A director reports a transfer of 300, and only 30 arrives.
+   `POST /transfers/:id/confirm` with `{"amount": 30}` gets 200, confirms all 300 and clears the use. A
+   payment's `/confirm` and a transfer's `/reject` also ignore it. No document offers that field, and the
+   reply shows the whole amount, but routes that take a body refuse an unknown field with 400.
+4. **One transfer can be counted twice.** A director reports 300 with the reference `R1`, and the
+   illustrator records 300 with `R1` from the bank statement. The report can still be confirmed, and 600
+   of lines are paid. NOTES.md allows this, and rejecting one undoes it. A payment on a line is guarded
+   against the same slip.
+5. **A mistyped refund can't be corrected.** I recorded 500 for 50 on a transfer of 1,000. No route
+   rejects a refund, and a negative amount gets 400, so the client's credit stays 450 short.
+6. **An older build starts on today's database, and breaks today's rules.** This matters only for going
+   back, or for a copy that wasn't upgraded. 2c70a06 shows a moved permission's new dates on its accepted
+   quote. 6aa5cfd billed a sketch without spending credit, and today's build then showed `owed` 250.00
+   beside `credit` 750.00. README.md doesn't say that all copies have to be upgraded together.
