@@ -3,26 +3,20 @@ import tasks
 import server/scenarios { Reply }
 import ./studio {
   Client, accept_quote, agree, cover, declare_use, fields, finish, illustrator, job_scope, listed,
-  send_move, new_client, new_job, new_picture, pay, permission, send_quote, with_server,
+  send_move, new_client, new_job, new_picture, pay, permission, refusal, send_quote, with_server,
 }
 
 with scenarios
 with Keys, keys.KeyChecks = studio.secrets()
 
 // Like `studio.open_studio`, with the ticket's rates.
-fn open_studio() -> (Client, Int) {
-  rates = `{"country_year":60,"world_year":200}`
-  expect illustrator().put("/media/book_cover", rates).status() == 204
-  (new_client("Ash"), new_picture("Fox"))
-}
+fn open_studio() -> (Client, Int) { studio.open_studio(country_year: 60, world_year: 200) }
 
 fn move(bill: Int, line: Int, starts_on: Str, ends_on: Str) -> Reply {
   send_move(illustrator(), bill, line, starts_on, ends_on)
 }
 
 fn read(path: Str) -> Text { illustrator().get(path).body }
-
-fn refusal(reply: Reply) -> Text { "{reply.status()} {reply.text_at("code")}" }
 
 fn drafts() -> List<Text> { listed("/quotes?status=draft", "id") }
 

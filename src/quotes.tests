@@ -1,9 +1,9 @@
 import keys
 import tasks
-import server/scenarios
+import server/scenarios { Reply }
 import ./studio {
-  Client, accept_quote, agree, cover, draft_quote, illustrator, new_client, open_studio, permission,
-  rule_against, send_quote, usual_terms, with_server,
+  Client, accept_quote, agree, cover, draft_quote, illustrator, job_scope, listed, new_client,
+  open_studio, permission, refusal, rule_against, send_quote, usual_terms, with_server,
 }
 
 with scenarios
@@ -106,6 +106,92 @@ test "a client's commission comes before their other permissions" {
     expect illustrator().post("/quotes/{late}/send", "").text_at("code") == "already_billed"
   })
 }
+
+// ## A commission that's declined or withdrawn
+
+fn decline_quote(client: Client, quote: Int) -> Reply {
+  client.director.post("/quotes/{quote}/decline", "")
+}
+
+fn quote_statuses() -> List<Text> { listed("/quotes", "status") }
+
+test "a license is withdrawn with the commission that it was offered beside" {
+  with_server(() => {
+    (ash, fox) = open_studio(country_year: 60, world_year: 200)
+    commission = send_quote(ash, fox, [], usual_terms)
+    _ = studio.declare_use(ash, fox, job_scope())
+    expect illustrator().post("/quotes/2/send", "").json_at("permissions.0.fee") == "300.00"
+
+    (caller, verb, status) =
+      each((ash.director, "decline", "declined"), (illustrator(), "withdraw", "withdrawn"))
+    expect caller.post("/quotes/{commission}/{verb}", "").text_at("status") == status
+    expect quote_statuses() == [status, "withdrawn"]
+    expect refusal(accept_quote(ash, 2)) == "409 wrong_status"
+    expect accept_quote(ash, send_quote(ash, fox, [], usual_terms)).json_at("total") == "1000.00"
+  })
+}
+
+// Sends two commissions and a license, and drafts a second license. Their ids are 1 to 4.
+fn offer_two_commissions(client: Client, picture: Int) {
+  for _ in 0..2 { _ = send_quote(client, picture, [], usual_terms) }
+  _ = send_quote(client, picture, [permission(job_scope())])
+  _ = draft_quote(client, picture, [permission(job_scope())])
+}
+
+test "a license goes with the last commission on offer, and a draft can still be sent" {
+  with_server(() => {
+    (ash, fox) = open_studio()
+    offer_two_commissions(ash, fox)
+    expect decline_quote(ash, 1).status() == 200
+    expect quote_statuses() == ["declined", "sent", "sent", "draft"]
+    expect decline_quote(ash, 2).status() == 200
+    expect quote_statuses() == ["declined", "declined", "withdrawn", "draft"]
+    expect illustrator().post("/quotes/4/send", "").status() == 200
+    expect accept_quote(ash, 4).json_at("total") == "300.00"
+  })
+}
+
+test "a license stays on offer once another commission has been accepted" {
+  with_server(() => {
+    (ash, fox) = open_studio()
+    offer_two_commissions(ash, fox)
+    expect accept_quote(ash, 1).status() == 200 and decline_quote(ash, 2).status() == 200
+    expect accept_quote(ash, 3).json_at("total") == "1300.00"
+  })
+}
+
+test "only that client's quotes for that picture are withdrawn, and only with a commission" {
+  with_server(() => {
+    ((ash, fox), birch, owl) = (open_studio(), new_client("Birch"), studio.new_picture("Owl"))
+    offered = [permission(job_scope())]
+    for (client, picture) in [(ash, fox), (ash, owl), (birch, fox)] {
+      _ = (send_quote(client, picture, [], usual_terms), send_quote(client, picture, offered))
+    }
+
+    expect illustrator().post("/quotes/1/withdraw", "").status() == 200
+    expect quote_statuses() == ["withdrawn", "withdrawn", "sent", "sent", "sent", "sent"]
+
+    (first, second) = (send_quote(ash, fox, offered), send_quote(ash, fox, offered))
+    expect decline_quote(ash, first).status() == 200 and accept_quote(ash, second).status() == 200
+  })
+}
+
+test "a license can't be accepted while both of its commissions are being taken off offer" {
+  with_server(() => {
+    (ash, fox) = open_studio()
+    offer_two_commissions(ash, fox)
+    answers = tasks.map_index(3, at => match at {
+      0 => decline_quote(ash, 1).status()
+      1 => illustrator().post("/quotes/2/withdraw", "").status()
+      else => accept_quote(ash, 3).status()
+    })
+
+    expect answers == [200, 200, 409]
+    expect quote_statuses() == ["declined", "withdrawn", "withdrawn", "draft"]
+  })
+}
+
+// ## Other clients' rights
 
 // Ash takes `first` after Birch was sent `second`. Returns whether Birch can still accept it.
 fn can_both_accept(ash: Client, birch: Client, first: Text, second: Text) -> Bool {

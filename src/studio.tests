@@ -41,8 +41,8 @@ pub fn new_picture(title: Str) -> Int {
 }
 
 // Adds the client Ash, one picture and the medium book_cover.
-pub fn open_studio() -> (Client, Int) {
-  rates = `{"country_year":100,"world_year":250}`
+pub fn open_studio(country_year: Int = 100, world_year: Int = 250) -> (Client, Int) {
+  rates = json.object().put("country_year", country_year).put("world_year", world_year).finish()
   expect illustrator().put("/media/book_cover", rates).status() == 204
   (new_client("Ash"), new_picture("Fox"))
 }
@@ -128,6 +128,8 @@ pub fn send_move(caller: TestClient, bill: Int, line: Int, starts_on: Str, ends_
   body = json.object().put("line", line).put("starts_on", starts_on).put("ends_on", ends_on)
   caller.post("/bills/{bill}/move_permission", body.finish())
 }
+
+pub fn refusal(reply: Reply) -> Text { "{reply.status()} {reply.text_at("code")}" }
 
 // Returns the fields with these names, with a space between each.
 pub fn fields(reply: Reply, names: Str, under: Str = "") -> Text {
