@@ -441,6 +441,15 @@ fn expect_no_overcharge(use: Use, now: Model) {
   expect draft.permissions.sum(each => each.fee) <= now.rates_for(use).price(use.scope)
 }
 
+// The quotes that are on offer together with a commission for the same client and picture.
+fn beside_a_commission(now: Model) -> List<Int> {
+  sent = now.quotes.filter(quote => quote.status == "sent")
+  commissions = sent
+    .filter(quote => quote.creation is not none)
+    .map(quote => (quote.client_id, quote.picture_id))
+  sent.filter(quote => commissions.has((quote.client_id, quote.picture_id))).map(quote => quote.id)
+}
+
 // A reply shows its bill or its transfer as it is once credit has been spent.
 fn expect_reply(reply: Reply, action: Action, now: Model) {
   if action is :accept(_) | :approve_sketch(_) | :approve_final(_) | :cancel(_) | :refund(_, _) {
@@ -462,6 +471,7 @@ fn expect_reply(reply: Reply, action: Action, now: Model) {
 fn play(seed: Int, has_transfers: Bool) {
   with_server(() => {
     stage = set_stage()
+    var offered_with_fee = Set<Int>()
     last = go_through(seed, has_transfers, (step, before, now) => {
       kept = if step.action is :move(bill, _, _, _) { money_and_quotes(bill) } else { [] }
       reply = send(stage.client(step.caller), step.action)
@@ -469,6 +479,12 @@ fn play(seed: Int, has_transfers: Bool) {
       answer = answer_in(reply)
       if step.action is :pay(bill, _, amount) and answer is "ok" | "more_than_owed" {
         expect_fair_answer(step.caller, bill, amount, is_taken: answer == "ok")
+      }
+
+      // What was ever offered beside a creation fee can't be had without one.
+      offered_with_fee.extend(beside_a_commission(before))
+      if step.action is :accept(id) and answer == "ok" and offered_with_fee.has(id) {
+        expect json.decode_strict<Bill>(reply.body).stage is not none
       }
 
       expect answer == step.answer
@@ -536,6 +552,12 @@ fn case_of(step: Step, before: Model, now: Model) -> Text {
       if alone < together { return "draft that's cheaper in parts" }
       "draft in {min(parts.size, 3)} parts{if together < alone { ", shared" } else { "" }}"
     }
+    :withdraw(id) | :decline(id) if before.quotes[id - 1].creation is not none => {
+      Quote { picture_id, client_id, status, .. } = now.quotes[id - 1]
+      license = before.quotes_for(picture_id, client_id, ["sent"])
+        .first_where(quote => quote.creation is none)
+      "commission {status}, license {now.quotes[(license else return "ok").id - 1].status}"
+    }
     :cancel(id) => {
       bill = now.bills[id - 1]
       is_cut = bill.lines.any(line => line.credited > 0 and not line.is_void)
@@ -597,6 +619,8 @@ const cases: Str = """
   awaiting_payment to not_covered; cleared to not_covered; breaks exclusivity: true
   move: forbidden; move: not_found; move: canceled; move: rights_taken; move: the same dates
   move: into use; in use before a move; not_covered to cleared
+  commission declined, license withdrawn; commission withdrawn, license withdrawn
+  commission declined, license sent; commission withdrawn, license sent
   """
 
 test "the histories reach each of the cases that matter" {

@@ -362,7 +362,7 @@ fn Model.has_canceled(self, picture: Int, client: Int) -> Bool {
   @bill_for(picture, client)?.canceled_on is not none
 }
 
-fn Model.quotes_for(self, picture: Int, client: Int, statuses: [Str]) -> List<Quote> {
+pub fn Model.quotes_for(self, picture: Int, client: Int, statuses: [Str]) -> List<Quote> {
   @quotes.filter(quote => {
     quote.picture_id == picture and quote.client_id == client and statuses.has(quote.status)
   })
@@ -657,8 +657,8 @@ pub fn Model.apply(edit self, caller: Caller, action: Action) {
     :revise(id, offer) => @revise(id, offer)
     :discard(id) => @quotes[id - 1].status = "discarded"
     :send(id) => @quotes[id - 1].status = "sent"
-    :withdraw(id) => @quotes[id - 1].status = "withdrawn"
-    :decline(id) => @quotes[id - 1].status = "declined"
+    :withdraw(id) => @take_off_offer(id, "withdrawn")
+    :decline(id) => @take_off_offer(id, "declined")
     :accept(id) => @accept(id)
     :approve_sketch(id) => @approve(id, "sketch_approved", ["sketch"])
     :approve_final(id) => @approve(id, "final_approved", ["final", "permission"])
@@ -756,6 +756,15 @@ fn Model.revise(edit self, id: Int, offer: Offer) {
 
   @quotes[id - 1].creation = offer.creation
   @quotes[id - 1].permissions = permissions
+}
+
+fn Model.take_off_offer(edit self, id: Int, status: Str) {
+  @quotes[id - 1].status = status
+  Quote { picture_id, client_id, creation, .. } = @quotes[id - 1]
+  if creation is none or @bill_for(picture_id, client_id) is not none { return }
+  others = @quotes_for(picture_id, client_id, ["sent"])
+  if others.any(other => other.creation is not none) { return }
+  for other in others { @quotes[other.id - 1].status = "withdrawn" }
 }
 
 fn Model.accept(edit self, id: Int) {
