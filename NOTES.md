@@ -80,6 +80,9 @@
   longer be accepted. A move to the dates that a permission already has changes nothing.
 - A picture has one commission at a time, and that has to be the first quote for it that the client
   accepts. A picture can also be licensed with no commission.
+- When a commission is declined or withdrawn, and the client has neither a bill for the picture nor
+  another commission on offer for it, their other sent quotes for it are withdrawn too. Drafts stay, and
+  a license that's sent afterward can be accepted.
 - A use doesn't wait for the creation fee. Only the lines of its permissions have to be paid.
 - Several permissions can cover a use together. No medium includes another, and no list of countries
   adds up to `world`.

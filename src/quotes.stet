@@ -213,13 +213,36 @@ fn send(illustrator: Illustrator, edit tx: Tx, id: Int) -> Quote {
 }
 
 fn withdraw(illustrator: Illustrator, edit tx: Tx, id: Int) -> Quote {
-  quote = find_when(edit tx, illustrator.party, id, :sent)
-  set_status(edit tx, illustrator.party, quote, :withdrawn)
+  take_off_offer(edit tx, illustrator.party, id, :withdrawn)
 }
 
 fn decline(director: Director, edit tx: Tx, id: Int) -> Quote {
-  quote = find_when(edit tx, director.party, id, :sent)
-  set_status(edit tx, director.party, quote, :declined)
+  take_off_offer(edit tx, director.party, id, :declined)
+}
+
+// The last commission takes the client's other offers with it, or they could have the picture
+// without its creation fee.
+fn take_off_offer(edit tx: Tx, party: Party, id: Int, status: Status) -> Quote {
+  quote = set_status(edit tx, party, find_when(edit tx, party, id, :sent), status)
+  if quote.creation is not none
+      and billing.find(edit tx, party, quote.picture_id, quote.client_id) is none
+      and not has_commission_on_offer(edit tx, party, quote.picture_id, quote.client_id) {
+    tx.execute("""
+      update {access.quotes(party)} set status = 'withdrawn'
+      where picture_id = {quote.picture_id} and client_id = {quote.client_id} and status = 'sent'
+      """)
+  }
+
+  quote
+}
+
+fn has_commission_on_offer(edit tx: Tx, party: Party, picture_id: Int, client_id: Int) -> Bool {
+  count = row.required(tx.one<Int>("""
+    select count(*) from {access.quotes(party)}
+    where picture_id = {picture_id} and client_id = {client_id}
+      and status = 'sent' and creation is not null
+    """))
+  count > 0
 }
 
 // Puts the quote on the client's bill for the picture, and returns that.
@@ -249,12 +272,8 @@ fn add_lines(edit bill: Bill, quote: Quote, due_on: Day) {
 
 // A commission has to open its bill, so permissions mustn't get in ahead of one that's on offer.
 fn open_bill(edit tx: Tx, party: Party, quote: Quote) -> Int {
-  commissions_on_offer = row.required(tx.one<Int>("""
-    select count(*) from {access.quotes(party)}
-    where picture_id = {quote.picture_id} and client_id = {quote.client_id}
-      and status = 'sent' and creation is not null
-    """))
-  if quote.creation is none and commissions_on_offer > 0 {
+  if quote.creation is none
+      and has_commission_on_offer(edit tx, party, quote.picture_id, quote.client_id) {
     fail error.conflict("answer the quote with the creation fee first", code: "commission_first")
   }
 
