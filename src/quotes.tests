@@ -191,6 +191,92 @@ test "a license can't be accepted while both of its commissions are being taken 
   })
 }
 
+// ## What the client holds already
+
+test "a quote can't be accepted while a move has given the client all that it's for" {
+  with_server(() => {
+    (ash, fox) = open_studio(country_year: 60, world_year: 200)
+    bill = agree(ash, fox, [permission(job_scope())])
+    _ = studio.record_transfer(ash, "400")
+    _ = studio.declare_use(ash, fox, cover("GB", "2090-07-01", "2095-06-30"))
+    expect illustrator().post("/quotes/2/send", "").json_at("permissions.0.fee") == "60.00"
+
+    expect studio.send_move(illustrator(), bill, 1, "2090-07-01", "2095-06-30").status() == 200
+    expect refusal(accept_quote(ash, 2)) == "409 already_held"
+    expect quote_statuses() == ["accepted", "sent"]
+    expect ash.director.get("/bills/{bill}").json_at("total") == "300.00"
+    expect studio.account(ash, "credit") == "100.00"
+
+    expect studio.send_move(illustrator(), bill, 1, "2090-01-01", "2094-12-31").status() == 200
+    expect accept_quote(ash, 2).json_at("total") == "360.00"
+    expect studio.account(ash, "credit") == "40.00"
+  })
+}
+
+// Returns "sent", or the refusal.
+fn try_sending(client: Client, picture: Int, permissions: [Text], terms: Str = "null") -> Text {
+  id = draft_quote(client, picture, permissions, terms).int_at("id")
+  reply = illustrator().post("/quotes/{id}/send", "")
+  if reply.status() == 200 { reply.text_at("status") } else { refusal(reply) }
+}
+
+test "a quote can't be sent if it charges for a permission that the client has all of" {
+  with_server(() => {
+    (ash, fox) = open_studio()
+    _ = agree(ash, fox, [permission(cover("GB", "2090-01-01", "2092-12-31"))])
+    _ = agree(ash, fox, [permission(cover("GB", "2093-01-01", "2094-12-31"))])
+    (held, france) = (permission(job_scope()), permission(job_scope().replace("GB", "FR")))
+    expect try_sending(ash, fox, [held]) == "409 already_held"
+    expect try_sending(ash, fox, [held, france]) == "409 already_held"
+    expect try_sending(ash, fox, [france, held]) == "409 already_held"
+    expect quote_statuses() == ["accepted", "accepted", "draft", "draft", "draft"]
+
+    _ = illustrator().put("/media/poster", `{"country_year":1,"world_year":1}`)
+    for offered in [
+      permission(job_scope(), fee: 0),
+      permission(job_scope(), is_exclusive: true),
+      permission(cover("GB", "2090-01-01", "2095-01-01")),
+      permission(cover("GB,IE", "2090-01-01", "2094-12-31")),
+      held.replace("book_cover", "poster"),
+    ] {
+      expect try_sending(ash, fox, [offered]) == "sent"
+    }
+
+    expect try_sending(new_client("Birch"), fox, [held]) == "sent"
+    expect try_sending(ash, studio.new_picture("Owl"), [held]) == "sent"
+  })
+}
+
+test "an exclusive permission covers either kind, even before it's billed" {
+  with_server(() => {
+    (ash, fox) = open_studio()
+    _ = agree(ash, fox, [permission(cover("world"), is_exclusive: true)], usual_terms)
+    offered = permission(cover("GB"), is_exclusive: each(true, false))
+    expect try_sending(ash, fox, [offered]) == "409 already_held"
+  })
+}
+
+test "every other refusal of a quote comes before already_held" {
+  with_server(() => {
+    ((ash, fox), birch, held) = (open_studio(), new_client("Birch"), permission(cover("GB")))
+    _ = agree(ash, fox, [held])
+    expect try_sending(ash, fox, [held], usual_terms) == "409 already_billed"
+    _ = agree(birch, fox, [permission(cover("FR"), is_exclusive: true)], usual_terms)
+    expect try_sending(ash, fox, [held], usual_terms) == "409 already_commissioned"
+    expect try_sending(ash, fox, [held, permission(cover("FR"))]) == "409 rights_taken"
+  })
+}
+
+test "of three identical quotes that are accepted at once, one is billed" {
+  with_server(() => {
+    (ash, fox) = open_studio()
+    _ = agree(ash, fox, [permission(cover("FR"), fee: 0)])
+    sent = List.filled_by(3, _ => send_quote(ash, fox, [permission(job_scope())]))
+    expect tasks.map(sent, id => accept_quote(ash, id).status()).sorted() == [200, 409, 409]
+    expect studio.account(ash, "owed") == "300.00"
+  })
+}
+
 // ## Other clients' rights
 
 // Ash takes `first` after Birch was sent `second`. Returns whether Birch can still accept it.
