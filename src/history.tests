@@ -621,6 +621,7 @@ const cases: Str = """
   move: into use; in use before a move; not_covered to cleared
   commission declined, license withdrawn; commission withdrawn, license withdrawn
   commission declined, license sent; commission withdrawn, license sent
+  already_held; accept: already_held
   """
 
 test "the histories reach each of the cases that matter" {

@@ -25,7 +25,7 @@ import ./transfers
 import ./uses
 
 // A permission goes on a bill only at its quoted fee, and only if the same transaction has found
-// that it clashes with nobody's rights.
+// that it clashes with nobody's rights, and is free or gives the client something new.
 claim before bill.Bill.add_permission(_, id, fee, _) inside db.change {
   any quotes.check_available(_, _, quote) returned _ {
     quote.permissions.any(permission => permission.id == id and permission.fee == fee)

@@ -427,6 +427,11 @@ fn Model.is_taken(self, picture: Int, client: Int, scope: Scope, is_exclusive: B
     .any(held => (is_exclusive or held.is_exclusive) and scope.meets(held.scope))
 }
 
+fn Model.holds_all_of(self, picture: Int, client: Int, new: Permission) -> Bool {
+  own = @held(picture, client).filter(held => held.is_exclusive or not new.is_exclusive)
+  new.scope.without(own).is_empty()
+}
+
 fn Model.others_exclusives(self, use: Use) -> List<Permission> {
   @held_by_others(use.picture_id, use.client_id).filter(each => each.is_exclusive)
 }
@@ -626,6 +631,8 @@ fn Model.answer_for_quote(self, quote: Quote, action: Action) -> Text {
     is_offered = @quotes_for(picture, client, ["sent"]).any(other => other.creation is not none)
     return if action is :accept(_) and is_offered and not has_bill {
       "commission_first"
+    } else if quote.permissions.any(new => new.fee > 0 and @holds_all_of(picture, client, new)) {
+      "already_held"
     } else {
       "ok"
     }

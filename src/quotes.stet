@@ -174,12 +174,26 @@ spec fn Permission.is_free_for(self, client_id: Int, held: [Right]) -> Bool {
   }
 }
 
+// Whether it gives the client some place and day that they don't have, or don't have to themselves.
+spec fn Permission.is_new_to(self, client_id: Int, held: [Right]) -> Bool {
+  any spot: Spot {
+    @scope.includes(spot) and every own in held {
+      if own.client_id == client_id and own.scope.includes(spot) {
+        @is_exclusive and not own.is_exclusive
+      }
+    }
+  }
+}
+
 // Sending a quote reserves nothing, so this is checked again when it's accepted.
 fn check_available(edit tx: Tx, party: Party, quote: Quote) {
   claim if succeeds {
     last access.rights_held(_, picture_id) returned held
       and picture_id == quote.picture_id
       and every permission in quote.permissions { permission.is_free_for(quote.client_id, held) }
+      and every permission in quote.permissions {
+        permission.fee == 0 or permission.is_new_to(quote.client_id, held)
+      }
   }
 
   if billing.has_canceled(edit tx, party, quote.picture_id, quote.client_id) {
