@@ -29,6 +29,7 @@
 10. A move changes only that permission's dates, and never its medium, its territory or any other
     permission.
 11. A move changes no money. Every fee, payment and due date stays as it was.
+12. No quote is accepted that charges for a permission that the client already holds in full.
 
 ## Other rules
 - Money is in one currency, with two decimal places and no tax. Shares are whole percents, and half a
@@ -73,6 +74,9 @@
 - Rights are held from acceptance, paid or not. Sending a quote reserves nothing, and it stays open
   until it's answered or withdrawn, even if it can no longer be accepted. A use that it would cover
   gets no draft until the illustrator withdraws it and drafts the use again.
+- Sending or accepting a quote gets `already_held`, after any other refusal, if it has a permission with a
+  fee above 0 that the client's own for that picture, paid or not, cover in full. For an exclusive one,
+  only their exclusive ones count. A quote's permissions aren't compared with each other.
 - The illustrator can move a permission on a bill that isn't canceled, billed or not, to any dates that a
   quote could have, any number of times. Its quote keeps the quoted dates. Uses, new drafts, other
   clients' rights and cancellations go by the new ones, so the days that it leaves are free again.

@@ -50,8 +50,9 @@ fn set_up(name: Str) -> Customer {
     "/uses/{declare_use(client, fox, cover("GB")).int_at("id")}/withdraw",
     "",
   )
-  _ = client.director.post("/quotes/{send_quote(client, fox, offered)}/decline", "")
-  _ = illustrator().post("/quotes/{send_quote(client, fox, offered)}/withdraw", "")
+  extra = [permission(cover("DE"))]
+  _ = client.director.post("/quotes/{send_quote(client, fox, extra)}/decline", "")
+  _ = illustrator().post("/quotes/{send_quote(client, fox, extra)}/withdraw", "")
 
   // One bill has a refund due, and two are still waiting for an approval.
   canceled = agree(client, new_picture("{name}'s owl"), offered, usual_terms)
@@ -62,13 +63,13 @@ fn set_up(name: Str) -> Customer {
   _ = studio.send_move(illustrator(), slipped, 4, "2028-07-01", "2033-06-30")
   sketched = agree(client, new_picture("{name}'s wren"), offered, usual_terms)
   _ = client.director.post("/bills/{sketched}/approve_sketch", "")
-  _ = send_quote(client, fox, offered)
+  _ = send_quote(client, fox, extra)
 
   draft = draft_quote(client, new_picture("{name}'s secret"), offered).int_at("id")
   _ = illustrator().put("/quotes/{draft}", "\{\"permissions\":[{offered[0]}]}")
 
   // The test has the illustrator send the newest draft, and that mustn't be the secret one.
-  _ = draft_quote(client, fox, offered)
+  _ = draft_quote(client, fox, [permission(cover("US"))])
 
   // By now several lines are overdue, and each of the client's lists has a second page.
   _ = illustrator().put("/media/poster", `{"country_year":100,"world_year":250}`)

@@ -143,7 +143,7 @@ test "only a standing permission's dates can change, and its quote keeps the fir
   with_server(() => {
     ((ash, fox), offered) = (open_studio(), [permission(cover("GB"))])
     _ = studio.illustrator().put("/media/poster", `{"country_year":1,"world_year":1}`)
-    _ = (agree(ash, fox, offered), send_quote(ash, fox, offered))
+    _ = (agree(ash, fox, offered), send_quote(ash, fox, [permission(cover("FR"))]))
     expect ash.director.post("/bills/{studio.new_job(ash)}/cancel", "").status() == 200
     for id in [2, 3] {
       expect rule_against_moving(id, "2040-01-01", "2040-12-31") == "permission_only_moves"

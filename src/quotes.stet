@@ -200,17 +200,27 @@ fn check_available(edit tx: Tx, party: Party, quote: Quote) {
     fail billing.as_error(:canceled)
   }
 
-  wanted = quote.permissions.map(permission => Right {
-    client_id: quote.client_id,
-    scope: permission.scope,
-    is_exclusive: permission.is_exclusive,
-  })
-
-  if not rights.can_grant(wanted, access.rights_held(edit tx, quote.picture_id)) {
+  held = access.rights_held(edit tx, quote.picture_id)
+  if not rights.can_grant(quote.permissions.map(each => each.right_of(quote.client_id)), held) {
     fail error.conflict("some of those rights are no longer available", code: "rights_taken")
   }
 
-  if quote.creation is none { return }
+  if quote.creation is not none { check_can_commission(edit tx, party, quote) }
+  for permission in quote.permissions {
+    if permission.fee > 0 and rights.is_held(permission.right_of(quote.client_id), held) {
+      fail error.conflict(
+        "that charges for a permission that the client already holds",
+        code: "already_held",
+      )
+    }
+  }
+}
+
+fn Permission.right_of(self, client_id: Int) -> Right {
+  Right { client_id, scope: @scope, is_exclusive: @is_exclusive }
+}
+
+fn check_can_commission(edit tx: Tx, party: Party, quote: Quote) {
   if access.is_commissioned(edit tx, quote.picture_id) {
     fail error.conflict("the picture has been commissioned already", code: "already_commissioned")
   }

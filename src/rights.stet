@@ -27,6 +27,28 @@ pub fn can_grant(wanted: [Right], held: [Right]) -> Bool {
   wanted.all(new => not held.any(other => new.clashes_with(other)))
 }
 
+// Whether that client has all of it already. Only exclusive rights add up to an exclusive one.
+pub fn is_held(wanted: Right, held: [Right]) -> Bool {
+  claim result == every spot: Spot {
+    if wanted.scope.includes(spot) {
+      any own in held {
+        own.client_id == wanted.client_id
+          and own.scope.includes(spot)
+          and (own.is_exclusive or not wanted.is_exclusive)
+      }
+    }
+  }
+
+  counted = held.filter(
+    own => own.client_id == wanted.client_id and (own.is_exclusive or not wanted.is_exclusive)
+  )
+  missing = scope.gaps(wanted.scope, counted.map(own => own.scope))
+
+  // A gap is never empty, so if there is one, some spot is missing.
+  prove if missing.first() is some(gap) { scope.covers(missing, gap.first_spot()) }
+  missing.is_empty()
+}
+
 // Whoever has a spot exclusively is the only client who has it.
 spec fn respects_exclusives(rights: [Right]) -> Bool {
   every owner in rights {
