@@ -191,6 +191,101 @@ test "of two moves and an acceptance that race for the same days, one gets them"
   })
 }
 
+// ## Days that have been used
+
+fn since_2020(territory: Str) -> Text { cover(territory, "2020-01-01", "2094-12-31") }
+
+fn all_of_2021(territory: Str) -> Text { cover(territory, "2021-01-01", "2021-12-31") }
+
+test "a permission can't be moved off a day that has been used, until the use is withdrawn" {
+  with_server(() => {
+    (ash, fox) = open_studio()
+    bill = agree(ash, fox, [permission(since_2020("GB"), is_exclusive: true)])
+    _ = pay(ash, bill, 1, "300")
+    expect declare_use(ash, fox, all_of_2021("GB")).text_at("status") == "cleared"
+
+    refused = move(bill, 1, "2021-01-02", "2094-12-31")
+    expect refusal(refused) == "409 uncovers_use" and refused.contains("withdraw")
+    expect listed("/uses", "status") == ["cleared"]
+    expect move(bill, 1, "2021-01-01", "2094-12-31").status() == 200
+    expect ash.director.post("/uses/1/withdraw", "").status() == 200
+    expect move(bill, 1, "2090-01-01", "2094-12-31").status() == 200
+  })
+}
+
+test "a use keeps its days up to today, paid or not, unless another permission has them" {
+  with_server(() => {
+    (ash, fox) = open_studio()
+    bill = agree(ash, fox, [permission(since_2020("GB"))])
+    expect declare_use(ash, fox, since_2020("GB")).text_at("status") == "awaiting_payment"
+
+    // Today is 2027-03-01.
+    expect refusal(move(bill, 1, "2020-01-01", "2027-02-28")) == "409 uncovers_use"
+    expect move(bill, 1, "2020-01-01", "2027-03-01").status() == 200
+    _ = agree(ash, fox, [permission(since_2020("world"))])
+    expect move(bill, 1, "2020-01-01", "2027-02-28").status() == 200
+  })
+}
+
+test "a use holds a permission from its own first day, even one that isn't billed" {
+  with_server(() => {
+    (ash, fox) = open_studio()
+    tomorrow = cover("GB", "2027-03-02")
+    bill = agree(ash, fox, [permission(tomorrow)], studio.usual_terms)
+    _ = declare_use(ash, fox, tomorrow)
+    expect move(bill, 4, "2027-03-03", "2032-12-31").status() == 200
+    expect move(bill, 4, "2027-03-02", "2032-12-31").status() == 200
+    scenarios.move_clock(24h)
+    expect refusal(move(bill, 4, "2027-03-03", "2032-12-31")) == "409 uncovers_use"
+  })
+}
+
+test "only what a move takes from that client's uses of that picture stops it" {
+  with_server(() => {
+    ((ash, fox), birch, owl) = (open_studio(), new_client("Birch"), new_picture("Owl"))
+    _ = illustrator().put("/media/poster", `{"country_year":1,"world_year":1}`)
+    bill = agree(ash, fox, [permission(since_2020("FR,GB")), permission(all_of_2021("GB"))])
+    for (client, picture) in [(birch, fox), (ash, owl)] {
+      _ = agree(client, picture, [permission(since_2020("FR"))])
+      _ = declare_use(client, picture, all_of_2021("FR"))
+    }
+
+    for scope in [
+      all_of_2021("GB,US"),
+      all_of_2021("FR").replace("book_cover", "poster"),
+      cover("FR", "2019-01-01", "2019-12-31"),
+    ] {
+      expect declare_use(ash, fox, scope).status() == 201
+    }
+
+    expect move(bill, 1, "2090-01-01", "2094-12-31").status() == 200
+    expect move(bill, 1, "2020-01-01", "2094-12-31").status() == 200
+
+    // Birch's permission for France is no help to Ash.
+    _ = declare_use(ash, fox, all_of_2021("FR,US"))
+    expect refusal(move(bill, 1, "2090-01-01", "2094-12-31")) == "409 uncovers_use"
+  })
+}
+
+test "rights_taken comes before uncovers_use" {
+  with_server(() => {
+    ((ash, fox), birch) = (open_studio(), new_client("Birch"))
+    bill = agree(ash, fox, [permission(since_2020("GB"))])
+    _ = (declare_use(ash, fox, all_of_2021("GB")), agree(birch, fox, [year_2095(true)]))
+    expect refusal(move(bill, 1, "2095-01-01", "2095-12-31")) == "409 rights_taken"
+  })
+}
+
+test "of two permissions that are moved off the same use at once, one stays" {
+  with_server(() => {
+    (ash, fox) = open_studio()
+    bill = agree(ash, fox, [permission(since_2020("GB")), permission(since_2020("world"))])
+    _ = declare_use(ash, fox, all_of_2021("GB"))
+    statuses = tasks.map_index(2, at => move(bill, at + 1, "2090-01-01", "2094-12-31").status())
+    expect statuses.sorted() == [200, 409] and listed("/uses", "status") == ["awaiting_payment"]
+  })
+}
+
 // ## Canceling
 
 fn cancel(client: Client, bill: Int) -> Reply { client.director.post("/bills/{bill}/cancel", "") }
