@@ -3,10 +3,11 @@ import json { Json }
 import keys
 import random { Rng }
 import sim
+import time { Date }
 import server/scenarios { Reply, TestClient }
 import ./model {
   Account, Action, Area, Bill, Caller, Holding, Model, Money, Offer, Overdue, Payment, Percents,
-  Period, Quote, Rates, Scope, Use, Terms, Transfer, Wanted,
+  Period, Place, Quote, Rates, Scope, Use, Terms, Transfer, Wanted,
 }
 import ./studio { illustrator, new_client, new_picture, with_server }
 
@@ -425,6 +426,23 @@ fn money_and_quotes(bill: Int) -> List<Text> {
   ["/bills/{bill}", "/payments?bill_id={bill}", "/quotes"].map(path => illustrator().get(path).body)
 }
 
+// Each place and period that has come, of each use that stands, that the server shows as covered.
+fn covered_so_far(today: Date) -> List<(Int, Place, Period)> {
+  var covered = List<(Int, Place, Period)>()
+  for use in list<Use>(illustrator(), "/uses") {
+    for place in Place.all {
+      for period in Period.all {
+        is_missing = use.not_covered.any(gap => gap.has(use.scope.medium, place, period))
+        if use.withdrawn_on is none and period.first <= "{today}" and not is_missing {
+          covered.push((use.id, place, period))
+        }
+      }
+    }
+  }
+
+  covered
+}
+
 // Returns the use that this step drafted a quote for, which is then the newest quote.
 fn drafted_use(step: Step, before: Model, now: Model) -> Use? {
   if now.quotes.size == before.quotes.size { return none }
@@ -474,8 +492,13 @@ fn play(seed: Int, has_transfers: Bool) {
     var offered_with_fee = Set<Int>()
     last = go_through(seed, has_transfers, (step, before, now) => {
       kept = if step.action is :move(bill, _, _, _) { money_and_quotes(bill) } else { [] }
+      used = if step.action is :move(_, _, _, _) { covered_so_far(now.today) } else { [] }
       reply = send(stage.client(step.caller), step.action)
-      if step.action is :move(bill, _, _, _) { expect money_and_quotes(bill) == kept }
+      if step.action is :move(bill, _, _, _) {
+        expect money_and_quotes(bill) == kept
+        expect Set.of(covered_so_far(now.today)).has_all(Set.of(used))
+      }
+
       answer = answer_in(reply)
       if step.action is :pay(bill, _, amount) and answer is "ok" | "more_than_owed" {
         expect_fair_answer(step.caller, bill, amount, is_taken: answer == "ok")
@@ -621,7 +644,7 @@ const cases: Str = """
   move: into use; in use before a move; not_covered to cleared
   commission declined, license withdrawn; commission withdrawn, license withdrawn
   commission declined, license sent; commission withdrawn, license sent
-  already_held; accept: already_held
+  already_held; accept: already_held; move: uncovers_use
   """
 
 test "the histories reach each of the cases that matter" {

@@ -38,7 +38,7 @@ pub const media: List<Text> = ["book_cover", "poster"]
 
 pub data Scope is Json { medium: Text, territory: Text, starts_on: Text, ends_on: Text }
 
-fn Scope.has(self, medium: Str, place: Place, period: Period) -> Bool {
+pub fn Scope.has(self, medium: Str, place: Place, period: Period) -> Bool {
   @medium == medium
     and Area.all.any(area => area.text == @territory and area.places.has(place))
     and @starts_on <= period.first
@@ -432,6 +432,23 @@ fn Model.holds_all_of(self, picture: Int, client: Int, new: Permission) -> Bool 
   new.scope.without(own).is_empty()
 }
 
+// Whether giving a line's permission this scope would uncover a day that has come, of a use that
+// stands.
+fn Model.uncovers_use(self, bill: Bill, line: Int, moved: Scope) -> Bool {
+  now = @holdings(bill).map(each => each.scope)
+  afterward = @holdings(bill).map(each => if each.line == line { moved } else { each.scope })
+  uses = @uses.filter(use => {
+    (use.picture_id, use.client_id) == (bill.picture_id, bill.client_id) and use.withdrawn_on is none
+  })
+
+  uses.any(use => Place.all.any(place => Period.all.any(period => {
+    period.first <= "{@today}"
+      and use.scope.has(use.scope.medium, place, period)
+      and now.any(scope => scope.has(use.scope.medium, place, period))
+      and not afterward.any(scope => scope.has(use.scope.medium, place, period))
+  })))
+}
+
 fn Model.others_exclusives(self, use: Use) -> List<Permission> {
   @held_by_others(use.picture_id, use.client_id).filter(each => each.is_exclusive)
 }
@@ -572,6 +589,8 @@ pub fn Model.answer(self, caller: Caller, action: Action) -> Text {
       scope = Scope { ..was.scope, starts_on, ends_on }
       if @is_taken(bill.picture_id, bill.client_id, scope, was.is_exclusive) {
         "rights_taken"
+      } else if @uncovers_use(bill, number, scope) {
+        "uncovers_use"
       } else {
         "ok"
       }
