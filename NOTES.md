@@ -1,13 +1,5 @@
 # Notes
 
-## Open questions
-- Should moving a billed permission that has started to later dates let the client cancel again? For now
-  it doesn't: the move is made, and the cancellation still gets `in_use`. Rule 3 says "once", the client
-  may have used the picture, and a cancellation can't be undone. The catch is that moving a billed
-  permission to a day that has come by mistake also ends the client's right to cancel, for good.
-- Should a move into another client's rights be refused, if either is exclusive? The ticket lists no such
-  refusal, but rule 2 needs one. For now it gets 409 `rights_taken`, as a quote does.
-
 ## Rules that must always hold
 1. A use is cleared only when fully paid lines cover its medium, territory and whole duration.
 2. Two clients never get overlapping rights when either is exclusive.
@@ -30,6 +22,7 @@
     permission.
 11. A move changes no money. Every fee, payment and due date stays as it was.
 12. No quote is accepted that charges for a permission that the client already holds in full.
+13. A move never uncovers a day that has come, of a use that isn't withdrawn.
 
 ## Other rules
 - Money is in one currency, with two decimal places and no tax. Shares are whole percents, and half a
@@ -80,6 +73,11 @@
 - The illustrator can move a permission on a bill that isn't canceled, billed or not, to any dates that a
   quote could have, any number of times. Its quote keeps the quoted dates. Uses, new drafts, other
   clients' rights and cancellations go by the new ones, so the days that it leaves are free again.
+- A move gets `rights_taken` if it would break rule 2, and otherwise `uncovers_use` if it would break rule
+  13. Today has come, and an unpaid or unbilled permission covers a day as well as any. A part of a use
+  that nothing covered before the move doesn't stop it.
+- A billed permission that has started stops a cancellation for good, even if it was only moved to a day
+  that has come by mistake.
 - A move drafts nothing, and leaves drafts and quotes as they are, even if they now overlap it or can no
   longer be accepted. A move to the dates that a permission already has changes nothing.
 - A picture has one commission at a time, and that has to be the first quote for it that the client

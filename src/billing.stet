@@ -289,13 +289,16 @@ pub fn PermissionRow.view(self) -> PermissionView {
 // What the client holds, without having to declare a use.
 fn list_permissions(party: Party, edit tx: Tx, id: Int) -> Page<PermissionView> {
   _ = error.found(tx.find<Summary>(access.bills(party), id))
-  held = tx.all<PermissionRow>("""
+  Page { items: standing_permissions(edit tx, party, id).map(each => each.view()), next: none }
+}
+
+pub fn standing_permissions(edit tx: Tx, party: Party, bill_id: Int) -> List<PermissionRow> {
+  tx.all<PermissionRow>("""
     select medium, territory, starts_on, ends_on, is_exclusive, line.*
     from {access.lines(party)} join {access.permissions(party)} on permission.id = permission_id
-    where bill_id = {id} and not is_void
+    where bill_id = {bill_id} and not is_void
     order by number
     """)
-  Page { items: held.map(each => each.view()), next: none }
 }
 
 // ## Stages

@@ -48,6 +48,23 @@ fn move_permission(illustrator: Illustrator, edit tx: Tx, id: Int, move: Move) -
       }
   }
 
+  // Each place and day that has come, of a use that it covered, is still covered by one of the
+  // client's permissions.
+  claim before save_dates(_, _, moved, _) {
+    last find_bill(_, _, _) returned own
+      and last find_permission(_, _, _, _) returned some(was)
+      and last billing.standing_permissions(_, _, bill_id) returned standing
+      and last standing_uses(_, _, asked) returned used
+      and last day.today() returned today
+      and (bill_id, asked) == (id, own)
+      and every spot: Spot {
+        if spot.day <= today and scope.covers(used, spot) and was.scope.includes(spot) {
+          moved.scope.includes(spot)
+            or any other in standing { other.number != was.number and other.scope.includes(spot) }
+        }
+      }
+  }
+
   party = illustrator.party
   bill = find_bill(edit tx, party, id)
   before = error.found(find_permission(edit tx, party, id, move.line))
@@ -61,10 +78,43 @@ fn move_permission(illustrator: Illustrator, edit tx: Tx, id: Int, move: Move) -
     fail error.conflict("another client's rights are in the way", code: "rights_taken")
   }
 
+  others = billing.standing_permissions(edit tx, party, id)
+    .filter(each => each.number != before.number)
+    .map(each => each.scope)
+  (used, today) = (standing_uses(edit tx, party, bill), day.today())
+  if uncovers_use(before.scope, others + [scope], used, today) {
+    fail error.conflict(
+      "that would uncover a use's days so far. If it never ran, the art director withdraws it first",
+      code: "uncovers_use",
+    )
+  }
+
   after = PermissionRow { ..before, scope }
-  is_in_use = before.scope.starts_on <= day.today() and before.line.due_on is not none
+  is_in_use = before.scope.starts_on <= today and before.line.due_on is not none
   save_dates(edit tx, party, after, is_in_use)
   after.view()
+}
+
+// Whether a use has a place and a day, up to today, that's in `was` and in none of `kept`.
+fn uncovers_use(was: Scope, kept: [Scope], used: [Scope], today: Day) -> Bool {
+  claim result == any spot: Spot {
+    spot.day <= today
+      and scope.covers(used, spot)
+      and was.includes(spot)
+      and not scope.covers(kept, spot)
+  }
+
+  if today < was.starts_on { return false }
+  lost = scope.gaps(Scope { ..was, ends_on: min(was.ends_on, today) }, kept)
+  lost.any(gap => used.any(use => use.overlaps(gap)))
+}
+
+// The client's uses of the bill's picture that haven't been withdrawn.
+fn standing_uses(edit tx: Tx, party: Party, bill: Summary) -> List<Scope> {
+  tx.all<Scope>("""
+    select medium, territory, starts_on, ends_on from {access.uses(party)}
+    where picture_id = {bill.picture_id} and client_id = {bill.client_id} and withdrawn_on is null
+    """)
 }
 
 fn find_bill(edit tx: Tx, party: Party, id: Int) -> Summary {
