@@ -43,3 +43,28 @@ test "a cancellation takes an empty object, and nothing else" {
     }
   })
 }
+
+// It finds the routes by itself, including any that's added later. A body is judged before the
+// route's row is looked for, so none has to exist.
+test "no write ignores a field that it's sent, or minds an empty object in place of no body" {
+  with_server(() => {
+    (ash, _) = open_studio()
+    writes = scenarios.served_routes().filter(((method, _)) => method is not "GET" | "HEAD")
+    expect writes.has(("POST", "/bills/:id/cancel"))
+
+    var ignoring = List<Text>()
+    for (method, pattern) in writes {
+      path = pattern.replace(":id", "99").replace(":name", "poster")
+      for caller in [illustrator(), ash.director] {
+        bare = caller.call(method, path, "").status()
+        if bare == 403 { continue }
+        if bare != 400 { expect caller.call(method, path, `{}`).status() == bare }
+        if caller.call(method, path, `{"unheard_of":1}`).status() != 400 {
+          ignoring.push("{method} {pattern}")
+        }
+      }
+    }
+
+    expect ignoring == []
+  })
+}
