@@ -102,5 +102,7 @@
 - A line can have 100 unconfirmed payments, and a client 100 unconfirmed transfers, which don't stop the
   illustrator recording one. A transfer can name 200 bills. A fee, a payment or a transfer is at most
   10,000,000,000, and a yearly rate 1,000,000.
+- A write that takes no body gets 400 for one, unless it's empty or an empty JSON object, whatever its
+  content type. As on other routes, that comes after a 401 or a 403, and before a missing row's 404.
 - Ids count up across all clients. So the gaps in a client's own tell how many other quotes, drafts,
   bills, payments, transfers and uses were made, though not whose or for what.

@@ -10,6 +10,7 @@ import server/row_ids
 import server/verbs { Verbs }
 import ./access { Director, Party }
 import ./bill { Bill, Commission, Kind, Line, Refusal }
+import ./bodies { NoBody }
 import ./clients
 import ./credit
 import ./day { Day }
@@ -303,15 +304,15 @@ pub fn standing_permissions(edit tx: Tx, party: Party, bill_id: Int) -> List<Per
 
 // ## Stages
 
-fn approve_sketch(director: Director, edit tx: Tx, id: Int) -> Statement {
+fn approve_sketch(director: Director, edit tx: Tx, id: Int, _: NoBody) -> Statement {
   change(edit tx, director.party, id, (bill, due_on) => bill.approve(:sketch_approved, due_on))
 }
 
-fn approve_final(director: Director, edit tx: Tx, id: Int) -> Statement {
+fn approve_final(director: Director, edit tx: Tx, id: Int, _: NoBody) -> Statement {
   change(edit tx, director.party, id, (bill, due_on) => bill.approve(:final_approved, due_on))
 }
 
-fn cancel(director: Director, edit tx: Tx, id: Int) -> Statement {
+fn cancel(director: Director, edit tx: Tx, id: Int, _: NoBody) -> Statement {
   (party, today) = (director.party, day.today())
   started = tx.all<Int>("""
     select permission.id

@@ -10,6 +10,7 @@ import server/row
 import server/row_ids { Id }
 import server/verbs { Verbs }
 import ./access { Clients, Directors, Illustrator, Party }
+import ./bodies { NoBody }
 import ./day { Day }
 
 pub fn add_routes(edit router: http.Router<Text>) {
@@ -70,7 +71,7 @@ fn list_directors(
 }
 
 // The director's last token stops working.
-fn replace_token(illustrator: Illustrator, edit tx: Tx, id: Int) -> http.Response {
+fn replace_token(illustrator: Illustrator, edit tx: Tx, id: Int, _: NoBody) -> http.Response {
   token = auth.new_token()
   tx.must_change(
     "update {access.directors(illustrator)} set token_hash = {token.hash} where id = {id}"
@@ -78,6 +79,6 @@ fn replace_token(illustrator: Illustrator, edit tx: Tx, id: Int) -> http.Respons
   http.json_with_token(201, "token", token)
 }
 
-fn revoke_token(illustrator: Illustrator, edit tx: Tx, id: Int) {
+fn revoke_token(illustrator: Illustrator, edit tx: Tx, id: Int, _: NoBody) {
   tx.must_change("update {access.directors(illustrator)} set token_hash = null where id = {id}")
 }

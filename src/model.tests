@@ -438,7 +438,8 @@ fn Model.uncovers_use(self, bill: Bill, line: Int, moved: Scope) -> Bool {
   now = @holdings(bill).map(each => each.scope)
   afterward = @holdings(bill).map(each => if each.line == line { moved } else { each.scope })
   uses = @uses.filter(use => {
-    (use.picture_id, use.client_id) == (bill.picture_id, bill.client_id) and use.withdrawn_on is none
+    (use.picture_id, use.client_id) == (bill.picture_id, bill.client_id)
+      and use.withdrawn_on is none
   })
 
   uses.any(use => Place.all.any(place => Period.all.any(period => {

@@ -11,6 +11,7 @@ import server/row_ids { Id }
 import server/verbs { Verbs }
 import ./access { Illustrator, Party, Payments }
 import ./billing { Statement }
+import ./bodies { NoBody }
 import ./day { Day }
 import ./money { Amount, Total }
 
@@ -79,7 +80,7 @@ fn add_payment(party: Party, edit tx: Tx, id: Int, new: NewPayment) -> Created<P
   Created(if party.is_illustrator() { count(edit tx, party, payment) } else { payment })
 }
 
-fn confirm(illustrator: Illustrator, edit tx: Tx, id: Int) -> Payment {
+fn confirm(illustrator: Illustrator, edit tx: Tx, id: Int, _: NoBody) -> Payment {
   payment = error.found(tx.find<Payment>(access.payments(illustrator.party), id))
   if payment.status != :reported { fail already(payment.status) }
   count(edit tx, illustrator.party, payment)
@@ -99,7 +100,7 @@ fn count(edit tx: Tx, party: Party, payment: Payment) -> Payment {
 }
 
 // This is for a payment that never arrived, and for one that was confirmed and then bounced.
-fn reject(illustrator: Illustrator, edit tx: Tx, id: Int) -> Payment {
+fn reject(illustrator: Illustrator, edit tx: Tx, id: Int, _: NoBody) -> Payment {
   party = illustrator.party
   payment = error.found(tx.find<Payment>(access.payments(party), id))
   if payment.transfer_id is not none {

@@ -11,6 +11,7 @@ import server/verbs { Verbs }
 import ./access { Director, Illustrator, Party, Quotes }
 import ./bill { Bill }
 import ./billing { Statement }
+import ./bodies { NoBody }
 import ./catalog
 import ./clients
 import ./day { Day }
@@ -159,7 +160,7 @@ fn revise(illustrator: Illustrator, edit tx: Tx, id: Int, offer: Offer) -> Quote
   show_quote(party, edit tx, id)
 }
 
-fn discard(illustrator: Illustrator, edit tx: Tx, id: Int) {
+fn discard(illustrator: Illustrator, edit tx: Tx, id: Int, _: NoBody) {
   _ = find_when(edit tx, illustrator.party, id, :draft)
   tx.must_change("delete from {access.quotes(illustrator.party)} where id = {id}")
 }
@@ -230,17 +231,17 @@ fn check_can_commission(edit tx: Tx, party: Party, quote: Quote) {
   }
 }
 
-fn send(illustrator: Illustrator, edit tx: Tx, id: Int) -> Quote {
+fn send(illustrator: Illustrator, edit tx: Tx, id: Int, _: NoBody) -> Quote {
   quote = find_when(edit tx, illustrator.party, id, :draft)
   check_available(edit tx, illustrator.party, quote)
   set_status(edit tx, illustrator.party, quote, :sent)
 }
 
-fn withdraw(illustrator: Illustrator, edit tx: Tx, id: Int) -> Quote {
+fn withdraw(illustrator: Illustrator, edit tx: Tx, id: Int, _: NoBody) -> Quote {
   take_off_offer(edit tx, illustrator.party, id, :withdrawn)
 }
 
-fn decline(director: Director, edit tx: Tx, id: Int) -> Quote {
+fn decline(director: Director, edit tx: Tx, id: Int, _: NoBody) -> Quote {
   take_off_offer(edit tx, director.party, id, :declined)
 }
 
@@ -270,7 +271,7 @@ fn has_commission_on_offer(edit tx: Tx, party: Party, picture_id: Int, client_id
 }
 
 // Puts the quote on the client's bill for the picture, and returns that.
-fn accept(director: Director, edit tx: Tx, id: Int) -> Statement {
+fn accept(director: Director, edit tx: Tx, id: Int, _: NoBody) -> Statement {
   claim if succeeds { add_lines.calls.size == 1 }
 
   party = director.party

@@ -8,6 +8,7 @@ import server/owned
 import server/row
 import server/verbs { Verbs }
 import ./access { Illustrator, Party }
+import ./bodies { NoBody }
 import ./clients
 import ./credit
 import ./day
@@ -76,7 +77,7 @@ fn list_transfers(
   tx.page<Transfer>(rows, "id", paging.page())
 }
 
-fn confirm(illustrator: Illustrator, edit tx: Tx, id: Int) -> Transfer {
+fn confirm(illustrator: Illustrator, edit tx: Tx, id: Int, _: NoBody) -> Transfer {
   count(edit tx, illustrator.party, show_transfer(illustrator.party, edit tx, id))
 }
 
@@ -97,7 +98,7 @@ fn count(edit tx: Tx, party: Party, before: Transfer) -> Transfer {
 }
 
 // This is for a transfer that never arrived, and for one that was confirmed and then bounced.
-fn reject(illustrator: Illustrator, edit tx: Tx, id: Int) -> Transfer {
+fn reject(illustrator: Illustrator, edit tx: Tx, id: Int, _: NoBody) -> Transfer {
   party = illustrator.party
   before = show_transfer(party, edit tx, id)
   if before.status == :rejected { fail already(before.status) }

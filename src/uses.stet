@@ -10,6 +10,7 @@ import server/row
 import server/row_ids { Id }
 import server/verbs { Verbs }
 import ./access { Director, Illustrator, Party, Uses }
+import ./bodies { NoBody }
 import ./catalog
 import ./clearance { License, Status }
 import ./day { Day }
@@ -147,7 +148,7 @@ fn declare(director: Director, edit tx: Tx, new: NewUse) -> Created<UseView> {
 }
 
 // For a use whose quote was discarded, declined or withdrawn, or whose rights have come free.
-fn draft_again(illustrator: Illustrator, edit tx: Tx, id: Int) -> Created<Quote> {
+fn draft_again(illustrator: Illustrator, edit tx: Tx, id: Int, _: NoBody) -> Created<Quote> {
   use = error.found(tx.find<Use>(access.uses(illustrator.party), id))
   quote = drafts.draft_quote(edit tx, illustrator, use.picture_id, use.client_id, use.scope)
     else fail error.conflict("no part of that use is left to offer", code: "nothing_to_quote")
@@ -160,7 +161,7 @@ fn show_use(party: Party, edit tx: Tx, id: Int) -> UseView {
 }
 
 // It's kept, so that the illustrator can still see what was declared.
-fn withdraw(director: Director, edit tx: Tx, id: Int) -> UseView {
+fn withdraw(director: Director, edit tx: Tx, id: Int, _: NoBody) -> UseView {
   tx.must_change("""
     update {access.uses(director.party)} set withdrawn_on = coalesce(withdrawn_on, {day.today()})
     where id = {id}
