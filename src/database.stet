@@ -396,5 +396,18 @@ pub Migrations is db.Schema {
         """,
     ),
     db_rules.drop("canceled_before_use"),
+
+    // A unique index won't do, since repeats from before this rule stay as they are.
+    db_rules.on_insert(
+      "transfer_counts_once",
+      "transfer",
+      """
+        not exists (
+          select 1 from transfer other
+          where other.client_id = new.client_id and other.id <> new.id
+            and other.amount = new.amount and other.reference = new.reference
+            and other.reference <> '' and other.status <> 'rejected')
+        """,
+    ),
   ]
 }

@@ -242,6 +242,33 @@ test "a transfer can't pay another client's line" {
   })
 }
 
+const reported_300: sql.Sql = """
+  insert into transfer (client_id, amount, reference, bill_ids, reported_on)
+  values (1, 300, 'R1', array[]::bigint[], '2027-03-01')
+  """
+
+test "a new transfer can't repeat one that stands" {
+  with_server(() => {
+    _ = open_studio()
+    expect rule_against(reported_300) is none
+    expect rule_against(reported_300) == "transfer_counts_once"
+    expect rule_against("update transfer set status = 'rejected'") is none
+    expect rule_against(reported_300) is none
+  })
+}
+
+test "transfers that were repeated before that was refused stay, and can still be answered" {
+  // The server runs the rest, from transfer_counts_once on.
+  inserts = [old_bill[0], reported_300, reported_300]
+  test_db.run(main.main, Migrations.steps[..41], inserts: inserts, () => {
+    for path in ["/transfers/1/confirm", "/transfers/2/confirm", "/transfers/1/reject"] {
+      expect studio.illustrator().post(path, "").status() == 200
+    }
+
+    expect studio.listed("/transfers", "status credit") == ["rejected 0.00", "confirmed 300.00"]
+  })
+}
+
 // It was canceled after its permission's five years, with 4,999.99 paid and 3,999.99 refunded.
 const old_bill: List<sql.Sql> = [
   "insert into client (name, days_to_pay) values ('Ash', 30)",

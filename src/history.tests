@@ -91,14 +91,22 @@ fn any_payment(edit rng: Rng, state: Model, id: Int) -> Action {
   :pay(id, number, any_amount(edit rng, most))
 }
 
-// It's often a little more or less than what's owed, and sometimes far more.
+const references: List<Text?> = [none, "", "R1", "r1"]
+
+// It's often a little more or less than what's owed, and sometimes far more. A few are copies of an
+// earlier one, which may be the other client's.
 fn any_transfer(edit rng: Rng, state: Model) -> Action {
   client = rng.between(1, 2)
+  if rng.chance(0.15) and rng.choice(state.transfers) is some(earlier) {
+    return :transfer(client, earlier.amount, [], earlier.reference)
+  }
+
   most = state.account(client).owed + if rng.chance(0.4) { any_fee(edit rng) } else { 0 }
   :transfer(
     client,
     any_amount(edit rng, if rng.chance(0.3) { Money.units(most.units / 2) } else { most }),
     List.filled_by(rng.below(3), _ => rng.between(1, state.bills.size + 1)),
+    pick(edit rng, references),
   )
 }
 
@@ -113,7 +121,11 @@ fn any_transfer_action(edit rng: Rng, state: Model, kind: Int) -> Action {
     16..=19 => {
       bill = rng.between(1, state.bills.size + 1)
       client = state.bills.get(bill - 1)?.client_id else 1
-      if state.account(client).credit > 0 { :cancel(bill) } else { :transfer(client, 2000, []) }
+      if state.account(client).credit > 0 {
+        :cancel(bill)
+      } else {
+        :transfer(client, 2000, [], none)
+      }
     }
     else => :refund_transfer(id, any_amount(edit rng, state.transfers.get(id - 1)?.credit else 0))
   }
@@ -252,6 +264,7 @@ data NewQuote is Json {
 }
 
 data NewUse is Json { picture_id: Int, scope: Scope }
+data NewTransfer is Json { amount: Money, bill_ids: List<Int>, reference: Text? }
 
 fn send(client: TestClient, action: Action) -> Reply {
   match action {
@@ -271,8 +284,10 @@ fn send(client: TestClient, action: Action) -> Reply {
     :confirm(id) => client.post("/payments/{id}/confirm", "")
     :reject(id) => client.post("/payments/{id}/reject", "")
     :refund(id, amount) => client.post("/bills/{id}/refunds", "\{\"amount\":{amount}}")
-    :transfer(id, amount, bills) =>
-      client.post("/clients/{id}/transfers", "\{\"amount\":{amount},\"bill_ids\":{bills}}")
+    :transfer(id, amount, bill_ids, reference) => client.post(
+      "/clients/{id}/transfers",
+      json.encode(NewTransfer { amount, bill_ids, reference }),
+    )
     :confirm_transfer(id) => client.post("/transfers/{id}/confirm", "")
     :reject_transfer(id) => client.post("/transfers/{id}/reject", "")
     :refund_transfer(id, amount) => client.post("/transfers/{id}/refunds", "\{\"amount\":{amount}}")
@@ -478,7 +493,7 @@ fn expect_reply(reply: Reply, action: Action, now: Model) {
     expect json.decode_strict<Holding>(reply.body) == now.holding(bill, line)
   }
 
-  if action is :transfer(_, _, _)
+  if action is :transfer(_, _, _, _)
       | :confirm_transfer(_)
       | :reject_transfer(_)
       | :refund_transfer(_, _) {
@@ -663,7 +678,7 @@ test "the histories reach each of the cases that matter" {
 
 fn cause_of(step: Step, before: Model) -> Str {
   match step.action {
-    :transfer(_, _, _) | :confirm_transfer(_) => "arriving"
+    :transfer(_, _, _, _) | :confirm_transfer(_) => "arriving"
     :accept(_) => "a quote"
     :approve_sketch(_) | :approve_final(_) => "a stage"
     :cancel(_) => "a cancellation"
@@ -718,7 +733,7 @@ const cases_with_transfers: Str = """
   paid on a cancellation; paid on a rejected report; paid on a payment's bounce
   paid on a transfer's bounce; a bill repaid; two transfers spent; a named bill first
   room left: open; room left: canceled; repaid on arriving; repaid on a transfer's bounce
-  a repayment bounced
+  a repayment bounced; duplicate_transfer
   """
 
 test "the histories with transfers reach each of the cases that matter" {

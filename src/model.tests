@@ -180,6 +180,7 @@ pub data Payment is Json {
   bill_id: Int,
   line: Int,
   amount: Money,
+  reference: Text? = none,
   status: Text,
   reported_on: Date,
   transfer_id: Int? = none,
@@ -189,6 +190,7 @@ pub data Transfer is Json {
   id: Int,
   client_id: Int,
   amount: Money,
+  reference: Text? = none,
   status: Text,
   reported_on: Date,
   credit: Money = 0,
@@ -252,7 +254,7 @@ pub type Action =
   | confirm(payment: Int)
   | reject(payment: Int)
   | refund(bill: Int, amount: Money)
-  | transfer(client: Int, amount: Money, bills: List<Int>)
+  | transfer(client: Int, amount: Money, bills: List<Int>, reference: Text?)
   | confirm_transfer(transfer: Int)
   | reject_transfer(transfer: Int)
   | refund_transfer(transfer: Int, amount: Money)
@@ -545,6 +547,7 @@ fn Model.spend(edit self, id: Int, named: [Int]) {
       bill_id,
       line,
       amount,
+      reference: @transfers[id - 1].reference,
       status: "confirmed",
       reported_on: @today,
       transfer_id: id,
@@ -565,7 +568,7 @@ fn may_try(caller: Caller, action: Action) -> Bool {
     :confirm_transfer(_) | :reject_transfer(_) | :refund_transfer(_, _) => caller is none
     :draft_again(_) | :set_rates(_, _) | :move(_, _, _, _) => caller is none
     :declare(_, _) | :withdraw_use(_) => caller is not none
-    :pay(_, _, _) | :transfer(_, _, _) | :wait_a_day => true
+    :pay(_, _, _) | :transfer(_, _, _, _) | :wait_a_day => true
   }
 }
 
@@ -613,9 +616,16 @@ pub fn Model.answer(self, caller: Caller, action: Action) -> Text {
       bill = @bills.get(id - 1) else return "not_found"
       if amount <= bill.refund_due { "ok" } else { "more_than_refund_due" }
     }
-    :transfer(client, _, bills) => {
+    :transfer(client, amount, bills, reference) => {
       is_own = bills.all(id => @bills.get(id - 1)?.client_id == client)
-      if is_own and (caller is none or caller == client) { "ok" } else { "not_found" }
+      if not is_own or (caller is not none and caller != client) { return "not_found" }
+      if (reference else "") == "" { return "ok" }
+      is_repeat = @transfers_seen(client).any(each => {
+        each.status is "reported" | "confirmed"
+          and (each.amount, each.reference) == (amount, reference)
+      })
+
+      if is_repeat { "duplicate_transfer" } else { "ok" }
     }
     :confirm_transfer(id) | :reject_transfer(id) => {
       status = (@transfers.get(id - 1) else return "not_found").status
@@ -708,9 +718,9 @@ pub fn Model.apply(edit self, caller: Caller, action: Action) {
     :confirm(id) => @payments[id - 1].status = "confirmed"
     :reject(id) => @payments[id - 1].status = "rejected"
     :refund(id, amount) => @bills[id - 1].refunded += amount
-    :transfer(client_id, amount, bills) => {
+    :transfer(client_id, amount, bills, reference) => {
       id = @transfers.size + 1
-      @transfers.push(Transfer { id, client_id, amount, status: "reported", reported_on: @today })
+      @transfers.push(Transfer { id, client_id, amount, reference, status: "reported", reported_on: @today })
       @named_bills.push(bills)
       if caller is none { @confirm_transfer(id) }
     }
