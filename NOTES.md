@@ -23,6 +23,7 @@
 11. A move changes no money. Every fee, payment and due date stays as it was.
 12. No quote is accepted that charges for a permission that the client already holds in full.
 13. A move never uncovers a day that has come, of a use that isn't withdrawn.
+14. No new transfer repeats the amount and reference of one of that client's that isn't rejected.
 
 ## Other rules
 - Money is in one currency, with two decimal places and no tax. Shares are whole percents, and half a
@@ -38,6 +39,8 @@
 - The service moves no money, so a payment that an art director reports counts once the illustrator
   confirms it. One that the illustrator records needs no confirming. Either can always be rejected.
   The same goes for a transfer, which reserves nothing while it's reported, and may exceed what's owed.
+- A transfer that would break rule 14 gets `duplicate_transfer`, after any other refusal. Case and spaces
+  count in a reference. Confirming isn't refused, so repeats that were saved before the rule can all count.
 - A confirmed transfer pays the account's `to_repay`, then the billed lines of its `bill_ids`, and then
   the client's other billed lines. Within each, it goes by due date, bill id and line number. A bill's
   `to_repay` counts as owed on its line 1. No line takes more than an art director could report on it,

@@ -34,8 +34,8 @@ fn set_up(name: Str) -> Customer {
     "/bills/{bill}/payments",
     "\{\"line\":1,\"amount\":1,\"reference\":\"{name}'s check\"}",
   )
-  transfer = "\{\"amount\":1,\"reference\":\"{name}'s transfer\",\"bill_ids\":[{bill}]}"
-  for _ in 0..2 {
+  for amount in 1..=2 {
+    transfer = "\{\"amount\":{amount},\"reference\":\"{name}'s transfer\",\"bill_ids\":[{bill}]}"
     _ = client.director.post("/clients/{client.id}/transfers", transfer)
   }
 

@@ -720,7 +720,15 @@ pub fn Model.apply(edit self, caller: Caller, action: Action) {
     :refund(id, amount) => @bills[id - 1].refunded += amount
     :transfer(client_id, amount, bills, reference) => {
       id = @transfers.size + 1
-      @transfers.push(Transfer { id, client_id, amount, reference, status: "reported", reported_on: @today })
+      @transfers.push(Transfer {
+        id,
+        client_id,
+        amount,
+        reference,
+        status: "reported",
+        reported_on: @today,
+      })
+
       @named_bills.push(bills)
       if caller is none { @confirm_transfer(id) }
     }

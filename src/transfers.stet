@@ -42,6 +42,7 @@ fn add_transfer(party: Party, edit tx: Tx, id: Int, new: NewTransfer) -> Created
   own = tx.all<Int>("select id from {access.bills(client)} where id = any({bill_ids})")
   if not bill_ids.all(bill_id => own.has(bill_id)) { fail error.not_found() }
   if not party.is_illustrator() { check_room(edit tx, client) }
+  check_is_new(edit tx, client, new)
 
   added = row.required(tx.execute_one<Transfer>("""
     insert into {access.transfers(client)} (client_id, amount, reference, bill_ids, reported_on)
@@ -56,6 +57,21 @@ fn check_room(edit tx: Tx, client: Party) {
   )
   if unconfirmed >= max_unconfirmed {
     fail error.conflict("too many transfers are waiting to be confirmed", code: "too_many_payments")
+  }
+}
+
+fn check_is_new(edit tx: Tx, client: Party, new: NewTransfer) {
+  reference = new.reference else return
+  if reference.is_empty() { return }
+  alike = row.required(tx.one<Int>("""
+    select count(*) from {access.transfers(client)}
+    where amount = {new.amount} and reference = {reference} and status <> 'rejected'
+    """))
+  if alike > 0 {
+    fail error.conflict(
+      "this client already has a transfer with that amount and reference",
+      code: "duplicate_transfer",
+    )
   }
 }
 
