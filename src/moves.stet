@@ -11,7 +11,10 @@ import ./rights { Right }
 import ./scope { Scope, Spot }
 
 pub fn add_routes(edit router: http.Router<Text>) {
-  router.change("POST /bills/:id/move_permission", move_permission)
+  // Comparing a full bill with 1,000 uses takes most of the usual 250 ms.
+  router.with(http.Options { cpu: 5s }, group => {
+    group.change("POST /bills/:id/move_permission", move_permission)
+  })
 }
 
 data Move is Json { line: Int, starts_on: Day, ends_on: Day }

@@ -15,6 +15,7 @@ from concurrent.futures import ThreadPoolExecutor
 ILLUSTRATOR = "the illustrator's token for this script"
 PORTS = [int(os.environ["PORT"]), int(os.environ["PORT"]) + 1]
 MAX_PERMISSIONS = 200
+MAX_USES = 1000
 TERMS = {
     "fee": 10_000_000_000,
     "billed_percent": {"commissioned": 33, "sketch_approved": 33, "final_approved": 34},
@@ -125,8 +126,7 @@ def longest_draft(client, token, countries):
     picture = new_picture()
     scopes = [scope(countries[n], n + 1, 9998 - n) for n in range((MAX_PERMISSIONS - 1) // 3)]
     call(token, "POST", f"/quotes/{send_quote(client, picture, scopes)}/accept")
-    use = {**scope("world"), "starts_on": "0001-01-01", "ends_on": "9999-12-31"}
-    call(token, "POST", "/uses", {"picture_id": picture, "scope": use})
+    call(token, "POST", "/uses", {"picture_id": picture, "scope": every_day_in("world")})
     [draft] = call(ILLUSTRATOR, "GET", f"/quotes?picture_id={picture}&status=draft")["items"]
     parts = call(ILLUSTRATOR, "GET", f"/quotes/{draft['id']}")["permissions"]
     assert len(parts) == 2 * len(scopes) + 1
@@ -162,6 +162,39 @@ def largest_move(clients, countries):
     moved = within_10_seconds(f"/bills/{bills[0]}/move_permission", every_day)
     assert moved == call(clients[0][1], "GET", f"/bills/{bills[0]}/permissions")["items"][-1]
     assert move(bills[1], 1, 0, len(clients)) == 409
+
+
+def scattered(countries, count):
+    """Each has one country, and its own first and last day between the years 1 and 2000."""
+    days = sorted(random.Random(1).sample(range(-1_095_000, -366_000), 2 * count))
+    return [scope(countries[n], days[n], days[-1 - n]) for n in range(count)]
+
+
+def every_day_in(territory):
+    return {**scope(territory), "starts_on": "0001-01-01", "ends_on": "9999-12-31"}
+
+
+def most_partly_held(client, token, countries):
+    """Each of a quote's permissions has to be compared with as many that the client holds."""
+    picture, half = new_picture(), MAX_PERMISSIONS // 2
+    call(token, "POST", f"/quotes/{send_quote(client, picture, scattered(countries, half))}/accept")
+    quote = send_quote(client, picture, [every_day_in("world")] * half, fee=1)
+    assert call(token, "POST", f"/quotes/{quote}/accept")["total"] == half
+
+
+def move_past_most_uses(client, token, countries):
+    """A move gives up hundreds of pieces, and each has to be compared with every use."""
+    picture, listed = new_picture(), ",".join(countries[MAX_PERMISSIONS:])
+    quote = send_quote(client, picture, [every_day_in(f"world except {listed}")])
+    bill = call(token, "POST", f"/quotes/{quote}/accept")["id"]
+    for _ in range(MAX_USES):
+        call(token, "POST", "/uses", {"picture_id": picture, "scope": every_day_in(listed)})
+    [draft] = call(ILLUSTRATOR, "GET", f"/quotes?picture_id={picture}&status=draft")["items"]
+    call(ILLUSTRATOR, "DELETE", f"/quotes/{draft['id']}")
+    quote = send_quote(client, picture, scattered(countries, MAX_PERMISSIONS - 1))
+    call(token, "POST", f"/quotes/{quote}/accept")
+    last_day = {"line": 1, "starts_on": "9999-12-31", "ends_on": "9999-12-31"}
+    within_10_seconds(f"/bills/{bill}/move_permission", last_day)
 
 
 def race_for_days(clients):
@@ -251,6 +284,20 @@ def race_for_credit():
         assert (account["owed"], account["credit"]) == (0, 100), account
 
 
+def race_for_one_transfer():
+    """The same transfer is reported and recorded, on both copies."""
+    client, token = new_client("Hazel")
+
+    def add(reference, at):
+        body, payer = {"amount": 300, "reference": reference}, [token, ILLUSTRATOR][at // 2]
+        return send(payer, "POST", f"/clients/{client}/transfers", body, copy=at % 2)[0]
+
+    for number in range(10):
+        with ThreadPoolExecutor(4) as pool:
+            statuses = sorted(pool.map(add, [f"R{number}"] * 4, range(4)))
+        assert statuses == [201, 409, 409, 409], statuses
+
+
 def race_for_exclusive_rights(clients):
     for _ in range(10):
         picture = new_picture()
@@ -285,10 +332,13 @@ try:
     longest_draft(*clients[0], countries)
     race_for_exclusive_rights(clients)
     largest_move(clients, countries)
+    most_partly_held(*clients[1], countries)
+    move_past_most_uses(*clients[1], countries)
     race_for_days(clients)
     largest_transfer(jobs=200, permissions=1)
     largest_transfer(jobs=10, permissions=MAX_PERMISSIONS)
     race_for_credit()
+    race_for_one_transfer()
 finally:
     for server in servers:
         server.terminate()
