@@ -88,6 +88,16 @@ call $ann GET /clients/1/account
   `not_covered` list the parts that are missing. The illustrator also sees `breaks_exclusivity`.
 - A moved permission has its new dates everywhere but on its quote. A move gets 409 `canceled` on a
   canceled bill, and `rights_taken` if it would overlap another client's right and either is exclusive.
+  It gets `uncovers_use` if a place and day of one of the client's uses, up to and including today, would
+  no longer be covered. If that use never ran, the art director withdraws it first.
+- Declining or withdrawing a client's last commission on offer for a picture also withdraws their other
+  sent quotes for it, unless they have a bill for it. A license that's sent afterward can be accepted.
+- Sending or accepting a quote gets 409 `already_held` if it charges for a permission that the client
+  already holds in full, paid or not. For an exclusive one, only their exclusive ones count. **One that's
+  only partly held is still charged as quoted,** and so is one that's repeated within a quote.
+- Reporting or recording a transfer gets 409 `duplicate_transfer` if the client has a reported or confirmed
+  one with the same amount and exactly the same reference. **A missing or empty reference matches
+  nothing,** so such a transfer can still be counted twice.
 - A bill's `owed` is what's billed and unpaid, plus `to_repay`: refunds of money that has since bounced.
 - A confirmed transfer makes a payment on each line that it pays. What's left is its `credit`, which pays
   new lines as they're billed, and its `repaid` is what it paid of the account's `to_repay`.
@@ -95,6 +105,8 @@ call $ann GET /clients/1/account
   `refund_due`, and its own `to_repay`: refunds of transfers that have since bounced.
 - A list has `items`, and a `next` to send as `after` for the next page. With `/uses?status=`, even an
   empty page may have a `next`.
+- A write that takes no body, such as `/confirm` or `/cancel`, gets 400 if it's sent anything but `{}`. To
+  confirm less than was reported, reject the report and record what arrived.
 - Send an `idempotency-key` header with a write, such as a payment, to make it safe to retry.
 
 ## What's proved, and what's tested
@@ -111,6 +123,11 @@ Uses and rights:
   client's right where either is exclusive.
 - A move has to pass that check too, and can't be on a canceled bill. The moved permission differs only
   in its dates. That a move changes no money and no other permission is only tested.
+- A permission with a fee only goes on a bill if it has some place and day that the client didn't hold
+  before that quote, or didn't hold exclusively if it's exclusive.
+- After a move, each place and day of a use that the permission covered, up to and including today, is
+  still covered by one of the client's permissions. Finding their uses that aren't withdrawn is only
+  tested.
 - A new draft's fees add up to no more than the price of its whole use. That price, and the fees' exact
   amounts, are only tested.
 - An art director's list of media has no rates.
@@ -164,13 +181,15 @@ Transfers:
   something to repay. Postgres doesn't check that a payment's money is on the right line.
 - A confirmed transfer agrees with its payments, which are all confirmed. One that's reported has none,
   and a rejected one's are all rejected. A transfer only has payments on its own client's bills.
+- A new transfer doesn't have the amount and reference of another of that client's that isn't rejected,
+  unless the reference is missing or empty.
 
 The server also checks a bill's rules whenever it loads one to show or change it, and fails that
 request if another program has broken them.
 
 **Only tested.** Besides the gaps above, that's who may see and do what, which stage a route approves,
-working out due dates, overdue lines, accounts, drafts' parts and prices, the limits, retries, and requests
-that come at once.
+which quotes are withdrawn with a commission, refusing a body, working out due dates, overdue lines,
+accounts, drafts' parts and prices, the limits, retries, and requests that come at once.
 - src/history.tests plays 256 histories of 120 steps, half of them with transfers, on the server and on
   a plain model, with moves between the steps. It compares the refusals, quotes, bills, permissions,
   payments, transfers, accounts, uses, drafts and overdue lines, and checks that a move leaves its bill
@@ -178,9 +197,12 @@ that come at once.
   past what they've been billed, unless the illustrator records it on a canceled bill with nothing to
   confirm, and that a canceled bill refuses no other. An account has to come to what was sent less what
   was refunded and billed, and a client with credit must have nothing to repay and no line that would
-  take a cent.
+  take a cent. No move may uncover a used day, and nothing that was offered beside a creation fee may be
+  accepted without one.
 - test/real_size.py pays 200 bills by one transfer and bounces it, in under 10 s each, and races two
-  copies of the server for a client's credit, and to move exclusive permissions onto the same day.
+  copies of the server for a client's credit, to add the same transfer, and to move exclusive permissions
+  onto the same day.
+- src/bodies.tests sends an unknown field to every write that the server has.
 - src/access.tests tries each route as another client, and searches for a request that breaks one of
   the database's rules or crashes.
 - src/secrets.tests checks that a client gets the same replies whatever the illustrator's drafts and
