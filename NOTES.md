@@ -77,8 +77,8 @@
   quote could have, any number of times. Its quote keeps the quoted dates. Uses, new drafts, other
   clients' rights and cancellations go by the new ones, so the days that it leaves are free again.
 - A move gets `rights_taken` if it would break rule 2, and otherwise `uncovers_use` if it would break rule
-  13. Today has come, and an unpaid or unbilled permission covers a day as well as any. A part of a use
-  that nothing covered before the move doesn't stop it.
+  13. Today counts as a day that has come, and a permission covers its days even if it's unpaid or
+  unbilled. A part of a use that nothing covered before the move doesn't stop it.
 - A billed permission that has started stops a cancellation for good, even if it was only moved to a day
   that has come by mistake.
 - A move drafts nothing, and leaves drafts and quotes as they are, even if they now overlap it or can no
