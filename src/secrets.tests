@@ -12,7 +12,7 @@ import ./studio {
 with scenarios
 with Keys, keys.KeyChecks = studio.secrets()
 
-// Ids come from counters, so their gaps do tell how many rows are hidden (NOTES.md allows that).
+// Ids come from counters, so their gaps do tell how many rows are hidden (README.md says so).
 // This sets the counters alike in both worlds, so that any other difference shows.
 fn level_ids() {
   expect rule_against("""
