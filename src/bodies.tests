@@ -22,6 +22,18 @@ test "a confirmation that names an amount is refused" {
   })
 }
 
+test "a body is refused after the caller, and before a missing row" {
+  with_server(() => {
+    (ash, _) = open_studio()
+    (stranger, path) = (studio.with_token("eve", "a guess"), "/transfers/99/confirm")
+    for (caller, status) in [(stranger, 401), (ash.director, 403), (illustrator(), 400)] {
+      expect caller.post(path, `{"amount": 30}`).status() == status
+    }
+
+    expect illustrator().post(path, `{}`).status() == 404
+  })
+}
+
 test "a cancellation takes an empty object, and nothing else" {
   with_server(() => {
     (ash, _) = open_studio()

@@ -37,3 +37,22 @@ test "a token stops working once it's replaced or revoked" {
     expect renewed.get("/clients").status() == 401
   })
 }
+
+test "a token that's replaced twice under one key is new each time" {
+  with_server(() => {
+    _ = new_client("Ash")
+    caller = illustrator().with_header("idempotency-key", "k")
+    tokens = List.filled_by(2, _ => caller.post("/directors/1/token", "").text_at("token"))
+    expect tokens[0] != tokens[1]
+    expect tokens.map(token => with_token("Ash", token).get("/clients").status()) == [401, 200]
+  })
+}
+
+test "a client has from 0 to 365 days to pay" {
+  with_server(() => {
+    for (days, status) in [(-1, 400), (0, 201), (365, 201), (366, 400)] {
+      body = "\{\"name\":\"Ash\",\"days_to_pay\":{days}}"
+      expect illustrator().post("/clients", body).status() == status
+    }
+  })
+}

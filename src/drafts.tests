@@ -3,7 +3,7 @@ import tasks
 import server/scenarios { Reply }
 import ./studio {
   accept_quote, agree, cover, declare_use, illustrator, new_client, open_studio, pay, permission,
-  usual_terms, with_server,
+  refusal, usual_terms, with_server,
 }
 
 with scenarios
@@ -73,6 +73,38 @@ test "a client who canceled a picture gets no draft for it" {
     expect ash.director.post("/bills/{agree(ash, fox, [], usual_terms)}/cancel", "").status() == 200
     expect declare_use(ash, fox, cover("GB")).text_at("status") == "not_covered"
     expect draft_count() == 0
+  })
+}
+
+test "a client who used a picture and then canceled can't be quoted for that use" {
+  with_server(() => {
+    (ash, fox) = open_studio()
+    exclusive = permission(cover("GB", "2020-01-01", "2030-12-31"), 5000, is_exclusive: true)
+    bill = agree(ash, fox, [exclusive], usual_terms)
+    used = cover("GB", "2026-01-01", "2026-12-31")
+    expect declare_use(ash, fox, used).status() == 201
+    expect ash.director.post("/bills/{bill}/approve_sketch", "").status() == 200
+    expect ash.director.post("/bills/{bill}/cancel", "").json_at("total") == "600.00"
+
+    expect ash.director.get("/uses/1").text_at("status") == "not_covered"
+    expect refusal(illustrator().post("/uses/1/draft", "")) == "409 nothing_to_quote"
+    draft = studio.draft_quote(ash, fox, [permission(used)]).int_at("id")
+    expect refusal(illustrator().post("/quotes/{draft}/send", "")) == "409 canceled"
+  })
+}
+
+test "a withdrawn use keeps its draft, and can be drafted again" {
+  with_server(() => {
+    (ash, fox) = open_studio(country_year: 60, world_year: 200)
+    _ = agree(ash, fox, [permission(studio.job_scope())])
+    in_france = cover("FR", "2090-01-01", "2094-12-31")
+    expect declare_use(ash, fox, in_france).status() == 201
+    expect ash.director.post("/uses/1/withdraw", "").status() == 200
+    expect illustrator().delete("/quotes/{only_draft().int_at("id")}").status() == 204
+
+    again = illustrator().post("/uses/1/draft", "")
+    expect again.status() == 201 and again.json_at("permissions.0.scope") == in_france
+    expect studio.fields(again, "permissions.size permissions.0.fee") == "1 300.00"
   })
 }
 

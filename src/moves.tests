@@ -158,6 +158,19 @@ test "a permission can't be moved onto another client's days, if either is exclu
   })
 }
 
+test "a quote and a move each say in their own words that the rights are taken" {
+  with_server(() => {
+    ((ash, fox), birch) = (open_studio(), new_client("Birch"))
+    _ = agree(ash, fox, [permission(job_scope(), is_exclusive: true)])
+    bill = agree(birch, fox, [year_2095(is_exclusive: false)])
+    draft = studio.draft_quote(birch, fox, [permission(job_scope())]).int_at("id")
+    expect studio.worded_refusal(illustrator().post("/quotes/{draft}/send", ""))
+      == "409 rights_taken: some of those rights are no longer available"
+    expect studio.worded_refusal(move(bill, 1, "2090-01-01", "2094-12-31"))
+      == "409 rights_taken: another client's rights are in the way"
+  })
+}
+
 test "an exclusive permission that's moved takes its new days from others, and frees the old" {
   with_server(() => {
     ((ash, fox), birch) = (open_studio(), new_client("Birch"))

@@ -3,7 +3,7 @@ import tasks
 import server/scenarios
 import ./studio {
   agree, cover, illustrator, open_studio, pay, permission, report_payment, rule_against,
-  usual_terms, with_server,
+  usual_terms, with_server, worded_refusal,
 }
 
 with scenarios
@@ -135,6 +135,21 @@ test "a rejected payment doesn't count, even if it had been confirmed" {
       expect illustrator().post("/payments/{id}/reject", "").status() == 409
       expect illustrator().post("/payments/{id}/confirm", "").status() == 409
       expect owed(bill) == "250.00"
+    }
+  })
+}
+
+test "a payment or a transfer that has been answered says which it is, and how" {
+  with_server(() => {
+    (ash, fox) = open_studio()
+    bill = agree(ash, fox, [permission(studio.job_scope())])
+    _ = (report_payment(illustrator(), bill, 1, "100"), studio.record_transfer(ash, "100"))
+    for kind in ["payment", "transfer"] {
+      expect worded_refusal(illustrator().post("/{kind}s/1/confirm", ""))
+        == "409 wrong_status: the {kind} has been confirmed already"
+      expect illustrator().post("/{kind}s/1/reject", "").status() == 200
+      expect worded_refusal(illustrator().post("/{kind}s/1/reject", ""))
+        == "409 wrong_status: the {kind} has been rejected already"
     }
   })
 }

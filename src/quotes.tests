@@ -213,6 +213,16 @@ test "a quote can't be accepted while a move has given the client all that it's 
   })
 }
 
+test "a permission that's repeated within a quote, or partly held, is charged in full" {
+  with_server(() => {
+    (ash, fox) = open_studio()
+    twice = send_quote(ash, fox, List.filled(2, permission(job_scope())))
+    expect accept_quote(ash, twice).json_at("total") == "600.00"
+    longer = send_quote(ash, fox, [permission(cover("GB", "2090-01-01", "2095-12-31"))])
+    expect accept_quote(ash, longer).json_at("total") == "900.00"
+  })
+}
+
 // Returns "sent", or the refusal.
 fn try_sending(client: Client, picture: Int, permissions: [Text], terms: Str = "null") -> Text {
   id = draft_quote(client, picture, permissions, terms).int_at("id")

@@ -131,6 +131,9 @@ pub fn send_move(caller: TestClient, bill: Int, line: Int, starts_on: Str, ends_
 
 pub fn refusal(reply: Reply) -> Text { "{reply.status()} {reply.text_at("code")}" }
 
+// The same, with the words that the caller is given.
+pub fn worded_refusal(reply: Reply) -> Text { "{refusal(reply)}: {reply.text_at("error")}" }
+
 // Returns the fields with these names, with a space between each.
 pub fn fields(reply: Reply, names: Str, under: Str = "") -> Text {
   names.words().map(name => reply.json_at("{under}{name}").replace("\"", "")).join(" ")

@@ -1,9 +1,9 @@
 import keys
 import tasks
-import server/scenarios
+import server/scenarios { Reply }
 import ./studio {
-  agree, cover, declare_use, finish, illustrator, new_client, open_studio, pay, permission,
-  report_payment, usual_terms, with_server,
+  agree, cover, declare_use, finish, illustrator, job_scope, new_client, open_studio, pay,
+  permission, report_payment, usual_terms, with_server,
 }
 
 with scenarios
@@ -103,5 +103,21 @@ test "a client can declare 1,000 uses of a picture, whatever others have declare
 
     expect declare_use(ash, owl, cover("GB")).status() == 201
     expect declare_use(birch, fox, cover("GB")).status() == 201
+  })
+}
+
+fn described(client: studio.Client, picture: Int, description: Str) -> Reply {
+  body = "\{\"picture_id\":{picture},\"scope\":{job_scope()},\"description\":\"{description}\"}"
+  client.director.post("/uses", body)
+}
+
+test "a use's description has up to 1,000 characters, however many bytes they take" {
+  with_server(() => {
+    (ash, fox) = open_studio()
+    _ = agree(ash, fox, [permission(job_scope())])
+    longest = "é".repeat(1000)
+    expect described(ash, fox, longest).status() == 201
+    expect ash.director.get("/uses/1").text_at("description") == longest
+    expect described(ash, fox, "{longest}é").status() == 400
   })
 }
