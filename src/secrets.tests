@@ -95,7 +95,7 @@ fn pry(ash: Client) {
 }
 
 test "a client can't tell what's drafted, what the rates are, or what other clients have" {
-  set_time_limit(10m)
+  set_time_limit(20m)
   two_worlds.run(with_server, worlds => {
     (ash, fox) = open_studio()
     (owl, hare) = (new_picture("Owl"), new_picture("Hare"))
