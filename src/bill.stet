@@ -4,6 +4,7 @@ import json { Json }
 import sql { Row }
 import ./day { Day }
 import ./money { Amount, Total }
+import ./scope { Scope }
 import ./terms { Stage, Terms }
 
 // A cancellation's line has no stage, since it's billed when it's added.
@@ -46,6 +47,18 @@ pub fn Line.owed(self) -> Total {
 pub fn Line.is_fully_paid(self) -> Bool {
   not @is_void and @due_on is not none and @paid == @amount
 }
+
+// A permission, with the dates that it has now, and the line that charges for it.
+pub data PermissionLine {
+  bill_id: Int,
+  number: Int,
+  scope: Scope,
+  is_exclusive: Bool,
+  was_in_use: Bool,  // It was already in use when it was moved.
+  line: Line,
+}
+
+pub PermissionLine is Row
 
 pub data Commission { terms: Terms, stage: Stage, canceled_on: Day? = none }
 

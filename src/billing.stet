@@ -9,12 +9,13 @@ import server/row
 import server/row_ids
 import server/verbs { Verbs }
 import ./access { Director, Party }
-import ./bill { Bill, Commission, Kind, Line, Refusal }
+import ./bill { Bill, Commission, Kind, Line, PermissionLine, Refusal }
 import ./bodies { NoBody }
 import ./clients
 import ./credit
 import ./day { Day }
 import ./money { Amount, Total }
+import ./permission_lines
 import ./scope { Scope }
 import ./terms { Stage, Terms }
 
@@ -274,32 +275,23 @@ fn list_bills(
   tx.page<Summary>(rows, "id", paging.page())
 }
 
-pub data PermissionRow is Row { number: Int, scope: Scope, is_exclusive: Bool, line: Line }
 pub data PermissionView is Json { line: Int, scope: Scope, is_exclusive: Bool, is_paid_for: Bool }
 pub PermissionView is row_ids.Searchable { skip scope }
 
-pub fn PermissionRow.view(self) -> PermissionView {
+pub fn permission_view(permission: PermissionLine) -> PermissionView {
   PermissionView {
-    line: @number,
-    scope: @scope,
-    is_exclusive: @is_exclusive,
-    is_paid_for: @line.is_fully_paid(),
+    line: permission.number,
+    scope: permission.scope,
+    is_exclusive: permission.is_exclusive,
+    is_paid_for: permission.line.is_fully_paid(),
   }
 }
 
 // What the client holds, without having to declare a use.
 fn list_permissions(party: Party, edit tx: Tx, id: Int) -> Page<PermissionView> {
   _ = error.found(tx.find<Summary>(access.bills(party), id))
-  Page { items: standing_permissions(edit tx, party, id).map(each => each.view()), next: none }
-}
-
-pub fn standing_permissions(edit tx: Tx, party: Party, bill_id: Int) -> List<PermissionRow> {
-  tx.all<PermissionRow>("""
-    select medium, territory, starts_on, ends_on, is_exclusive, line.*
-    from {access.lines(party)} join {access.permissions(party)} on permission.id = permission_id
-    where bill_id = {bill_id} and not is_void
-    order by number
-    """)
+  standing = permission_lines.standing(edit tx, party, id)
+  Page { items: standing.map(each => permission_view(each)), next: none }
 }
 
 // ## Stages
@@ -314,10 +306,8 @@ fn approve_final(director: Director, edit tx: Tx, id: Int, _: NoBody) -> Stateme
 
 fn cancel(director: Director, edit tx: Tx, id: Int, _: NoBody) -> Statement {
   (party, today) = (director.party, day.today())
-  started = tx.all<Int>("""
-    select permission.id
-    from {access.lines(party)} join {access.permissions(party)} on permission.id = permission_id
-    where bill_id = {id} and (starts_on <= {today} or was_in_use)
-    """)
+  started = permission_lines.standing(edit tx, party, id)
+    .filter(each => each.scope.starts_on <= today or each.was_in_use)
+    .filter_map(each => each.line.permission_id)
   change(edit tx, party, id, (bill, due_on) => bill.cancel(started, today, due_on))
 }

@@ -1,12 +1,7 @@
 // Compares a use with the permissions on a client's bill for that picture.
 import json { Json }
-import sql { Row }
-import ./bill { Line }
+import ./bill { PermissionLine }
 import ./scope { Scope, Spot }
-
-// A permission, and the line that charges for it.
-pub data License { scope: Scope, line: Line }
-pub License is Row
 
 pub type Status = cleared | awaiting_payment | not_covered
 pub Status is Json
@@ -17,37 +12,40 @@ pub data Clearance {
   not_covered: List<Scope>,   // The part of that which no line covers, paid or not.
 }
 
-pub spec fn is_paid_for(licenses: [License], spot: Spot) -> Bool {
-  any license in licenses {
-    license.scope.includes(spot)
-      and not license.line.is_void
-      and license.line.due_on is not none
-      and license.line.paid == license.line.amount
+pub spec fn is_paid_for(permissions: [PermissionLine], spot: Spot) -> Bool {
+  any permission in permissions {
+    permission.scope.includes(spot)
+      and not permission.line.is_void
+      and permission.line.due_on is not none
+      and permission.line.paid == permission.line.amount
   }
 }
 
-spec fn is_agreed(licenses: [License], spot: Spot) -> Bool {
-  any license in licenses { license.scope.includes(spot) and not license.line.is_void }
+spec fn is_agreed(permissions: [PermissionLine], spot: Spot) -> Bool {
+  any permission in permissions {
+    permission.scope.includes(spot) and not permission.line.is_void
+  }
 }
 
-pub fn assess(use: Scope, licenses: [License]) -> Clearance {
+pub fn assess(use: Scope, permissions: [PermissionLine]) -> Clearance {
   claim (result.status == :cleared) == every spot: Spot {
-    if use.includes(spot) { is_paid_for(licenses, spot) }
+    if use.includes(spot) { is_paid_for(permissions, spot) }
   }
 
   claim (result.status == :not_covered)
-    == any spot: Spot { use.includes(spot) and not is_agreed(licenses, spot) }
+    == any spot: Spot { use.includes(spot) and not is_agreed(permissions, spot) }
   claim every spot: Spot {
     scope.covers(result.not_paid_for, spot)
-      == (use.includes(spot) and not is_paid_for(licenses, spot))
+      == (use.includes(spot) and not is_paid_for(permissions, spot))
   }
 
   claim every spot: Spot {
-    scope.covers(result.not_covered, spot) == (use.includes(spot) and not is_agreed(licenses, spot))
+    scope.covers(result.not_covered, spot)
+      == (use.includes(spot) and not is_agreed(permissions, spot))
   }
 
-  paid = licenses.filter(license => license.line.is_fully_paid()).map(license => license.scope)
-  agreed = licenses.filter(license => not license.line.is_void).map(license => license.scope)
+  paid = permissions.filter(each => each.line.is_fully_paid()).map(each => each.scope)
+  agreed = permissions.filter(each => not each.line.is_void).map(each => each.scope)
   (not_paid_for, not_covered) = (scope.gaps(use, paid), scope.gaps(use, agreed))
 
   // A gap is never empty, so if there is one, some spot is missing.

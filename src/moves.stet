@@ -5,8 +5,10 @@ import server/db { Tx }
 import server/http
 import server/verbs { Verbs }
 import ./access { Illustrator, Party }
-import ./billing { PermissionRow, PermissionView, Summary }
+import ./bill { PermissionLine }
+import ./billing { PermissionView, Summary }
 import ./day { Day }
+import ./permission_lines
 import ./rights { Right }
 import ./scope { Scope, Spot }
 
@@ -24,10 +26,10 @@ fn move_permission(illustrator: Illustrator, edit tx: Tx, id: Int, move: Move) -
   // What's saved is that line's permission, with the new dates and nothing else changed. It's
   // marked as in use exactly when it's billed and its old first day has come.
   claim before save_dates(_, _, moved, is_in_use) {
-    last find_permission(_, _, bill_id, line) returned some(was)
+    last permission_lines.find(_, _, bill_id, line) returned some(was)
       and last day.today() returned today
       and (bill_id, line) == (id, move.line)
-      and moved == PermissionRow {
+      and moved == PermissionLine {
         ..was,
         scope: Scope { ..was.scope, starts_on: move.starts_on, ends_on: move.ends_on },
       }
@@ -55,8 +57,8 @@ fn move_permission(illustrator: Illustrator, edit tx: Tx, id: Int, move: Move) -
   // client's permissions.
   claim before save_dates(_, _, moved, _) {
     last find_bill(_, _, _) returned own
-      and last find_permission(_, _, _, _) returned some(was)
-      and last billing.standing_permissions(_, _, bill_id) returned standing
+      and last permission_lines.find(_, _, _, _) returned some(was)
+      and last permission_lines.standing(_, _, bill_id) returned standing
       and last standing_uses(_, _, asked) returned used
       and last day.today() returned today
       and (bill_id, asked) == (id, own)
@@ -70,18 +72,18 @@ fn move_permission(illustrator: Illustrator, edit tx: Tx, id: Int, move: Move) -
 
   party = illustrator.party
   bill = find_bill(edit tx, party, id)
-  before = error.found(find_permission(edit tx, party, id, move.line))
+  before = error.found(permission_lines.find(edit tx, party, id, move.line))
   if bill.canceled_on is not none { fail billing.as_error(:canceled) }
 
   scope = Scope { ..before.scope, starts_on: move.starts_on, ends_on: move.ends_on }
-  if scope == before.scope { return before.view() }
+  if scope == before.scope { return billing.permission_view(before) }
 
   wanted = Right { client_id: bill.client_id, scope, is_exclusive: before.is_exclusive }
   if not rights.can_grant([wanted], access.rights_held(edit tx, bill.picture_id)) {
     fail error.conflict("another client's rights are in the way", code: "rights_taken")
   }
 
-  others = billing.standing_permissions(edit tx, party, id)
+  others = permission_lines.standing(edit tx, party, id)
     .filter(each => each.number != before.number)
     .map(each => each.scope)
   (used, today) = (standing_uses(edit tx, party, bill), day.today())
@@ -92,10 +94,10 @@ fn move_permission(illustrator: Illustrator, edit tx: Tx, id: Int, move: Move) -
     )
   }
 
-  after = PermissionRow { ..before, scope }
+  after = PermissionLine { ..before, scope }
   is_in_use = before.scope.starts_on <= today and before.line.due_on is not none
   save_dates(edit tx, party, after, is_in_use)
-  after.view()
+  billing.permission_view(after)
 }
 
 // Whether a use has a place and a day, up to today, that's in `was` and in none of `kept`.
@@ -124,17 +126,9 @@ fn find_bill(edit tx: Tx, party: Party, id: Int) -> Summary {
   error.found(tx.find<Summary>(access.bills(party), id))
 }
 
-fn find_permission(edit tx: Tx, party: Party, bill_id: Int, line: Int) -> PermissionRow? {
-  tx.one<PermissionRow>("""
-    select medium, territory, starts_on, ends_on, is_exclusive, line.*
-    from {access.lines(party)} join {access.permissions(party)} on permission.id = permission_id
-    where bill_id = {bill_id} and number = {line}
-    """)
-}
-
 // The first move sets the quoted dates aside, for the quote to show. A permission that's in use is
 // marked so, and goes on stopping a cancellation wherever it's moved.
-fn save_dates(edit tx: Tx, party: Party, moved: PermissionRow, is_in_use: Bool) {
+fn save_dates(edit tx: Tx, party: Party, moved: PermissionLine, is_in_use: Bool) {
   tx.must_change("""
     update {access.permissions(party)}
     set starts_on = {moved.scope.starts_on}, ends_on = {moved.scope.ends_on},

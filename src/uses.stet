@@ -12,9 +12,10 @@ import server/verbs { Verbs }
 import ./access { Director, Illustrator, Party, Uses }
 import ./bodies { NoBody }
 import ./catalog
-import ./clearance { License, Status }
+import ./clearance { Status }
 import ./day { Day }
 import ./drafts
+import ./permission_lines
 import ./quotes { Quote }
 import ./rights { Right }
 import ./scope { Scope, Spot }
@@ -61,23 +62,10 @@ UseView is row_ids.Searchable {
   skip not_covered
 }
 
-// Those that could bear on this use.
-fn licenses(edit tx: Tx, party: Party, use: Use) -> List<License> {
-  tx.all<License>("""
-    select medium, territory, starts_on, ends_on, line.*
-    from {access.bills(party)}
-      join {access.lines(party)} on bill_id = bill.id
-      join {access.permissions(party)} on permission.id = permission_id
-    where picture_id = {use.picture_id} and client_id = {use.client_id}
-      and medium = {use.scope.medium}
-    order by number
-    """)
-}
-
 fn view(edit tx: Tx, party: Party, use: Use) -> UseView {
   claim if succeeds {
-    last licenses(_, _, asked) returned found
-      and asked == use
+    last permission_lines.in_medium(_, _, picture_id, client_id, medium) returned found
+      and (picture_id, client_id, medium) == (use.picture_id, use.client_id, use.scope.medium)
       and result.scope == use.scope
       and (result.status == :cleared) == every spot: Spot {
         if use.scope.includes(spot) { clearance.is_paid_for(found, spot) }
@@ -87,7 +75,9 @@ fn view(edit tx: Tx, party: Party, use: Use) -> UseView {
   // What an art director is shown doesn't come from other clients' rights.
   claim if not party.is_illustrator() { access.rights_held never called }
 
-  found = clearance.assess(use.scope, licenses(edit tx, party, use))
+  permissions =
+    permission_lines.in_medium(edit tx, party, use.picture_id, use.client_id, use.scope.medium)
+  found = clearance.assess(use.scope, permissions)
   UseView {
     id: use.id,
     picture_id: use.picture_id,
