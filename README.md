@@ -141,9 +141,9 @@ These are proved of the functions that work out rights and money.
 - **Billing.** Accepting a quote adds one line for each permission, at the quoted fee. A commission's
   stages add up to its creation fee, each within a cent of its percent. A line is billed once its stage is
   reached and not before, and then keeps its purpose, amount and due date.
-- **Canceling.** A commission can be canceled once, unless a billed permission has started. It then charges
-  the agreed share for its stage, to the nearest cent, and its permissions are void for good. Any reduction
-  comes off the newest stages, and the client's money pays the oldest.
+- **Canceling.** A commission can be canceled once, unless a billed permission has started, or had when it
+  was moved. It then charges the agreed share for its stage, to the nearest cent, and its permissions are
+  void for good. Any reduction comes off the newest stages, and the client's money pays the oldest.
 - **A bill's money.** The money that a bill has received only changes by exactly a payment or a bounce,
   and until a cancellation only on the line that it's for. No line shows more paid than it charges, and a
   canceled bill owes back any excess. A bill's lines, `total` and `to_repay` are shown exactly, and so is
@@ -173,7 +173,7 @@ Everything else is only tested, including the work around the proved functions:
 - That covers reading a request, telling who is calling and what they may see, finding the right rows, and
   saving and showing the result. It also covers that a route hands over the right bill, stage, line and
   amount, counts a payment or a bounce just once, and refuses nothing that it should allow.
-- For rights, it covers which permissions have started and which uses stand, that a move changes no money
+- For rights, it covers finding a bill's permissions and the uses that stand, that a move changes no money
   and no other permission, which quotes are withdrawn with a commission, and a draft's parts and prices.
 - For payments, it covers which are refused as too large, due dates, overdue lines and accounts.
 - For transfers, it covers putting their payments on the bills and taking them off again, which of a

@@ -60,6 +60,11 @@ pub data PermissionLine {
 
 pub PermissionLine is Row
 
+// A permission is in use once it's billed and its first day has come, and no move undoes that.
+pub fn PermissionLine.is_in_use(self, today: Day) -> Bool {
+  @was_in_use or (@line.due_on is not none and @scope.starts_on <= today)
+}
+
 pub data Commission { terms: Terms, stage: Stage, canceled_on: Day? = none }
 
 pub type Refusal =
@@ -346,13 +351,15 @@ pub fn Bill.refund(edit self, amount: Amount) {
   @refunded += amount
 }
 
-// Brings the total charge to the agreed share. `started` has the permissions whose first day has
-// come, and those that were in use before a move.
-pub fn Bill.cancel(edit self, started: [Int], today: Day, due_on: Day) {
+// Brings the total charge to the agreed share, unless one of the bill's `permissions` is in use.
+pub fn Bill.cancel(edit self, permissions: [PermissionLine], today: Day, due_on: Day) {
   claim succeeds
     == (old @commission is some(agreed)
       and agreed.canceled_on is none
-      and not (old self).is_in_use(started))
+      and every each in permissions {
+        not each.was_in_use and (each.line.due_on is none or today < each.scope.starts_on)
+      })
+
   claim if succeeds {
     @commission == (old @commission).map(was => Commission { ..was, canceled_on: today })
   }
@@ -361,9 +368,11 @@ pub fn Bill.cancel(edit self, started: [Int], today: Day, due_on: Day) {
 
   // Nobody gets out of paying for a permission that they've been billed for and may have used.
   claim every at, line in old @lines {
-    if line.due_on is not none and line.permission_id is some(id) and started.has(id) {
-      @lines[at] == line
+    has_started = any each in permissions {
+      each.line == line and (each.scope.starts_on <= today or each.was_in_use)
     }
+
+    if line.due_on is not none and has_started { @lines[at] == line }
   }
 
   // Canceling never puts off a debt. The lines keep their due dates, and a new one is only for
@@ -379,7 +388,7 @@ pub fn Bill.cancel(edit self, started: [Int], today: Day, due_on: Day) {
 
   agreed = @commission else fail Refusal.not_commissioned
   if @is_canceled() { fail Refusal.canceled }
-  if @is_in_use(started) { fail Refusal.in_use }
+  if permissions.any(each => each.is_in_use(today)) { fail Refusal.in_use }
 
   kept = @kept()
   fee = credit_beyond(edit @lines, agreed.terms.cancellation_total(agreed.stage))
@@ -397,14 +406,6 @@ spec fn is_credited_newest_first(lines: [Line]) -> Bool {
     line.charge() == 0
       or every earlier in 0..at { lines[earlier].is_void or lines[earlier].credited == 0 }
   }
-}
-
-fn Bill.is_in_use(self, started: [Int]) -> Bool {
-  claim result == any line in @lines {
-    line.permission_id is some(id) and started.has(id) and line.due_on is not none
-  }
-
-  @lines.any(line => line.due_on is not none and line.permission_id is some(id) and started.has(id))
 }
 
 // The client's money that the illustrator has. It's negative if more than that has been refunded.

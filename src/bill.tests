@@ -63,13 +63,25 @@ test "canceling credits what was billed beyond the share, and owes back what was
   expect bill.lines[0].owed() == 100 and bill.refund_due == 0
 }
 
+// A permission on line 4, which starts on that day.
+fn Bill.permission_from(self, starts_on: Day) -> PermissionLine {
+  PermissionLine {
+    bill_id: 1,
+    number: 4,
+    scope: Scope { ..scope.cover("GB", "2090-01-01", "2094-12-31"), starts_on },
+    is_exclusive: false,
+    was_in_use: false,
+    line: @lines[3],
+  }
+}
+
 test "what was paid for a permission goes toward the share" {
   var bill = commissioned(1000)
   bill.add_permission(7, 300, Day(1))
   bill.approve(:sketch_approved, Day(2))
   bill.approve(:final_approved, Day(3))
   bill.receive(3, 300)
-  expect bill.cancel([7], Day(3), Day(4)) fails :in_use
-  bill.cancel([], Day(3), Day(4))
+  expect bill.cancel([bill.permission_from(Day(3))], Day(3), Day(4)) fails :in_use
+  bill.cancel([bill.permission_from(Day(4))], Day(3), Day(4))
   expect bill.lines.map(line => line.paid) == [250, 50, 0, 0]
 }

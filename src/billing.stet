@@ -306,8 +306,6 @@ fn approve_final(director: Director, edit tx: Tx, id: Int, _: NoBody) -> Stateme
 
 fn cancel(director: Director, edit tx: Tx, id: Int, _: NoBody) -> Statement {
   (party, today) = (director.party, day.today())
-  started = permission_lines.standing(edit tx, party, id)
-    .filter(each => each.scope.starts_on <= today or each.was_in_use)
-    .filter_map(each => each.line.permission_id)
-  change(edit tx, party, id, (bill, due_on) => bill.cancel(started, today, due_on))
+  permissions = permission_lines.standing(edit tx, party, id)
+  change(edit tx, party, id, (bill, due_on) => bill.cancel(permissions, today, due_on))
 }

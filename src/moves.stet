@@ -24,21 +24,22 @@ data Move is Json { line: Int, starts_on: Day, ends_on: Day }
 
 fn move_permission(illustrator: Illustrator, edit tx: Tx, id: Int, move: Move) -> PermissionView {
   // What's saved is that line's permission, with the new dates and nothing else changed. It's
-  // marked as in use exactly when it's billed and its old first day has come.
-  claim before save_dates(_, _, moved, is_in_use) {
+  // marked as in use exactly if it was before, or if it's billed and its old first day has come.
+  claim before save_dates(_, _, moved) {
     last permission_lines.find(_, _, bill_id, line) returned some(was)
       and last day.today() returned today
       and (bill_id, line) == (id, move.line)
       and moved == PermissionLine {
         ..was,
         scope: Scope { ..was.scope, starts_on: move.starts_on, ends_on: move.ends_on },
+        was_in_use: was.was_in_use
+          or (was.line.due_on is not none and was.scope.starts_on <= today),
       }
-      and is_in_use == (was.line.due_on is not none and was.scope.starts_on <= today)
   }
 
   // A move never revives a canceled right, or has two clients share a spot that either has
   // exclusively.
-  claim before save_dates(_, _, moved, _) {
+  claim before save_dates(_, _, moved) {
     last find_bill(_, _, bill_id) returned own
       and last access.rights_held(_, picture_id) returned held
       and bill_id == id
@@ -55,7 +56,7 @@ fn move_permission(illustrator: Illustrator, edit tx: Tx, id: Int, move: Move) -
 
   // Each place and day that has come, of a use that it covered, is still covered by one of the
   // client's permissions.
-  claim before save_dates(_, _, moved, _) {
+  claim before save_dates(_, _, moved) {
     last find_bill(_, _, _) returned own
       and last permission_lines.find(_, _, _, _) returned some(was)
       and last permission_lines.standing(_, _, bill_id) returned standing
@@ -94,9 +95,8 @@ fn move_permission(illustrator: Illustrator, edit tx: Tx, id: Int, move: Move) -
     )
   }
 
-  after = PermissionLine { ..before, scope }
-  is_in_use = before.scope.starts_on <= today and before.line.due_on is not none
-  save_dates(edit tx, party, after, is_in_use)
+  after = PermissionLine { ..before, scope, was_in_use: before.is_in_use(today) }
+  save_dates(edit tx, party, after)
   billing.permission_view(after)
 }
 
@@ -126,15 +126,14 @@ fn find_bill(edit tx: Tx, party: Party, id: Int) -> Summary {
   error.found(tx.find<Summary>(access.bills(party), id))
 }
 
-// The first move sets the quoted dates aside, for the quote to show. A permission that's in use is
-// marked so, and goes on stopping a cancellation wherever it's moved.
-fn save_dates(edit tx: Tx, party: Party, moved: PermissionLine, is_in_use: Bool) {
+// The first move sets the quoted dates aside, for the quote to show.
+fn save_dates(edit tx: Tx, party: Party, moved: PermissionLine) {
   tx.must_change("""
     update {access.permissions(party)}
     set starts_on = {moved.scope.starts_on}, ends_on = {moved.scope.ends_on},
       quoted_starts_on = coalesce(quoted_starts_on, starts_on),
       quoted_ends_on = coalesce(quoted_ends_on, ends_on),
-      was_in_use = was_in_use or {is_in_use}
+      was_in_use = {moved.was_in_use}
     where id = {moved.line.permission_id}
     """)
 }
