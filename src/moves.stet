@@ -23,81 +23,57 @@ data Move is Json { line: Int, starts_on: Day, ends_on: Day }
   where starts_on <= ends_on, "can't end before it starts"
 
 fn move_permission(illustrator: Illustrator, edit tx: Tx, id: Int, move: Move) -> PermissionView {
-  // What's saved is that line's permission, with the new dates and nothing else changed. It's
-  // marked as in use exactly if it was before, or if it's billed and its old first day has come.
-  claim before save_dates(_, _, moved) {
-    last permission_lines.find(_, _, bill_id, line) returned some(was)
-      and last day.today() returned today
-      and (bill_id, line) == (id, move.line)
-      and moved == PermissionLine {
-        ..was,
-        scope: Scope { ..was.scope, starts_on: move.starts_on, ends_on: move.ends_on },
-        was_in_use: was.was_in_use
-          or (was.line.due_on is not none and was.scope.starts_on <= today),
-      }
-  }
+  claim before save_dates(_, _, moved) { has_only_new_dates(moved, id, move) }
+  claim before save_dates(_, _, moved) { may_be_held(moved, id) }
+  claim before save_dates(_, _, moved) { leaves_uses_covered(moved, id) }
 
-  // A move never revives a canceled right, or has two clients share a spot that either has
-  // exclusively.
-  claim before save_dates(_, _, moved) {
-    last find_bill(_, _, bill_id) returned own
-      and last access.rights_held(_, picture_id) returned held
-      and bill_id == id
-      and picture_id == own.picture_id
-      and own.canceled_on is none
-      and every other in held {
-        if other.client_id != own.client_id and (moved.is_exclusive or other.is_exclusive) {
-          every spot: Spot {
-            not (moved.scope.includes(spot) and other.scope.includes(spot))
-          }
-        }
-      }
-  }
-
-  // Each place and day that has come, of a use that it covered, is still covered by one of the
-  // client's permissions.
-  claim before save_dates(_, _, moved) {
-    last find_bill(_, _, _) returned own
-      and last permission_lines.find(_, _, _, _) returned some(was)
-      and last permission_lines.standing(_, _, bill_id) returned standing
-      and last standing_uses(_, _, asked) returned used
-      and last day.today() returned today
-      and (bill_id, asked) == (id, own)
-      and every spot: Spot {
-        if spot.day <= today and scope.covers(used, spot) and was.scope.includes(spot) {
-          moved.scope.includes(spot)
-            or any other in standing { other.number != was.number and other.scope.includes(spot) }
-        }
-      }
-  }
-
-  party = illustrator.party
-  bill = find_bill(edit tx, party, id)
+  (party, today) = (illustrator.party, day.today())
+  summary = find_bill(edit tx, party, id)
   before = error.found(permission_lines.find(edit tx, party, id, move.line))
-  if bill.canceled_on is not none { fail billing.as_error(:canceled) }
+  if summary.canceled_on is not none { fail billing.as_error(:canceled) }
 
-  scope = Scope { ..before.scope, starts_on: move.starts_on, ends_on: move.ends_on }
-  if scope == before.scope { return billing.permission_view(before) }
+  after = move.applied_to(before, today)
+  if after.scope != before.scope {
+    check_rights_are_free(after, summary.client_id, access.rights_held(edit tx, summary.picture_id))
+    standing = permission_lines.standing(edit tx, party, id)
+    check_uses_stay_covered(before, after, standing, standing_uses(edit tx, party, summary), today)
+    save_dates(edit tx, party, after)
+  }
 
-  wanted = Right { client_id: bill.client_id, scope, is_exclusive: before.is_exclusive }
-  if not rights.can_grant([wanted], access.rights_held(edit tx, bill.picture_id)) {
+  billing.permission_view(after)
+}
+
+fn Move.applied_to(self, permission: PermissionLine, today: Day) -> PermissionLine {
+  PermissionLine {
+    ..permission,
+    scope: Scope { ..permission.scope, starts_on: @starts_on, ends_on: @ends_on },
+    was_in_use: permission.is_in_use(today),
+  }
+}
+
+// ## Refusals
+
+fn check_rights_are_free(moved: PermissionLine, client_id: Int, held: [Right]) {
+  wanted = Right { client_id, scope: moved.scope, is_exclusive: moved.is_exclusive }
+  if not rights.can_grant([wanted], held) {
     fail error.conflict("another client's rights are in the way", code: "rights_taken")
   }
+}
 
-  others = permission_lines.standing(edit tx, party, id)
-    .filter(each => each.number != before.number)
-    .map(each => each.scope)
-  (used, today) = (standing_uses(edit tx, party, bill), day.today())
-  if uncovers_use(before.scope, others + [scope], used, today) {
+fn check_uses_stay_covered(
+  before: PermissionLine,
+  after: PermissionLine,
+  standing: [PermissionLine],
+  used: [Scope],
+  today: Day,
+) {
+  others = standing.filter(each => each.number != before.number).map(each => each.scope)
+  if uncovers_use(before.scope, others + [after.scope], used, today) {
     fail error.conflict(
       "that would uncover a use's days so far. If it never ran, the art director withdraws it first",
       code: "uncovers_use",
     )
   }
-
-  after = PermissionLine { ..before, scope, was_in_use: before.is_in_use(today) }
-  save_dates(edit tx, party, after)
-  billing.permission_view(after)
 }
 
 // Whether a use has a place and a day, up to today, that's in `was` and in none of `kept`.
@@ -114,11 +90,14 @@ fn uncovers_use(was: Scope, kept: [Scope], used: [Scope], today: Day) -> Bool {
   lost.any(gap => used.any(use => use.overlaps(gap)))
 }
 
+// ## Loading and saving
+
 // The client's uses of the bill's picture that haven't been withdrawn.
-fn standing_uses(edit tx: Tx, party: Party, bill: Summary) -> List<Scope> {
+fn standing_uses(edit tx: Tx, party: Party, summary: Summary) -> List<Scope> {
   tx.all<Scope>("""
     select medium, territory, starts_on, ends_on from {access.uses(party)}
-    where picture_id = {bill.picture_id} and client_id = {bill.client_id} and withdrawn_on is null
+    where picture_id = {summary.picture_id} and client_id = {summary.client_id}
+      and withdrawn_on is null
     """)
 }
 
@@ -136,4 +115,45 @@ fn save_dates(edit tx: Tx, party: Party, moved: PermissionLine) {
       was_in_use = {moved.was_in_use}
     where id = {moved.line.permission_id}
     """)
+}
+
+// ## What's claimed of the permission that's saved
+
+// It's that line's permission, with the new dates. Nothing else differs, except that it's marked as
+// in use if it's billed and its old first day has come.
+spec fn has_only_new_dates(moved: PermissionLine, id: Int, move: Move) -> Bool {
+  last permission_lines.find(_, _, bill_id, line) returned some(was)
+    and last day.today() returned today
+    and (bill_id, line) == (id, move.line)
+    and moved == PermissionLine {
+      ..was,
+      scope: Scope { ..was.scope, starts_on: move.starts_on, ends_on: move.ends_on },
+      was_in_use: was.was_in_use or (was.line.due_on is not none and was.scope.starts_on <= today),
+    }
+}
+
+// It isn't a canceled right, and no other client's right is in its way.
+spec fn may_be_held(moved: PermissionLine, id: Int) -> Bool {
+  last find_bill(_, _, bill_id) returned own
+    and last access.rights_held(_, picture_id) returned held
+    and (bill_id, picture_id) == (id, own.picture_id)
+    and own.canceled_on is none
+    and rights.is_free_for(own.client_id, moved.scope, moved.is_exclusive, held)
+}
+
+// Each place and day that has come, of a use that it covered, is still covered by one of the
+// client's permissions.
+spec fn leaves_uses_covered(moved: PermissionLine, id: Int) -> Bool {
+  last find_bill(_, _, _) returned own
+    and last permission_lines.find(_, _, _, _) returned some(was)
+    and last permission_lines.standing(_, _, bill_id) returned standing
+    and last standing_uses(_, _, asked) returned used
+    and last day.today() returned today
+    and (bill_id, asked) == (id, own)
+    and every spot: Spot {
+      if spot.day <= today and scope.covers(used, spot) and was.scope.includes(spot) {
+        moved.scope.includes(spot)
+          or any other in standing { other.number != was.number and other.scope.includes(spot) }
+      }
+    }
 }

@@ -167,14 +167,6 @@ fn discard(illustrator: Illustrator, edit tx: Tx, id: Int, _: NoBody) {
 
 // ## Sending and answering
 
-spec fn Permission.is_free_for(self, client_id: Int, held: [Right]) -> Bool {
-  every other in held {
-    if other.client_id != client_id and (@is_exclusive or other.is_exclusive) {
-      every spot: Spot { not (@scope.includes(spot) and other.scope.includes(spot)) }
-    }
-  }
-}
-
 // Whether it gives the client some place and day that they don't have, or don't have to themselves.
 spec fn Permission.is_new_to(self, client_id: Int, held: [Right]) -> Bool {
   any spot: Spot {
@@ -191,7 +183,9 @@ fn check_available(edit tx: Tx, party: Party, quote: Quote) {
   claim if succeeds {
     last access.rights_held(_, picture_id) returned held
       and picture_id == quote.picture_id
-      and every permission in quote.permissions { permission.is_free_for(quote.client_id, held) }
+      and every permission in quote.permissions {
+        rights.is_free_for(quote.client_id, permission.scope, permission.is_exclusive, held)
+      }
       and every permission in quote.permissions {
         permission.fee == 0 or permission.is_new_to(quote.client_id, held)
       }

@@ -12,16 +12,18 @@ fn Right.clashes_with(self, other: Right) -> Bool {
     and @scope.overlaps(other.scope)
 }
 
-pub fn can_grant(wanted: [Right], held: [Right]) -> Bool {
-  // It's refused exactly when another client's right shares a spot, and either is exclusive.
-  claim result == every new in wanted {
-    every other in held {
-      if new.client_id != other.client_id and (new.is_exclusive or other.is_exclusive) {
-        every spot: Spot {
-          not (new.scope.includes(spot) and other.scope.includes(spot))
-        }
-      }
+// No other client's right shares a spot with `wanted`, where either is exclusive.
+pub spec fn is_free_for(client_id: Int, wanted: Scope, is_exclusive: Bool, held: [Right]) -> Bool {
+  every other in held {
+    if other.client_id != client_id and (is_exclusive or other.is_exclusive) {
+      every spot: Spot { not (wanted.includes(spot) and other.scope.includes(spot)) }
     }
+  }
+}
+
+pub fn can_grant(wanted: [Right], held: [Right]) -> Bool {
+  claim result == every new in wanted {
+    is_free_for(new.client_id, new.scope, new.is_exclusive, held)
   }
 
   wanted.all(new => not held.any(other => new.clashes_with(other)))
