@@ -129,10 +129,10 @@ pub fn change(
   due_on = clients.due_date(edit tx, party, summary.client_id)
   action(edit after, due_on) catch refusal { fail as_error(refusal) }
 
-  has_credit = credit.lock(edit tx, party, summary.client_id)
+  with_credit = credit.lock_transfers_with_credit(edit tx, party, summary.client_id)
   save_row(edit tx, party, id, after)
   save_lines(edit tx, party, id, before.lines, after.lines)
-  if not has_credit { return statement(summary, after) }
+  if with_credit.is_empty() { return statement(summary, after) }
 
   credit.spend(edit tx, party, summary.client_id)
   show_bill(party, edit tx, id)

@@ -10,7 +10,7 @@ import ./billing
 import ./day { Day }
 import ./debts { Debt, Reported }
 import ./money { Total }
-import ./payments { Status }
+import ./receipts { Status }
 import ./transfer { Transfer }
 
 // The payment that a transfer makes on one line.
@@ -24,11 +24,11 @@ data Share is Row {
   reported_on: Day,
 }
 
-// Returns whether the client has any credit. A request that may spend it calls this before it saves
-// a bill, so that two of them can't deadlock.
-pub fn lock(edit tx: Tx, party: Party, client_id: Int) -> Bool {
+// Returns the ids of the transfers that it locked. A request that may spend credit calls this
+// before it saves a bill, so that two of them can't deadlock.
+pub fn lock_transfers_with_credit(edit tx: Tx, party: Party, client_id: Int) -> List<Int> {
   transfers = access.transfers(party.for_client(client_id))
-  not tx.all<Int>("select id from {transfers} where credit > 0 order by id for update").is_empty()
+  tx.all<Int>("select id from {transfers} where credit > 0 order by id for update")
 }
 
 // Pays all that the credit can, beginning with the bills in `first`. Call it once a request has

@@ -18,10 +18,10 @@ import ./credit
 import ./database
 import ./moves
 import ./overdue
-import ./payments
+import ./payment_routes
 import ./quotes
 import ./transfer
-import ./transfers
+import ./transfer_routes
 import ./uses
 
 // A permission goes on a bill only at its quoted fee, and only if the same transaction has found
@@ -39,8 +39,8 @@ claim before bill.Bill.open(terms, _) inside db.change {
 
 // Money only reaches a bill through a function that requires the illustrator, or from the credit
 // that a transfer was given by another such function.
-claim never uses bill.Bill.receive except [payments.count, credit.spend]
-claim never uses transfer.Transfer.confirm except [transfers.count]
+claim never uses bill.Bill.receive except [payment_routes.count, credit.spend]
+claim never uses transfer.Transfer.confirm except [transfer_routes.count]
 
 fn add_routes(edit router: http.Router<Text>) {
   clients.add_routes(edit router)
@@ -48,8 +48,8 @@ fn add_routes(edit router: http.Router<Text>) {
   quotes.add_routes(edit router)
   billing.add_routes(edit router)
   moves.add_routes(edit router)
-  payments.add_routes(edit router)
-  transfers.add_routes(edit router)
+  payment_routes.add_routes(edit router)
+  transfer_routes.add_routes(edit router)
   overdue.add_routes(edit router)
   accounts.add_routes(edit router)
   uses.add_routes(edit router)

@@ -8,7 +8,7 @@ import ./access { Transfers }
 import ./day { Day }
 import ./debts { Debt }
 import ./money { Amount, Total }
-import ./payments { Status }
+import ./receipts { Status }
 
 pub type Transfer {
   pub readonly id: Id<Transfers>,

@@ -1,5 +1,4 @@
-// The service moves no money. An art director reports a payment, and it counts once the illustrator
-// confirms that it has arrived, so that nobody can clear a use just by saying that they've paid.
+// The routes that report, confirm and reject a payment on one line, and that refund a bill.
 import error
 import json { Json }
 import sql { Row }
@@ -14,6 +13,7 @@ import ./billing { Statement }
 import ./bodies { NoBody }
 import ./day { Day }
 import ./money { Amount, Total }
+import ./receipts { Part, Reference, Refund, Status }
 
 pub fn add_routes(edit router: http.Router<Text>) {
   router.change("POST /bills/:id/payments", add_payment)
@@ -26,13 +26,7 @@ pub fn add_routes(edit router: http.Router<Text>) {
 // For one line.
 const max_unconfirmed = 100
 
-pub type Status = reported | confirmed | rejected
-pub Status is Json
-pub Status is Row
-
 type LineNumber = Int where it >= 1
-pub type Part = Amount where it > 0
-pub type Reference = Text where it.char_count() <= 200
 
 data NewPayment is Json { line: LineNumber, amount: Part, reference: Reference? = none }
 
@@ -82,7 +76,7 @@ fn add_payment(party: Party, edit tx: Tx, id: Int, new: NewPayment) -> Created<P
 
 fn confirm(illustrator: Illustrator, edit tx: Tx, id: Int, _: NoBody) -> Payment {
   payment = error.found(tx.find<Payment>(access.payments(illustrator.party), id))
-  if payment.status != :reported { fail already(payment.status) }
+  if payment.status != :reported { fail receipts.already(:payment, payment.status) }
   count(edit tx, illustrator.party, payment)
 }
 
@@ -107,7 +101,7 @@ fn reject(illustrator: Illustrator, edit tx: Tx, id: Int, _: NoBody) -> Payment 
     fail error.conflict("only its whole transfer can be rejected", code: "part_of_transfer")
   }
 
-  if payment.status == :rejected { fail already(payment.status) }
+  if payment.status == :rejected { fail receipts.already(:payment, payment.status) }
   rejected = set_status(edit tx, party, payment, :rejected)
 
   // A report has nothing to take back, but credit can now pay what was left for it.
@@ -116,10 +110,6 @@ fn reject(illustrator: Illustrator, edit tx: Tx, id: Int, _: NoBody) -> Payment 
   })
 
   rejected
-}
-
-fn already(status: Status) -> error.Error {
-  error.conflict("the payment has been {status} already", code: "wrong_status")
 }
 
 fn set_status(edit tx: Tx, party: Party, payment: Payment, status: Status) -> Payment {
@@ -142,8 +132,6 @@ fn list_payments(
   if filter.status is some(status) { rows = rows.where("status = {status}") }
   tx.page<Payment>(rows, "id", paging.page())
 }
-
-pub data Refund is Json { amount: Part }
 
 fn refund(illustrator: Illustrator, edit tx: Tx, id: Int, paid_back: Refund) -> Statement {
   billing.change(edit tx, illustrator.party, id, (bill, _) => bill.refund(paid_back.amount))

@@ -1,5 +1,5 @@
-// A transfer is one payment for any number of a client's bills. Like a payment, it counts once the
-// illustrator confirms that it has arrived.
+// The routes that report, confirm, reject and refund a transfer, which is one sum of money for any
+// number of a client's bills.
 import error
 import json { Json }
 import server/db { Page, Tx }
@@ -12,7 +12,7 @@ import ./bodies { NoBody }
 import ./clients
 import ./credit
 import ./day
-import ./payments { Part, Reference, Refund, Status }
+import ./receipts { Part, Reference, Refund, Status }
 import ./transfer { Transfer }
 
 pub fn add_routes(edit router: http.Router<Text>) {
@@ -100,7 +100,7 @@ fn confirm(illustrator: Illustrator, edit tx: Tx, id: Int, _: NoBody) -> Transfe
 fn count(edit tx: Tx, party: Party, before: Transfer) -> Transfer {
   proved require party.is_illustrator()
 
-  if before.status != :reported { fail already(before.status) }
+  if before.status != :reported { fail receipts.already(:transfer, before.status) }
   var after = copy before
   after.confirm()
   tx.save(access.transfers(party), before, after)
@@ -117,20 +117,16 @@ fn count(edit tx: Tx, party: Party, before: Transfer) -> Transfer {
 fn reject(illustrator: Illustrator, edit tx: Tx, id: Int, _: NoBody) -> Transfer {
   party = illustrator.party
   before = show_transfer(party, edit tx, id)
-  if before.status == :rejected { fail already(before.status) }
-  has_credit = credit.lock(edit tx, party, before.client_id)
+  if before.status == :rejected { fail receipts.already(:transfer, before.status) }
+  with_credit = credit.lock_transfers_with_credit(edit tx, party, before.client_id)
   var after = copy before
   after.reject()
   tx.save(access.transfers(party), before, after)
 
   // The client's other transfers only pay once all of it is taken back, so that they go in order.
   credit.take_back(edit tx, party, after)
-  if has_credit { credit.spend(edit tx, party, after.client_id) }
+  if not with_credit.is_empty() { credit.spend(edit tx, party, after.client_id) }
   after
-}
-
-fn already(status: Status) -> error.Error {
-  error.conflict("the transfer has been {status} already", code: "wrong_status")
 }
 
 fn refund(illustrator: Illustrator, edit tx: Tx, id: Int, paid_back: Refund) -> Transfer {
