@@ -1,28 +1,15 @@
 // Pays a client's debts from what their confirmed transfers have left, and undoes that for a
 // bounce.
-import sql { Row }
 import server/db { Tx }
 import server/row
-import server/row_ids { Id }
-import ./access { Party, Transfers }
+import ./access { Party }
 import ./bill { Bill }
 import ./billing
-import ./day { Day }
+import ./day
 import ./debts { Debt, Reported }
 import ./money { Total }
-import ./receipts { Status }
+import ./payment { NoId, Payment, UnsavedPayment }
 import ./transfer { Transfer }
-
-// The payment that a transfer makes on one line.
-data Share is Row {
-  transfer_id: Id<Transfers>,
-  bill_id: Int,
-  line: Int,
-  amount: Total,
-  reference: Text?,
-  status: Status,
-  reported_on: Day,
-}
 
 // Returns the ids of the transfers that it locked. A request that may spend credit calls this
 // before it saves a bill, so that two of them can't deadlock.
@@ -39,28 +26,29 @@ pub fn spend(edit tx: Tx, party: Party, client_id: Int, first: [Int] = []) {
     tx.all<Transfer>("select * from {access.transfers(client)} where credit > 0 order by id")
   bills = billing.load_all(edit tx, client, owing(edit tx, client))
   var unpaid = debts.in_order(payable(edit tx, client, bills), Set.of(first))
-  var shares = List<Share>(), unrepaid = to_repay(edit tx, client)
+  var payments = List<UnsavedPayment>(), unrepaid = to_repay(edit tx, client)
   today = day.today()
   for before in transfers {
     var after = copy before
     after.repay(edit unrepaid)
     for paid in after.pay(edit unpaid) {
-      shares.push(Share {
-        transfer_id: after.id,
+      payments.push(UnsavedPayment {
+        id: NoId {},
         bill_id: paid.bill_id,
         line: paid.line,
         amount: paid.amount,
         reference: after.reference,
         status: :confirmed,
         reported_on: today,
+        transfer_id: after.id.value,
       })
     }
 
     tx.save(access.transfers(client), before, after)
   }
 
-  _ = tx.insert_all(access.payments(client), shares)
-  billing.save_money(edit tx, client, bills, with_shares(bills, shares))
+  _ = tx.insert_all(access.payments(client), payments)
+  billing.save_money(edit tx, client, bills, with_payments(bills, payments))
 }
 
 // The account's own `to_repay`, which leaves out its bills'.
@@ -96,10 +84,10 @@ fn payable(edit tx: Tx, client: Party, bills: Map<Int, Bill>) -> List<Debt> {
   found
 }
 
-fn with_shares(take bills: Map<Int, Bill>, shares: [Share]) -> Map<Int, Bill> {
-  for share in shares {
-    edit bill = bills.get(share.bill_id) else panic("a share is for one of these bills' debts")
-    bill.receive(share.line - 1, share.amount) catch _ { panic("a debt fits its line") }
+fn with_payments(take bills: Map<Int, Bill>, payments: [UnsavedPayment]) -> Map<Int, Bill> {
+  for each in payments {
+    edit bill = bills.get(each.bill_id) else panic("a payment is for one of these bills' debts")
+    bill.receive(each.line - 1, each.amount) catch _ { panic("a debt fits its line") }
   }
 
   bills
@@ -108,18 +96,18 @@ fn with_shares(take bills: Map<Int, Bill>, shares: [Share]) -> Map<Int, Bill> {
 // Rejects all of a transfer's payments, as if each had bounced.
 pub fn take_back(edit tx: Tx, party: Party, transfer: Transfer) {
   client = party.for_client(transfer.client_id)
-  shares = tx.execute_all<Share>("""
+  payments = tx.execute_all<Payment>("""
     update {access.payments(client)} set status = 'rejected' where transfer_id = {transfer.id}
     returning *
     """)
-  bills = billing.load_all(edit tx, client, Set.of(shares.map(share => share.bill_id)).keys())
-  billing.save_money(edit tx, client, bills, without_shares(bills, shares))
+  bills = billing.load_all(edit tx, client, Set.of(payments.map(each => each.bill_id)).keys())
+  billing.save_money(edit tx, client, bills, without_payments(bills, payments))
 }
 
-fn without_shares(take bills: Map<Int, Bill>, shares: [Share]) -> Map<Int, Bill> {
-  for share in shares {
-    edit bill = bills.get(share.bill_id) else panic("each share's bill was loaded")
-    bill.take_back(share.line - 1, share.amount)
+fn without_payments(take bills: Map<Int, Bill>, payments: [Payment]) -> Map<Int, Bill> {
+  for each in payments {
+    edit bill = bills.get(each.bill_id) else panic("each payment's bill was loaded")
+    bill.take_back(each.line - 1, each.amount)
   }
 
   bills

@@ -1,18 +1,17 @@
 // The routes that report, confirm and reject a payment on one line, and that refund a bill.
 import error
 import json { Json }
-import sql { Row }
 import server/db { Page, Tx }
 import server/http { Created }
 import server/owned
 import server/row
-import server/row_ids { Id }
 import server/verbs { Verbs }
-import ./access { Illustrator, Party, Payments }
+import ./access { Illustrator, Party }
 import ./billing { Statement }
 import ./bodies { NoBody }
-import ./day { Day }
-import ./money { Amount, Total }
+import ./day
+import ./money { Total }
+import ./payment { LineNumber, Payment }
 import ./receipts { Part, Reference, Refund, Status }
 
 pub fn add_routes(edit router: http.Router<Text>) {
@@ -26,20 +25,7 @@ pub fn add_routes(edit router: http.Router<Text>) {
 // For one line.
 const max_unconfirmed = 100
 
-type LineNumber = Int where it >= 1
-
 data NewPayment is Json { line: LineNumber, amount: Part, reference: Reference? = none }
-
-data Payment is Json, Row {
-  id: Id<Payments>,
-  bill_id: Int,
-  line: LineNumber,
-  amount: Amount,
-  reference: Text?,
-  status: Status,
-  reported_on: Day,
-  transfer_id: Int?,
-}
 
 // The illustrator can record a payment too, and that needs no confirming.
 fn add_payment(party: Party, edit tx: Tx, id: Int, new: NewPayment) -> Created<Payment> {

@@ -1,5 +1,5 @@
-// What payments and transfers have in common. The service moves no money, so either counts only once
-// the illustrator confirms that it has arrived. Nobody can clear a use by saying that they've paid.
+// What payments and transfers have in common. Either counts only once the illustrator confirms that
+// it has arrived, so that nobody can clear a use just by saying that they've paid.
 import error
 import json { Json }
 import sql { Row }
