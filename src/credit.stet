@@ -6,7 +6,7 @@ import ./access { Party }
 import ./bill { Bill }
 import ./billing
 import ./day
-import ./debts { Debt, Reported }
+import ./debts { Debt }
 import ./money { Total }
 import ./payment { NoId, Payment, UnsavedPayment }
 import ./transfer { Transfer }
@@ -70,12 +70,7 @@ fn owing(edit tx: Tx, client: Party) -> List<Int> {
 }
 
 fn payable(edit tx: Tx, client: Party, bills: Map<Int, Bill>) -> List<Debt> {
-  reported = tx.all<Reported>("""
-    select bill_id, line, sum(amount) as amount from {access.payments(client)}
-    where status = 'reported' group by bill_id, line
-    """)
-    .group_by(each => each.bill_id)
-
+  reported = debts.reported_among(edit tx, access.payments(client)).group_by(each => each.bill_id)
   var found = List<Debt>()
   for id, bill in bills {
     found.append(debts.on_bill(id, bill, reported.get(id) else []))

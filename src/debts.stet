@@ -1,5 +1,7 @@
-// What a transfer can pay on a client's bills, and in which order.
+// How much can still be paid on a client's lines, and the order in which a transfer pays them.
 import sql { Row }
+import server/db { Tx }
+import ./access { Payments }
 import ./bill { Bill }
 import ./day { Day }
 import ./money { Total }
@@ -10,10 +12,29 @@ type Sum = Total where it >= 0
 pub data Debt { bill_id: Int, line: Int, due_on: Day, amount: Sum }
 
 // What awaits confirming on one of a bill's lines.
-pub data Reported { bill_id: Int, line: Int, amount: Sum }
+pub data Reported { bill_id: Int, line: Int, amount: Sum, count: Int }
 pub Reported is Row
 
-// Each billed line takes all that it owes, but no more than an art director could report on it.
+pub fn reported_among(edit tx: Tx, payments: access.Rows<Payments>) -> List<Reported> {
+  tx.all<Reported>("""
+    select bill_id, line, sum(amount) as amount, count(*) as count from {payments}
+    where status = 'reported' group by bill_id, line
+    """)
+}
+
+// The most that can still be paid on the line at this position, by a payment or by a transfer.
+// A canceled bill puts money on its oldest lines, whichever is named, so they all share one room.
+pub fn room(bill: Bill, at: Size, reported: [Reported]) -> Total {
+  require at < bill.lines.size
+
+  if bill.is_canceled() {
+    bill.owed() - reported.sum(each => each.amount)
+  } else {
+    bill.lines[at].owed() - reported.sum(each => if each.line == at + 1 { each.amount } else { 0 })
+  }
+}
+
+// Each billed line takes all that it owes, as far as there's room.
 pub fn on_bill(bill_id: Int, bill: Bill, reported: [Reported]) -> List<Debt> {
   // No line is paid before it's billed, or by more than it owes.
   claim every debt in result {
@@ -39,8 +60,7 @@ pub fn on_bill(bill_id: Int, bill: Bill, reported: [Reported]) -> List<Debt> {
     result.sum(debt => debt.amount) == max(bill.owed() - reported.sum(each => each.amount), 0)
   }
 
-  // A canceled bill has one limit for all of its lines.
-  var room = bill.owed() - reported.sum(each => each.amount), debts = List<Debt>()
+  var debts = List<Debt>(), taken: Total = 0
   for at, line in bill.lines {
     invariant every debt in debts { debt.line <= at }
     invariant every number in 1..=bill.lines.size {
@@ -58,8 +78,7 @@ pub fn on_bill(bill_id: Int, bill: Bill, reported: [Reported]) -> List<Debt> {
       }
     }
 
-    invariant room + debts.sum(debt => debt.amount)
-      == bill.owed() - reported.sum(each => each.amount)
+    invariant taken == if bill.is_canceled() { debts.sum(debt => debt.amount) } else { 0 }
     invariant if bill.is_canceled() and bill.lines.first()?.due_on is not none {
       debts.sum(debt => debt.amount) == min(
         bill.lines[..at].sum(each => each.owed()) + if at > 0 { bill.to_repay } else { 0 },
@@ -68,23 +87,17 @@ pub fn on_bill(bill_id: Int, bill: Bill, reported: [Reported]) -> List<Debt> {
     }
 
     due_on = line.due_on else continue
-    amount = if bill.is_canceled() {
-      min(line.owed() + if at == 0 { bill.to_repay } else { 0 }, room)
-    } else {
-      line.owed() - reported_on(reported, at + 1)
-    }
+    owed = line.owed() + if at == 0 { bill.to_repay } else { 0 }
+    if owed == 0 { continue }
 
+    amount = min(owed, room(bill, at, reported) - taken)
     if amount > 0 {
       debts.push(Debt { bill_id, line: at + 1, due_on, amount })
-      room -= amount
+      if bill.is_canceled() { taken += amount }  // It comes out of the next line's room too.
     }
   }
 
   debts
-}
-
-fn reported_on(reported: [Reported], line: Int) -> Total {
-  reported.sum(each => if each.line == line { each.amount } else { 0 })
 }
 
 // The bills in `first` come before the others.

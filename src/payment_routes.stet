@@ -10,7 +10,7 @@ import ./access { Illustrator, Party }
 import ./billing { Statement }
 import ./bodies { NoBody }
 import ./day
-import ./money { Total }
+import ./debts
 import ./payment { LineNumber, Payment }
 import ./receipts { Part, Reference, Refund, Status }
 
@@ -30,26 +30,18 @@ data NewPayment is Json { line: LineNumber, amount: Part, reference: Reference? 
 // The illustrator can record a payment too, and that needs no confirming.
 fn add_payment(party: Party, edit tx: Tx, id: Int, new: NewPayment) -> Created<Payment> {
   (_, bill) = billing.load(edit tx, party, id)
-  line = error.found(bill.lines.get(new.line - 1))
-  unconfirmed = tx.all<Total>("""
-    select amount from {access.payments(party)}
-    where bill_id = {id} and line = {new.line} and status = 'reported'
-    """)
-  on_whole_bill = row.required(tx.one<Total>("""
-    select coalesce(sum(amount), 0) from {access.payments(party)}
-    where bill_id = {id} and status = 'reported'
-    """))
+  if new.line > bill.lines.size { fail error.not_found() }
+  reported = debts.reported_among(edit tx, access.payments(party).where("bill_id = {id}"))
 
-  // A canceled bill puts money on its oldest lines, whichever is named. The illustrator can record
-  // more than it owes, unless a report that awaits confirming could be of the same money.
-  fits = if bill.is_canceled() {
-    new.amount <= bill.owed() - on_whole_bill or (party.is_illustrator() and on_whole_bill == 0)
-  } else {
-    new.amount <= line.owed() - unconfirmed.sum()
+  // The illustrator can record more than a canceled bill owes, unless a report that awaits
+  // confirming could be of the same money.
+  may_overpay = party.is_illustrator() and bill.is_canceled() and reported.is_empty()
+  if new.amount > debts.room(bill, new.line - 1, reported) and not may_overpay {
+    fail billing.as_error(:more_than_owed)
   }
 
-  if not fits { fail billing.as_error(:more_than_owed) }
-  if unconfirmed.size >= max_unconfirmed and not party.is_illustrator() {
+  unconfirmed = reported.first_where(each => each.line == new.line)?.count else 0
+  if unconfirmed >= max_unconfirmed and not party.is_illustrator() {
     fail error.conflict("too many payments are waiting to be confirmed", code: "too_many_payments")
   }
 
