@@ -19,6 +19,7 @@ import ./database
 import ./moves
 import ./overdue
 import ./payment_routes
+import ./quote_rules
 import ./quotes
 import ./transfer
 import ./transfer_routes
@@ -27,14 +28,14 @@ import ./uses
 // A permission goes on a bill only at its quoted fee, and only if the same transaction has found
 // that it clashes with nobody's rights, and is free or gives the client something new.
 claim before bill.Bill.add_permission(_, id, fee, _) inside db.change {
-  any quotes.check_available(_, _, quote) returned _ {
+  any quote_rules.check_available(_, _, quote) returned _ {
     quote.permissions.any(permission => permission.id == id and permission.fee == fee)
   }
 }
 
 // A commission opens its bill on the terms that were quoted.
 claim before bill.Bill.open(terms, _) inside db.change {
-  any quotes.check_available(_, _, quote) returned _ { quote.creation == terms }
+  any quote_rules.check_available(_, _, quote) returned _ { quote.creation == terms }
 }
 
 // Money only reaches a bill through a function that requires the illustrator, or from the credit

@@ -1,4 +1,5 @@
 // The illustrator drafts a quote and sends it, and the client's art director answers it.
+// quote_rules.stet says when they may.
 import error
 import json { AsText, Json }
 import sql { Row }
@@ -16,8 +17,8 @@ import ./catalog
 import ./clients
 import ./day { Day }
 import ./money { Amount }
-import ./rights { Right }
-import ./scope { Scope, Spot }
+import ./quote_rules
+import ./scope { Scope }
 import ./terms { Terms }
 
 pub fn add_routes(edit router: http.Router<Text>) {
@@ -167,67 +168,9 @@ fn discard(illustrator: Illustrator, edit tx: Tx, id: Int, _: NoBody) {
 
 // ## Sending and answering
 
-// Whether it gives the client some place and day that they don't have, or don't have to themselves.
-spec fn Permission.is_new_to(self, client_id: Int, held: [Right]) -> Bool {
-  any spot: Spot {
-    @scope.includes(spot) and every own in held {
-      if own.client_id == client_id and own.scope.includes(spot) {
-        @is_exclusive and not own.is_exclusive
-      }
-    }
-  }
-}
-
-// Sending a quote reserves nothing, so this is checked again when it's accepted.
-fn check_available(edit tx: Tx, party: Party, quote: Quote) {
-  claim if succeeds {
-    last access.rights_held(_, picture_id) returned held
-      and picture_id == quote.picture_id
-      and every permission in quote.permissions {
-        rights.is_free_for(quote.client_id, permission.scope, permission.is_exclusive, held)
-      }
-      and every permission in quote.permissions {
-        permission.fee == 0 or permission.is_new_to(quote.client_id, held)
-      }
-  }
-
-  if billing.has_canceled(edit tx, party, quote.picture_id, quote.client_id) {
-    fail billing.as_error(:canceled)
-  }
-
-  held = access.rights_held(edit tx, quote.picture_id)
-  if not rights.can_grant(quote.permissions.map(each => each.right_of(quote.client_id)), held) {
-    fail error.conflict("some of those rights are no longer available", code: "rights_taken")
-  }
-
-  if quote.creation is not none { check_can_commission(edit tx, party, quote) }
-  for permission in quote.permissions {
-    if permission.fee > 0 and rights.is_held(permission.right_of(quote.client_id), held) {
-      fail error.conflict(
-        "that charges for a permission that the client already holds",
-        code: "already_held",
-      )
-    }
-  }
-}
-
-fn Permission.right_of(self, client_id: Int) -> Right {
-  Right { client_id, scope: @scope, is_exclusive: @is_exclusive }
-}
-
-fn check_can_commission(edit tx: Tx, party: Party, quote: Quote) {
-  if access.is_commissioned(edit tx, quote.picture_id) {
-    fail error.conflict("the picture has been commissioned already", code: "already_commissioned")
-  }
-
-  if billing.find(edit tx, party, quote.picture_id, quote.client_id) is not none {
-    fail error.conflict("this client already has a bill for the picture", code: "already_billed")
-  }
-}
-
 fn send(illustrator: Illustrator, edit tx: Tx, id: Int, _: NoBody) -> Quote {
   quote = find_when(edit tx, illustrator.party, id, :draft)
-  check_available(edit tx, illustrator.party, quote)
+  quote_rules.check_available(edit tx, illustrator.party, quote)
   set_status(edit tx, illustrator.party, quote, :sent)
 }
 
@@ -239,29 +182,10 @@ fn decline(director: Director, edit tx: Tx, id: Int, _: NoBody) -> Quote {
   take_off_offer(edit tx, director.party, id, :declined)
 }
 
-// The last commission takes the client's other offers with it, or they could have the picture
-// without its creation fee.
 fn take_off_offer(edit tx: Tx, party: Party, id: Int, status: Status) -> Quote {
   quote = set_status(edit tx, party, find_when(edit tx, party, id, :sent), status)
-  if quote.creation is not none
-      and billing.find(edit tx, party, quote.picture_id, quote.client_id) is none
-      and not has_commission_on_offer(edit tx, party, quote.picture_id, quote.client_id) {
-    tx.execute("""
-      update {access.quotes(party)} set status = 'withdrawn'
-      where picture_id = {quote.picture_id} and client_id = {quote.client_id} and status = 'sent'
-      """)
-  }
-
+  quote_rules.withdraw_licenses_left_alone(edit tx, party, quote)
   quote
-}
-
-fn has_commission_on_offer(edit tx: Tx, party: Party, picture_id: Int, client_id: Int) -> Bool {
-  count = row.required(tx.one<Int>("""
-    select count(*) from {access.quotes(party)}
-    where picture_id = {picture_id} and client_id = {client_id}
-      and status = 'sent' and creation is not null
-    """))
-  count > 0
 }
 
 // Puts the quote on the client's bill for the picture, and returns that.
@@ -270,11 +194,13 @@ fn accept(director: Director, edit tx: Tx, id: Int, _: NoBody) -> Statement {
 
   party = director.party
   quote = find_when(edit tx, party, id, :sent)
-  check_available(edit tx, party, quote)
-  _ = set_status(edit tx, party, quote, :accepted)
+  quote_rules.check_available(edit tx, party, quote)
+  existing = billing.find(edit tx, party, quote.picture_id, quote.client_id)
+  quote_rules.check_commission_goes_first(edit tx, party, quote, has_bill: existing is not none)
 
-  bill_id = billing.find(edit tx, party, quote.picture_id, quote.client_id)
-    else open_bill(edit tx, party, quote)
+  _ = set_status(edit tx, party, quote, :accepted)
+  bill_id =
+    existing else billing.open(edit tx, party, quote.picture_id, quote.client_id, quote.creation)
   billing.change(edit tx, party, bill_id, (bill, due_on) => add_lines(edit bill, quote, due_on))
 }
 
@@ -287,14 +213,4 @@ fn add_lines(edit bill: Bill, quote: Quote, due_on: Day) {
   }
 
   for permission in quote.permissions { bill.add_permission(permission.id, permission.fee, due_on) }
-}
-
-// A commission has to open its bill, so permissions mustn't get in ahead of one that's on offer.
-fn open_bill(edit tx: Tx, party: Party, quote: Quote) -> Int {
-  if quote.creation is none
-      and has_commission_on_offer(edit tx, party, quote.picture_id, quote.client_id) {
-    fail error.conflict("answer the quote with the creation fee first", code: "commission_first")
-  }
-
-  billing.open(edit tx, party, quote.picture_id, quote.client_id, quote.creation)
 }
