@@ -5,8 +5,8 @@ import server/request_search
 import server/scenarios
 import server/test_db
 import ./studio {
-  agree, cover, declare_use, draft_quote, finish, illustrator, new_client, new_picture, pay,
-  permission, send_quote, usual_terms, with_server,
+  agree, cancel_bill, cover, declare_use, draft_quote, finish, illustrator, new_client, new_picture,
+  pay, permission, send_quote, usual_terms, with_server,
 }
 
 with scenarios
@@ -57,7 +57,7 @@ fn set_up(name: Str) -> Customer {
   // One bill has a refund due, and two are still waiting for an approval.
   canceled = agree(client, new_picture("{name}'s owl"), offered, usual_terms)
   _ = pay(client, canceled, 1, "250")
-  _ = client.director.post("/bills/{canceled}/cancel", "")
+  _ = cancel_bill(client, canceled)
   _ = illustrator().post("/bills/{canceled}/refunds", `{"amount":1}`)
   slipped = agree(client, new_picture("{name}'s hare"), offered, usual_terms)
   _ = studio.send_move(illustrator(), slipped, 4, "2028-07-01", "2033-06-30")

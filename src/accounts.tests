@@ -1,8 +1,8 @@
 import keys
 import server/scenarios
 import ./studio {
-  account, finished_job, illustrator, listed, new_client, new_job, open_studio, pay, report_payment,
-  with_server,
+  account, cancel_bill, finished_job, illustrator, listed, new_client, new_job, open_studio, pay,
+  report_payment, with_server,
 }
 
 with scenarios
@@ -34,7 +34,7 @@ test "an account shows what's owed back, and a bill's to_repay is owed but on no
     (ash, _) = open_studio()
     bill = new_job(ash)
     payment = pay(ash, bill, 1, "250")
-    expect ash.director.post("/bills/{bill}/cancel", "").status() == 200
+    expect cancel_bill(ash, bill).status() == 200
     expect account(ash, "owed refund_due") == "0.00 150.00"
 
     expect illustrator().post("/bills/{bill}/refunds", `{"amount":150}`).status() == 200

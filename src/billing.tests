@@ -2,8 +2,8 @@ import keys
 import tasks
 import server/scenarios { wait }
 import ./studio {
-  accept_quote, agree, cover, illustrator, new_client, open_studio, pay, permission, report_payment,
-  rule_against, send_quote, usual_terms, with_server,
+  accept_quote, agree, cancel_bill, cover, finished_job, illustrator, new_client, new_job,
+  open_studio, pay, permission, report_payment, rule_against, send_quote, usual_terms, with_server,
 }
 
 with scenarios
@@ -37,9 +37,9 @@ test "a cancellation charges the share, and a payment that was on its way still 
     (ash, fox) = open_studio()
     bill = agree(ash, fox, [permission(cover("GB"))], usual_terms)
     late = report_payment(ash.director, bill, 1, "250").int_at("id")
-    canceled = ash.director.post("/bills/{bill}/cancel", "")
+    canceled = cancel_bill(ash, bill)
     expect canceled.json_at("total") == "100.00" and canceled.text_at("canceled_on") == "2027-03-01"
-    expect ash.director.post("/bills/{bill}/cancel", "").text_at("code") == "canceled"
+    expect cancel_bill(ash, bill).text_at("code") == "canceled"
     expect rule_against("update line set credited = 0") == "canceled_total"
 
     expect illustrator().post("/payments/{late}/confirm", "").status() == 200
@@ -54,7 +54,7 @@ test "a cancellation frees the picture for other clients, and closes the bill" {
     exclusive = permission(cover("GB"), is_exclusive: true)
     bill = agree(ash, fox, [exclusive], usual_terms)
     extra = send_quote(ash, fox, [permission(cover("FR"))])
-    expect ash.director.post("/bills/{bill}/cancel", "").status() == 200
+    expect cancel_bill(ash, bill).status() == 200
     expect accept_quote(ash, extra).text_at("code") == "canceled"
     expect agree(birch, fox, [exclusive], usual_terms) != bill
   })
@@ -70,15 +70,13 @@ test "a picture can't be canceled from the day that a paid permission starts" {
       bill = agree(ash, picture, [permission(cover("GB", starts_on))], usual_terms)
       studio.finish(ash, bill)
       _ = pay(ash, bill, 4, "300")
-      expect ash.director.post("/bills/{bill}/cancel", "").status() == status
+      expect cancel_bill(ash, bill).status() == status
     }
   })
 }
 
-// Commissions a new picture, with an exclusive permission at 5,000 on line 4. Returns the bill.
-fn agree_exclusive(client: studio.Client, starts_on: Str, ends_on: Str) -> Int {
-  exclusive = permission(cover("GB", starts_on, ends_on), 5000, is_exclusive: true)
-  agree(client, studio.new_picture("Owl"), [exclusive], studio.terms_with_first_share(25))
+fn exclusive_at_5000(starts_on: Str, ends_on: Str) -> Text {
+  permission(cover("GB", starts_on, ends_on), 5000, is_exclusive: true)
 }
 
 test "a billed permission that has started stops a cancellation, however little is paid" {
@@ -86,8 +84,7 @@ test "a billed permission that has started stops a cancellation, however little 
     (ash, _) = open_studio()
     for (starts_on, ends_on) in [("2020-01-01", "2024-12-31"), ("2027-03-01", "2032-02-29")] {
       for (reported, confirmed) in [("", ""), ("5000", ""), ("", "4999.99")] {
-        bill = agree_exclusive(ash, starts_on, ends_on)
-        studio.finish(ash, bill)
+        bill = finished_job(ash, exclusive_at_5000(starts_on, ends_on))
         if reported != "" {
           expect report_payment(ash.director, bill, 4, reported).status() == 201
         }
@@ -95,7 +92,7 @@ test "a billed permission that has started stops a cancellation, however little 
         if confirmed != "" { _ = pay(ash, bill, 4, confirmed) }
 
         before = ash.director.get("/bills/{bill}").body
-        refused = ash.director.post("/bills/{bill}/cancel", "")
+        refused = cancel_bill(ash, bill)
         expect refused.status() == 409 and refused.text_at("code") == "in_use"
         expect ash.director.get("/bills/{bill}").body == before
       }
@@ -106,14 +103,13 @@ test "a billed permission that has started stops a cancellation, however little 
 test "a permission that isn't billed yet, or hasn't started, doesn't stop a cancellation" {
   with_server(() => {
     (ash, _) = open_studio()
-    unbilled = agree_exclusive(ash, "2020-01-01", "2024-12-31")
+    unbilled = new_job(ash, exclusive_at_5000("2020-01-01", "2024-12-31"))
     expect ash.director.post("/bills/{unbilled}/approve_sketch", "").status() == 200
-    expect ash.director.post("/bills/{unbilled}/cancel", "").json_at("total") == "600.00"
+    expect cancel_bill(ash, unbilled).json_at("total") == "600.00"
 
-    unstarted = agree_exclusive(ash, "2090-01-01", "2094-12-31")
-    studio.finish(ash, unstarted)
+    unstarted = finished_job(ash, exclusive_at_5000("2090-01-01", "2094-12-31"))
     _ = pay(ash, unstarted, 4, "5000")
-    canceled = ash.director.post("/bills/{unstarted}/cancel", "")
+    canceled = cancel_bill(ash, unstarted)
     expect canceled.json_at("total") == "1000.00" and canceled.json_at("paid") == "1000.00"
     expect canceled.json_at("refund_due") == "4000.00"
   })
@@ -136,7 +132,7 @@ test "an approval and a cancellation at once charge the share for one stage or t
 test "a started permission is either billed or canceled, if both are asked for at once" {
   with_server(() => {
     (ash, _) = open_studio()
-    path = "/bills/{agree_exclusive(ash, "2020-01-01", "2024-12-31")}"
+    path = "/bills/{new_job(ash, exclusive_at_5000("2020-01-01", "2024-12-31"))}"
     expect ash.director.post("{path}/approve_sketch", "").status() == 200
     statuses = tasks.map(
       ["approve_final", "cancel"],
@@ -165,7 +161,7 @@ test "a bill lists the permissions that stand, and which are paid for" {
     expect birch.director.get("/bills/{bill}/permissions").status() == 404
     expect birch.director.get("/bills/{own}/permissions").int_at("items.size") == 1
 
-    expect ash.director.post("/bills/{bill}/cancel", "").status() == 200
+    expect cancel_bill(ash, bill).status() == 200
     expect ash.director.get("/bills/{bill}/permissions").int_at("items.size") == 0
   })
 }

@@ -2,8 +2,8 @@ import keys
 import tasks
 import server/scenarios { Reply }
 import ./studio {
-  Client, accept_quote, account, fields, illustrator, listed, new_client, new_job, open_studio, pay,
-  permission, record_transfer, report_payment, send_quote, shares, with_server,
+  Client, accept_quote, account, cancel_bill, fields, illustrator, listed, new_client, new_job,
+  open_studio, pay, permission, record_transfer, report_payment, send_quote, shares, with_server,
 }
 
 with scenarios
@@ -53,7 +53,7 @@ test "credit pays a cancellation's line" {
     (ash, fox) = open_studio()
     bill = studio.agree(ash, fox, [], studio.terms_with_first_share(40))
     id = record_transfer(ash, "500")
-    expect fields(ash.director.post("/bills/{bill}/cancel", ""), "paid owed") == "400.00 0.00"
+    expect fields(cancel_bill(ash, bill), "paid owed") == "400.00 0.00"
     expect shares(id) == ["{bill} 1 250.00", "{bill} 4 150.00"] and credits() == ["100.00"]
   })
 }

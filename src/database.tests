@@ -5,8 +5,8 @@ import server/scenarios
 import server/test_db
 import ./main
 import ./studio {
-  agree, cover, new_client, new_picture, open_studio, permission, rule_against, send_quote,
-  usual_terms, with_server,
+  agree, cancel_bill, cover, new_client, new_picture, open_studio, permission, rule_against,
+  send_quote, usual_terms, with_server,
 }
 
 with scenarios
@@ -17,7 +17,7 @@ test "a canceled right can't be made to stand again, over the client who has it 
     ((ash, fox), birch) = (open_studio(), new_client("Birch"))
     exclusive = permission(cover("GB"), is_exclusive: true)
     bill = agree(ash, fox, [exclusive], usual_terms)
-    expect ash.director.post("/bills/{bill}/cancel", "").status() == 200
+    expect cancel_bill(ash, bill).status() == 200
     _ = agree(birch, fox, [exclusive])
 
     expect rule_against("update line set is_void = false where kind = 'permission'")
@@ -124,7 +124,7 @@ test "a permission's line has the fee, the client and the picture of an accepted
     expect rule_against_line(quote, "accepted", own, 0) is none
 
     late = send_quote(ash, owl, offered)
-    expect ash.director.post("/bills/{for_owl}/cancel", "").status() == 200
+    expect cancel_bill(ash, for_owl).status() == 200
     expect rule_against_line(late, "accepted", for_owl, 0) == "line_is_as_quoted"
   })
 }
@@ -144,7 +144,7 @@ test "only a standing permission's dates can change, and its quote keeps the fir
     ((ash, fox), offered) = (open_studio(), [permission(cover("GB"))])
     _ = studio.illustrator().put("/media/poster", `{"country_year":1,"world_year":1}`)
     _ = (agree(ash, fox, offered), send_quote(ash, fox, [permission(cover("FR"))]))
-    expect ash.director.post("/bills/{studio.new_job(ash)}/cancel", "").status() == 200
+    expect cancel_bill(ash, studio.new_job(ash)).status() == 200
     for id in [2, 3] {
       expect rule_against_moving(id, "2040-01-01", "2040-12-31") == "permission_only_moves"
     }

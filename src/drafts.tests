@@ -2,8 +2,8 @@ import keys
 import tasks
 import server/scenarios { Reply }
 import ./studio {
-  accept_quote, agree, cover, declare_use, illustrator, new_client, open_studio, pay, permission,
-  refusal, usual_terms, with_server,
+  accept_quote, agree, cancel_bill, cover, declare_use, illustrator, new_client, open_studio, pay,
+  permission, refusal, usual_terms, with_server,
 }
 
 with scenarios
@@ -70,7 +70,7 @@ test "a draft leaves out another client's exclusive right, which only the illust
 test "a client who canceled a picture gets no draft for it" {
   with_server(() => {
     (ash, fox) = open_studio()
-    expect ash.director.post("/bills/{agree(ash, fox, [], usual_terms)}/cancel", "").status() == 200
+    expect cancel_bill(ash, agree(ash, fox, [], usual_terms)).status() == 200
     expect declare_use(ash, fox, cover("GB")).text_at("status") == "not_covered"
     expect draft_count() == 0
   })
@@ -84,7 +84,7 @@ test "a client who used a picture and then canceled can't be quoted for that use
     used = cover("GB", "2026-01-01", "2026-12-31")
     expect declare_use(ash, fox, used).status() == 201
     expect ash.director.post("/bills/{bill}/approve_sketch", "").status() == 200
-    expect ash.director.post("/bills/{bill}/cancel", "").json_at("total") == "600.00"
+    expect cancel_bill(ash, bill).json_at("total") == "600.00"
 
     expect ash.director.get("/uses/1").text_at("status") == "not_covered"
     expect refusal(illustrator().post("/uses/1/draft", "")) == "409 nothing_to_quote"
@@ -121,9 +121,7 @@ test "a use is recorded even if there's no room for its draft" {
 
 // Has a client who holds these declare a use, at rates of 60 and 200. Returns each drafted part.
 fn drafted(held: [Text], use: Str) -> List<(Text, Text)> {
-  (ash, fox) = open_studio()
-  rates = `{"country_year":60,"world_year":200}`
-  expect illustrator().put("/media/book_cover", rates).status() == 204
+  (ash, fox) = open_studio(country_year: 60, world_year: 200)
   _ = agree(ash, fox, held.map(scope => permission(scope)))
   expect declare_use(ash, fox, use).status() == 201
   draft = only_draft()

@@ -2,15 +2,13 @@ import keys
 import tasks
 import server/scenarios { Reply }
 import ./studio {
-  Client, accept_quote, agree, cover, declare_use, fields, finish, illustrator, job_scope, listed,
-  send_move, new_client, new_job, new_picture, pay, permission, refusal, send_quote, with_server,
+  accept_quote, agree, cancel_bill, cover, declare_use, fields, finish, finished_job, illustrator,
+  job_scope, listed, new_client, new_job, new_picture, open_studio, pay, permission, refusal,
+  send_move, send_quote, with_server,
 }
 
 with scenarios
 with Keys, keys.KeyChecks = studio.secrets()
-
-// Like `studio.open_studio`, with the ticket's rates.
-fn open_studio() -> (Client, Int) { studio.open_studio(country_year: 60, world_year: 200) }
 
 fn move(bill: Int, line: Int, starts_on: Str, ends_on: Str) -> Reply {
   send_move(illustrator(), bill, line, starts_on, ends_on)
@@ -22,7 +20,7 @@ fn drafts() -> List<Text> { listed("/quotes?status=draft", "id") }
 
 test "uses go by the new dates, and the bill, its quote and a draft read as before" {
   with_server(() => {
-    (ash, fox) = open_studio()
+    (ash, fox) = open_studio(country_year: 60, world_year: 200)
     bill = agree(ash, fox, [permission(job_scope())])
     _ = pay(ash, bill, 1, "300")
     later = cover("GB", "2090-07-01", "2095-06-30")
@@ -46,7 +44,7 @@ test "uses go by the new dates, and the bill, its quote and a draft read as befo
 
 test "new drafts go by the new dates, and a payment clears those" {
   with_server(() => {
-    (ash, fox) = open_studio()
+    (ash, fox) = open_studio(country_year: 60, world_year: 200)
     bill = agree(ash, fox, [permission(job_scope())])
     expect move(bill, 1, "2091-01-01", "2095-12-31").json_at("is_paid_for") == "false"
 
@@ -114,7 +112,7 @@ test "a move that's refused changes nothing" {
     expect move(bill, 4, "2090-02-30", "2094-12-31").status() == 400
     expect ash.director.get("/bills/{bill}/permissions").json_at("items.0.scope") == job_scope()
 
-    expect ash.director.post("/bills/{bill}/cancel", "").status() == 200
+    expect cancel_bill(ash, bill).status() == 200
     expect refusal(move(bill, 4, "2091-01-01", "2095-12-31")) == "409 canceled"
     expect refusal(move(bill, 4, "2090-01-01", "2094-12-31")) == "409 canceled"
     expect move(bill, 1, "2091-01-01", "2095-12-31").status() == 404
@@ -301,19 +299,13 @@ test "of two permissions that are moved off the same use at once, one stays" {
 
 // ## Canceling
 
-fn cancel(client: Client, bill: Int) -> Reply { client.director.post("/bills/{bill}/cancel", "") }
-
-fn job_from(client: Client, starts_on: Str) -> Int {
-  agree(client, new_picture("Job"), [permission(cover("GB", starts_on))], studio.usual_terms)
-}
-
 test "a billed permission that's brought forward stops a cancellation from its new first day" {
   with_server(() => {
     (ash, _) = open_studio()
     for (starts_on, status) in [("2027-03-01", 409), ("2027-03-02", 200)] {
-      bill = studio.finished_job(ash)
+      bill = finished_job(ash)
       expect move(bill, 4, starts_on, "2032-12-31").status() == 200
-      expect cancel(ash, bill).status() == status
+      expect cancel_bill(ash, bill).status() == status
     }
   })
 }
@@ -321,11 +313,10 @@ test "a billed permission that's brought forward stops a cancellation from its n
 test "a billed permission that has started stops a cancellation, wherever it's moved" {
   with_server(() => {
     (ash, _) = open_studio()
-    bill = job_from(ash, "2027-03-01")
-    finish(ash, bill)
+    bill = finished_job(ash, permission(cover("GB", "2027-03-01")))
     for starts_on in ["2090-01-01", "2091-01-01"] {
       expect move(bill, 4, starts_on, "2094-12-31").status() == 200
-      expect refusal(cancel(ash, bill)) == "409 in_use"
+      expect refusal(cancel_bill(ash, bill)) == "409 in_use"
     }
   })
 }
@@ -333,27 +324,27 @@ test "a billed permission that has started stops a cancellation, wherever it's m
 test "a permission that's put off before it's both billed and started stops nothing" {
   with_server(() => {
     (ash, _) = open_studio()
-    (unbilled, unstarted) = (job_from(ash, "2020-01-01"), job_from(ash, "2027-03-02"))
-    finish(ash, unstarted)
+    unbilled = new_job(ash, permission(cover("GB", "2020-01-01")))
+    unstarted = finished_job(ash, permission(cover("GB", "2027-03-02")))
     for bill in [unbilled, unstarted] {
       expect move(bill, 4, "2090-01-01", "2094-12-31").status() == 200
     }
 
     finish(ash, unbilled)
     studio.skip_days(2)
-    for bill in [unbilled, unstarted] { expect cancel(ash, bill).status() == 200 }
+    for bill in [unbilled, unstarted] { expect cancel_bill(ash, bill).status() == 200 }
   })
 }
 
 test "a permission is either brought into use or canceled, if both are asked for at once" {
   with_server(() => {
     (ash, _) = open_studio()
-    bill = studio.finished_job(ash)
+    bill = finished_job(ash)
     statuses = tasks.map_index(2, at => {
       if at == 0 {
         move(bill, 4, "2020-01-01", "2024-12-31").status()
       } else {
-        cancel(ash, bill).status()
+        cancel_bill(ash, bill).status()
       }
     })
 

@@ -1,7 +1,8 @@
 import keys
 import server/scenarios
 import ./studio {
-  agree, illustrator, new_client, open_studio, pay, send_quote, skip_days, usual_terms, with_server,
+  agree, cancel_bill, illustrator, new_client, open_studio, pay, send_quote, skip_days, usual_terms,
+  with_server,
 }
 
 with scenarios
@@ -37,7 +38,7 @@ test "canceling doesn't put off what was overdue, and the oldest line comes firs
     skip_days(5)
     expect studio.accept_quote(ash, later).status() == 200
     skip_days(35)
-    expect ash.director.post("/bills/{sooner}/cancel", "").status() == 200
+    expect cancel_bill(ash, sooner).status() == 200
 
     first = illustrator().get("/overdue?limit=1")
     expect first.json_at("items.0.owed") == "100.00" and first.int_at("items.0.days_late") == 10

@@ -2,8 +2,8 @@ import keys
 import tasks
 import server/scenarios
 import ./studio {
-  agree, cover, illustrator, open_studio, pay, permission, report_payment, rule_against,
-  usual_terms, with_server, worded_refusal,
+  agree, cancel_bill, cover, illustrator, open_studio, pay, permission, report_payment,
+  rule_against, usual_terms, with_server, worded_refusal,
 }
 
 with scenarios
@@ -56,7 +56,7 @@ test "a cancellation's line isn't paid twice while the rest awaits confirming" {
     bill = agree(ash, fox, [], usual_terms)
     _ = pay(ash, bill, 1, "250")
     _ = ash.director.post("/bills/{bill}/approve_sketch", "")
-    expect ash.director.post("/bills/{bill}/cancel", "").json_at("owed") == "350.00"
+    expect cancel_bill(ash, bill).json_at("owed") == "350.00"
 
     // The second payment goes on the sketch's line, so line 4 still shows its 100 as owed.
     expect report_payment(ash.director, bill, 2, "250").status() == 201
@@ -74,7 +74,7 @@ test "a payment that awaits confirming counts after a cancellation has voided it
     studio.finish(ash, bill)
     _ = (pay(ash, bill, 1, "250"), pay(ash, bill, 2, "250"))
     expect report_payment(ash.director, bill, 4, "300").status() == 201
-    expect ash.director.post("/bills/{bill}/cancel", "").json_at("owed") == "500.00"
+    expect cancel_bill(ash, bill).json_at("owed") == "500.00"
 
     expect report_payment(ash.director, bill, 3, "200.01").status() == 409
     statuses = tasks.map_index(3, _ => report_payment(ash.director, bill, 3, "100").status())
@@ -86,7 +86,7 @@ test "a payment that awaits confirming counts after a cancellation has voided it
 fn canceled_at_once(first_share: Int) -> (studio.Client, Int) {
   (ash, fox) = open_studio()
   bill = agree(ash, fox, [], studio.terms_with_first_share(first_share))
-  expect ash.director.post("/bills/{bill}/cancel", "").status() == 200
+  expect cancel_bill(ash, bill).status() == 200
   (ash, bill)
 }
 
@@ -182,7 +182,7 @@ test "what a cancellation leaves over is refunded once" {
     _ = pay(ash, bill, 1, "250")
     path = "/bills/{bill}/refunds"
     expect illustrator().post(path, `{"amount":1}`).text_at("code") == "more_than_refund_due"
-    expect ash.director.post("/bills/{bill}/cancel", "").json_at("refund_due") == "150.00"
+    expect cancel_bill(ash, bill).json_at("refund_due") == "150.00"
 
     expect ash.director.post(path, `{"amount":100}`).status() == 403
     partly = illustrator().post(path, `{"amount":100}`)
@@ -196,7 +196,7 @@ fn bounced_after_a_refund() -> (studio.Client, Int) {
   (ash, fox) = open_studio()
   bill = agree(ash, fox, [], usual_terms)
   payment = report_payment(illustrator(), bill, 1, "250").int_at("id")
-  expect ash.director.post("/bills/{bill}/cancel", "").status() == 200
+  expect cancel_bill(ash, bill).status() == 200
   expect illustrator().post("/bills/{bill}/refunds", `{"amount":150}`).status() == 200
   expect illustrator().post("/payments/{payment}/reject", "").status() == 200
   (ash, bill)

@@ -110,16 +110,20 @@ pub fn finish(client: Client, bill: Int) {
   }
 }
 
-// A commission of a new picture on the usual terms, whose line 4 is a permission for 300. Returns
-// its bill's id.
-pub fn new_job(client: Client) -> Int {
-  agree(client, new_picture("Job"), [permission(job_scope())], usual_terms)
+pub fn cancel_bill(client: Client, bill: Int) -> Reply {
+  client.director.post("/bills/{bill}/cancel", "")
+}
+
+// A commission of a new picture on the usual terms, whose line 4 is the `offered` permission.
+// Returns its bill's id.
+pub fn new_job(client: Client, offered: Text = permission(job_scope())) -> Int {
+  agree(client, new_picture("Job"), [offered], usual_terms)
 }
 
 pub fn job_scope() -> Text { cover("GB", "2090-01-01", "2094-12-31") }
 
-pub fn finished_job(client: Client) -> Int {
-  bill = new_job(client)
+pub fn finished_job(client: Client, offered: Text = permission(job_scope())) -> Int {
+  bill = new_job(client, offered)
   finish(client, bill)
   bill
 }

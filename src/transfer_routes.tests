@@ -3,8 +3,8 @@ import keys
 import tasks
 import server/scenarios { Reply, TestClient }
 import ./studio {
-  Client, account, fields, finished_job, illustrator, listed, new_client, new_job, open_studio,
-  record_transfer, refusal, report_payment, report_transfer, shares, with_server,
+  Client, account, cancel_bill, fields, finished_job, illustrator, listed, new_client, new_job,
+  open_studio, record_transfer, refusal, report_payment, report_transfer, shares, with_server,
 }
 
 with scenarios
@@ -224,7 +224,7 @@ test "a canceled bill leaves room for a report on any of its lines" {
     (ash, _) = open_studio()
     bill = finished_job(ash)
     expect report_payment(ash.director, bill, 4, "300").status() == 201
-    expect ash.director.post("/bills/{bill}/cancel", "").json_at("owed") == "1000.00"
+    expect cancel_bill(ash, bill).json_at("owed") == "1000.00"
     expect shares(record_transfer(ash, "1000"))
       == ["{bill} 1 250.00", "{bill} 2 250.00", "{bill} 3 200.00"]
 
@@ -279,7 +279,7 @@ test "a bill's refund_due isn't credit, and its to_repay is paid on line 1" {
     (ash, _) = open_studio()
     a = new_job(ash)
     id = record_transfer(ash, "250")
-    expect ash.director.post("/bills/{a}/cancel", "").status() == 200
+    expect cancel_bill(ash, a).status() == 200
     b = new_job(ash)
     expect account(ash, "owed refund_due credit") == "250.00 150.00 0.00"
 
@@ -298,7 +298,7 @@ test "a bill that charges nothing can still be repaid by a transfer" {
     (ash, fox) = open_studio()
     bill = studio.agree(ash, fox, [], studio.terms_with_first_share(0))
     id = record_transfer(ash, "250")
-    expect ash.director.post("/bills/{bill}/cancel", "").status() == 200
+    expect cancel_bill(ash, bill).status() == 200
     expect illustrator().post("/bills/{bill}/refunds", `{"amount":250}`).status() == 200
     spare = record_transfer(ash, "300")
 

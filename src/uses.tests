@@ -2,8 +2,8 @@ import keys
 import tasks
 import server/scenarios { Reply }
 import ./studio {
-  agree, cover, declare_use, finish, illustrator, job_scope, new_client, open_studio, pay,
-  permission, report_payment, usual_terms, with_server,
+  agree, cancel_bill, cover, declare_use, finish, illustrator, job_scope, new_client, open_studio,
+  pay, permission, report_payment, usual_terms, with_server,
 }
 
 with scenarios
@@ -61,7 +61,7 @@ test "permissions wait for the final and end with a cancellation, even if they'r
     finish(ash, bill)
     _ = pay(ash, bill, 4, "300")
     expect declared.all(use => status_of(use) == "cleared")
-    expect ash.director.post("/bills/{bill}/cancel", "").status() == 200
+    expect cancel_bill(ash, bill).status() == 200
     expect declared.all(use => status_of(use) == "not_covered")
   })
 }
