@@ -138,7 +138,7 @@ fn set_up(name: Str) -> Customer {
 // can't if a use has the same id as a transfer or a payment, so uses count from far above those.
 fn with_distinct_use_ids(scene: fn()) {
   with_server(() => {
-    expect studio.rule_against("select setval('declared_use_id_seq', 10000)") is none
+    studio.run_sql("select setval('declared_use_id_seq', 10000)")
     scene()
   })
 }

@@ -257,10 +257,22 @@ test "a new transfer can't repeat one that stands" {
   })
 }
 
+// ## Rows that an older build saved
+
+// Each such build is named for the first migration that it lacked. Migrations are only added at the
+// end, so the number that it had never changes.
+table OlderBuild               | migration_count: Size {
+  without_canceled_before_use  | 22
+  without_transfer_counts_once | 41
+}
+
+// The server runs the rest of the migrations as it starts.
+fn with_rows_from(build: OlderBuild, rows: [sql.Sql], scene: fn()) {
+  test_db.run(main.main, Migrations.steps[..build.migration_count], inserts: rows, scene)
+}
+
 test "transfers that were repeated before that was refused stay, and can still be answered" {
-  // The server runs the rest, from transfer_counts_once on.
-  inserts = [old_bill[0], reported_300, reported_300]
-  test_db.run(main.main, Migrations.steps[..41], inserts: inserts, () => {
+  with_rows_from(:without_transfer_counts_once, [old_bill[0], reported_300, reported_300], () => {
     for path in ["/transfers/1/confirm", "/transfers/2/confirm", "/transfers/1/reject"] {
       expect studio.illustrator().post(path, "").status() == 200
     }
@@ -301,8 +313,7 @@ const old_bill: List<sql.Sql> = [
 ]
 
 test "a bill that was canceled in use before that was refused stays so, and can still change" {
-  // The server runs the rest, from canceled_before_use on.
-  test_db.run(main.main, Migrations.steps[..22], inserts: old_bill, () => {
+  with_rows_from(:without_canceled_before_use, old_bill, () => {
     opened = studio.illustrator().get("/bills/1")
     expect opened.text_at("canceled_on") == "2025-01-01" and opened.json_at("to_repay") == "0.00"
     expect studio.illustrator().post("/payments/1/reject", "").status() == 200
@@ -314,7 +325,7 @@ test "a bill that was canceled in use before that was refused stays so, and can 
 }
 
 test "a permission from before moves can be moved, and its quote reads as it did" {
-  test_db.run(main.main, Migrations.steps[..22], inserts: old_bill[..old_bill.size - 1], () => {
+  with_rows_from(:without_canceled_before_use, old_bill[..old_bill.size - 1], () => {
     caller = studio.illustrator()
     expect studio.send_move(caller, 1, 4, "2090-01-01", "2094-12-31").json_at("scope")
       == studio.job_scope()

@@ -2,35 +2,27 @@ import keys
 import tasks
 import server/scenarios
 import ./studio {
-  agree, cancel_bill, cover, illustrator, open_studio, pay, permission, report_payment,
+  agree, bill_fields, cancel_bill, cover, illustrator, open_studio, pay, permission, report_payment,
   rule_against, usual_terms, with_server, worded_refusal,
 }
 
 with scenarios
 with Keys, keys.KeyChecks = studio.secrets()
 
-fn owed(bill: Int) -> Text { illustrator().get("/bills/{bill}").json_at("owed") }
-
-// Returns these amounts from a bill, with a space between each.
-fn amounts(bill: Int, names: Str) -> Text {
-  shown = illustrator().get("/bills/{bill}")
-  names.words().map(name => shown.json_at(name)).join(" ")
-}
-
 test "a line is paid in parts, each of which counts once it's confirmed" {
   with_server(() => {
     (ash, fox) = open_studio()
     bill = agree(ash, fox, [], usual_terms)
     first = report_payment(ash.director, bill, 1, "100.50").int_at("id")
-    expect owed(bill) == "250.00"
+    expect bill_fields(bill, "owed") == "250.00"
     expect illustrator().get("/payments?status=reported").int_at("items.0.id") == first
     expect ash.director.post("/payments/{first}/confirm", "").status() == 403
     expect illustrator().post("/payments/{first}/confirm", "").text_at("status") == "confirmed"
     expect illustrator().post("/payments/{first}/confirm", "").status() == 409
-    expect owed(bill) == "149.50"
+    expect bill_fields(bill, "owed") == "149.50"
 
     expect report_payment(illustrator(), bill, 1, "149.50").text_at("status") == "confirmed"
-    expect owed(bill) == "0.00"
+    expect bill_fields(bill, "owed") == "0.00"
     expect ash.director.get("/payments?bill_id={bill}").int_at("items.size") == 2
     expect rule_against("update line set paid = 0") == "money_balances"
   })
@@ -95,14 +87,14 @@ test "the illustrator can record a check that crossed with the cancellation" {
     (ash, bill) = canceled_at_once(first_share: 10)
     expect report_payment(ash.director, bill, 1, "250").text_at("code") == "more_than_owed"
     expect report_payment(illustrator(), bill, 1, "250").status() == 201
-    expect amounts(bill, "total paid owed refund_due") == "100.00 100.00 0.00 150.00"
+    expect bill_fields(bill, "total paid owed refund_due") == "100.00 100.00 0.00 150.00"
   })
 }
 
 test "one payment can settle a canceled bill, whichever of its lines it names" {
   with_server(() => {
     (ash, bill) = canceled_at_once(first_share: 40)
-    expect amounts(bill, "owed lines.0.amount lines.3.amount") == "400.00 250.00 150.00"
+    expect bill_fields(bill, "owed lines.0.amount lines.3.amount") == "400.00 250.00 150.00"
     expect report_payment(ash.director, bill, 5, "400").status() == 404
     reported = report_payment(ash.director, bill, 2, "400")
     expect reported.status() == 201
@@ -111,7 +103,7 @@ test "one payment can settle a canceled bill, whichever of its lines it names" {
     }
 
     expect illustrator().post("/payments/{reported.int_at("id")}/confirm", "").status() == 200
-    expect amounts(bill, "paid owed") == "400.00 0.00"
+    expect bill_fields(bill, "paid owed") == "400.00 0.00"
   })
 }
 
@@ -134,7 +126,7 @@ test "a rejected payment doesn't count, even if it had been confirmed" {
       expect illustrator().post("/payments/{id}/reject", "").text_at("status") == "rejected"
       expect illustrator().post("/payments/{id}/reject", "").status() == 409
       expect illustrator().post("/payments/{id}/confirm", "").status() == 409
-      expect owed(bill) == "250.00"
+      expect bill_fields(bill, "owed") == "250.00"
     }
   })
 }
@@ -160,7 +152,7 @@ test "payments at the same time can't overpay a line" {
     bill = agree(ash, fox, [], usual_terms)
     statuses = tasks.map_index(3, _ => report_payment(illustrator(), bill, 1, "100").status())
     expect statuses.sorted() == [201, 201, 409]
-    expect owed(bill) == "50.00"
+    expect bill_fields(bill, "owed") == "50.00"
   })
 }
 
@@ -171,7 +163,7 @@ test "a retry doesn't pay twice, even if a reply is lost" {
       (agree(ash, fox, [], usual_terms), illustrator().with_header("idempotency-key", "k"))
     _ = simulate(only: [:lost_reply], () => report_payment(payer, bill, 1, "100"))
     expect report_payment(payer, bill, 1, "100").status() == 201
-    expect owed(bill) == "150.00"
+    expect bill_fields(bill, "owed") == "150.00"
   })
 }
 
@@ -205,10 +197,10 @@ fn bounced_after_a_refund() -> (studio.Client, Int) {
 test "a payment that bounces after a refund leaves that to repay, ahead of the lines" {
   with_server(() => {
     (_, bill) = bounced_after_a_refund()
-    expect amounts(bill, "total paid refund_due refunded to_repay owed")
+    expect bill_fields(bill, "total paid refund_due refunded to_repay owed")
       == "100.00 0.00 0.00 150.00 150.00 250.00"
     expect report_payment(illustrator(), bill, 1, "200").status() == 201
-    expect amounts(bill, "to_repay paid owed refunded") == "0.00 50.00 50.00 150.00"
+    expect bill_fields(bill, "to_repay paid owed refunded") == "0.00 50.00 50.00 150.00"
   })
 }
 
@@ -230,13 +222,13 @@ test "a client can pay what's to repay, though only lines are overdue" {
     (ash, bill) = bounced_after_a_refund()
     scenarios.move_clock(24h * 31)
     _ = pay(ash, bill, 1, "100")
-    expect amounts(bill, "to_repay paid owed") == "50.00 0.00 150.00"
+    expect bill_fields(bill, "to_repay paid owed") == "50.00 0.00 150.00"
     overdue = illustrator().get("/overdue")
     expect overdue.int_at("items.size") == 1 and overdue.json_at("items.0.owed") == "100.00"
 
     expect report_payment(ash.director, bill, 1, "150.01").text_at("code") == "more_than_owed"
     _ = pay(ash, bill, 1, "150")
-    expect amounts(bill, "to_repay paid owed refund_due") == "0.00 100.00 0.00 0.00"
+    expect bill_fields(bill, "to_repay paid owed refund_due") == "0.00 100.00 0.00 0.00"
   })
 }
 
@@ -248,7 +240,7 @@ test "a refund and a bounce at once leave the client owing whatever was refunded
       [("/bills/{bill}/refunds", `{"amount":150}`), ("/payments/{payment}/reject", "")],
       ((path, body)) => illustrator().post(path, body).status(),
     )
-    shown = amounts(bill, "refunded to_repay owed")
+    shown = bill_fields(bill, "refunded to_repay owed")
     expect (statuses == [200, 200] and shown == "150.00 150.00 250.00")
       or (statuses == [409, 200] and shown == "0.00 0.00 100.00")
   })

@@ -5,8 +5,8 @@ import server/scenarios { Reply }
 import server/two_worlds
 import ./studio {
   Client, accept_quote, agree, cover, declare_use, draft_quote, finish, illustrator, new_client,
-  new_picture, open_studio, pay, permission, report_payment, report_transfer, rule_against,
-  send_quote, usual_terms, with_server,
+  new_picture, open_studio, pay, permission, report_payment, report_transfer, run_sql, send_quote,
+  usual_terms, with_server,
 }
 
 with scenarios
@@ -15,13 +15,12 @@ with Keys, keys.KeyChecks = studio.secrets()
 // Ids come from counters, so their gaps do tell how many rows are hidden (README.md says so).
 // This sets the counters alike in both worlds, so that any other difference shows.
 fn level_ids() {
-  expect rule_against("""
+  run_sql("""
     select setval(name || '_id_seq', 2000) from unnest(array[
       'client', 'director', 'picture', 'quote', 'permission', 'bill', 'payment', 'declared_use',
       'transfer'
     ]) name
     """)
-    is none
 }
 
 // Birch takes rights in the picture, pays, has one moved, declares a use and falls behind on

@@ -149,6 +149,10 @@ pub fn listed(path: Str, names: Str) -> List<Text> {
   List.filled_by(page.int_at("items.size"), at => fields(page, names, under: "items.{at}."))
 }
 
+pub fn bill_fields(bill: Int, names: Str) -> Text {
+  fields(illustrator().get("/bills/{bill}"), names)
+}
+
 pub fn account(client: Client, names: Str) -> Text {
   fields(client.director.get("/clients/{client.id}/account"), names)
 }
@@ -164,8 +168,14 @@ pub fn pay(client: Client, bill: Int, line: Int, amount: Str) -> Int {
   id
 }
 
-pub fn report_transfer(payer: TestClient, client: Client, amount: Str, bills: [Int] = []) -> Reply {
-  body = "\{\"amount\":{amount},\"bill_ids\":{bills}}"
+pub fn report_transfer(
+  payer: TestClient,
+  client: Client,
+  amount: Str,
+  bills: [Int] = [],
+  reference: Str? = none,
+) -> Reply {
+  body = "\{\"amount\":{amount},\"bill_ids\":{bills}{text_field("reference", reference)}}"
   payer.post("/clients/{client.id}/transfers", body)
 }
 
@@ -179,18 +189,26 @@ pub fn shares(transfer: Int) -> List<Text> {
   listed("/payments?transfer_id={transfer}", "bill_id line amount")
 }
 
-pub fn declare_use(client: Client, picture: Int, scope: Str) -> Reply {
-  client.director.post("/uses", "\{\"picture_id\":{picture},\"scope\":{scope}}")
+pub fn declare_use(client: Client, picture: Int, scope: Str, description: Str? = none) -> Reply {
+  body = "\{\"picture_id\":{picture},\"scope\":{scope}{text_field("description", description)}}"
+  client.director.post("/uses", body)
 }
 
-// Sends the database a statement that no route would, and returns the rule that refuses it.
-pub fn rule_against(statement: sql.Sql) -> Text? {
-  with db.Pool = db.new_pool(), db.Db = test_db.of_scene() {
-    _ = db.execute(db.unchecked(statement)) catch e {
-      return Text("{e}".trim_prefix("it broke the rule "))
-    }
-  }
+// One more field for a JSON object, or nothing if there's no text.
+fn text_field(name: Str, text: Str?) -> Text {
+  if text is some(given) { ",\"{name}\":{json.quote(given)}" } else { "" }
+}
 
+// Sends the database a statement itself, to set up what no route could, or could quickly.
+pub fn run_sql(statement: sql.Sql) {
+  with db.Pool = db.new_pool(), db.Db = test_db.of_scene() {
+    _ = db.execute(db.unchecked(statement))
+  }
+}
+
+// Returns the database's rule that refuses a statement, or none if it goes through.
+pub fn rule_against(statement: sql.Sql) -> Text? {
+  run_sql(statement) catch e { return Text("{e}".trim_prefix("it broke the rule ")) }
   none
 }
 

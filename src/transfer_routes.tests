@@ -1,7 +1,7 @@
 import json
 import keys
 import tasks
-import server/scenarios { Reply, TestClient }
+import server/scenarios
 import ./studio {
   Client, account, cancel_bill, fields, finished_job, illustrator, listed, new_client, new_job,
   open_studio, record_transfer, refusal, report_payment, report_transfer, shares, with_server,
@@ -83,29 +83,26 @@ test "a client can have 100 reported transfers" {
 
 // ## The same transfer twice
 
-fn referenced(payer: TestClient, client: Client, amount: Str, reference: Str) -> Reply {
-  body = "\{\"amount\":{amount},\"reference\":{json.quote(reference)}}"
-  payer.post("/clients/{client.id}/transfers", body)
-}
-
 test "a client's amount and reference count once, until that transfer is rejected" {
   with_server(() => {
     ((ash, _), birch) = (open_studio(), new_client("Birch"))
-    expect referenced(ash.director, ash, "300", "R1").status() == 201
-    expect refusal(referenced(illustrator(), ash, "300", "R1")) == "409 duplicate_transfer"
+    expect report_transfer(ash.director, ash, "300", reference: "R1").status() == 201
+    expect refusal(report_transfer(illustrator(), ash, "300", reference: "R1"))
+      == "409 duplicate_transfer"
     expect illustrator().post("/transfers/1/confirm", "").status() == 200
-    expect refusal(referenced(ash.director, ash, "300.00", "R1")) == "409 duplicate_transfer"
+    expect refusal(report_transfer(ash.director, ash, "300.00", reference: "R1"))
+      == "409 duplicate_transfer"
     expect account(ash, "credit awaiting") == "300.00 0.00"
 
-    expect referenced(illustrator(), ash, "200", "R1").status() == 201
-    expect referenced(illustrator(), ash, "300", "R2").status() == 201
+    expect report_transfer(illustrator(), ash, "200", reference: "R1").status() == 201
+    expect report_transfer(illustrator(), ash, "300", reference: "R2").status() == 201
     for _ in 0..2 {
       expect report_transfer(illustrator(), ash, "300").status() == 201
     }
 
-    expect referenced(illustrator(), birch, "300", "R1").status() == 201
+    expect report_transfer(illustrator(), birch, "300", reference: "R1").status() == 201
     expect illustrator().post("/transfers/1/reject", "").status() == 200
-    expect referenced(illustrator(), ash, "300", "R1").status() == 201
+    expect report_transfer(illustrator(), ash, "300", reference: "R1").status() == 201
     expect account(ash, "credit") == "1400.00"
   })
 }
@@ -115,11 +112,12 @@ test "a reference only matches exactly, and an empty one matches nothing" {
     (ash, _) = open_studio()
     references = ["R1", "r1", "R1 ", "R_", " "]
     for reference in references[..] + ["", ""] {
-      expect referenced(ash.director, ash, "300", reference).status() == 201
+      expect report_transfer(ash.director, ash, "300", reference: reference).status() == 201
     }
 
     for reference in references {
-      expect refusal(referenced(ash.director, ash, "300", reference)) == "409 duplicate_transfer"
+      expect refusal(report_transfer(ash.director, ash, "300", reference: reference))
+        == "409 duplicate_transfer"
     }
   })
 }
@@ -128,10 +126,12 @@ test "a transfer that's retried under its key gets its first reply" {
   with_server(() => {
     (ash, _) = open_studio()
     payer = each(ash.director, illustrator())
-    first = referenced(payer.with_header("idempotency-key", "k"), ash, "300", "R1")
-    again = referenced(payer.with_header("idempotency-key", "k"), ash, "300", "R1")
+    (keyed, rekeyed) =
+      (payer.with_header("idempotency-key", "k"), payer.with_header("idempotency-key", "other"))
+    first = report_transfer(keyed, ash, "300", reference: "R1")
+    again = report_transfer(keyed, ash, "300", reference: "R1")
     expect again.status() == 201 and again.body == first.body
-    expect refusal(referenced(payer.with_header("idempotency-key", "other"), ash, "300", "R1"))
+    expect refusal(report_transfer(rekeyed, ash, "300", reference: "R1"))
       == "409 duplicate_transfer"
   })
 }
@@ -140,10 +140,11 @@ test "every other refusal of a transfer comes before duplicate_transfer" {
   with_server(() => {
     (ash, _) = open_studio()
     for number in 0..100 {
-      expect referenced(ash.director, ash, "1", "R{number}").status() == 201
+      expect report_transfer(ash.director, ash, "1", reference: "R{number}").status() == 201
     }
 
-    expect refusal(referenced(ash.director, ash, "1", "R1")) == "409 too_many_payments"
+    expect refusal(report_transfer(ash.director, ash, "1", reference: "R1"))
+      == "409 too_many_payments"
     body = `{"amount":1,"reference":"R1","bill_ids":[9]}`
     expect illustrator().post("/clients/{ash.id}/transfers", body).status() == 404
   })
@@ -153,7 +154,8 @@ test "a transfer that's reported and recorded at once counts once" {
   with_server(() => {
     (ash, _) = open_studio()
     payers = [ash.director, illustrator(), illustrator()]
-    statuses = tasks.map(payers, payer => referenced(payer, ash, "300", "R1").status())
+    statuses =
+      tasks.map(payers, payer => report_transfer(payer, ash, "300", reference: "R1").status())
     expect statuses.sorted() == [201, 409, 409] and listed("/transfers", "amount") == ["300.00"]
   })
 }

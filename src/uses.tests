@@ -1,6 +1,6 @@
 import keys
 import tasks
-import server/scenarios { Reply }
+import server/scenarios
 import ./studio {
   agree, cancel_bill, cover, declare_use, finish, illustrator, job_scope, new_client, open_studio,
   pay, permission, report_payment, usual_terms, with_server,
@@ -87,12 +87,11 @@ test "a client can declare 1,000 uses of a picture, whatever others have declare
       _ = agree(client, picture, [permission(cover("GB"))])
     }
 
-    expect studio.rule_against("""
+    studio.run_sql("""
       insert into declared_use (picture_id, client_id, medium, territory, starts_on, ends_on)
       select {fox}, {ash.id}, 'book_cover', 'GB', '2028-01-01', '2028-01-01'
       from generate_series(1, 998)
       """)
-      is none
     statuses = tasks.map_index(3, _ => declare_use(ash, fox, cover("GB")).status())
     expect statuses.sorted() == [201, 201, 409]
 
@@ -106,18 +105,13 @@ test "a client can declare 1,000 uses of a picture, whatever others have declare
   })
 }
 
-fn described(client: studio.Client, picture: Int, description: Str) -> Reply {
-  body = "\{\"picture_id\":{picture},\"scope\":{job_scope()},\"description\":\"{description}\"}"
-  client.director.post("/uses", body)
-}
-
 test "a use's description has up to 1,000 characters, however many bytes they take" {
   with_server(() => {
     (ash, fox) = open_studio()
     _ = agree(ash, fox, [permission(job_scope())])
     longest = "é".repeat(1000)
-    expect described(ash, fox, longest).status() == 201
+    expect declare_use(ash, fox, job_scope(), longest).status() == 201
     expect ash.director.get("/uses/1").text_at("description") == longest
-    expect described(ash, fox, "{longest}é").status() == 400
+    expect declare_use(ash, fox, job_scope(), "{longest}é").status() == 400
   })
 }
