@@ -182,8 +182,8 @@ Everything else is only tested, including the work around the proved functions:
 - Refusing a body, the limits on sizes, retries and requests that come at once are only tested too.
 
 The broadest tests are these:
-- src/history.tests plays 256 generated histories on the server and on a plain model, and
-  compares their answers. It also looks for harm in the server's own replies, such as lost money.
+- src/history_playing.tests plays 256 generated histories on the server and on a plain model, and compares
+  their answers. It also looks for harm in the server's own replies, such as lost money.
 - src/access.tests tries each route as another client, and searches for a request that crashes or breaks
   one of the database's rules. src/bodies.tests sends an unknown field to every write.
 - src/secrets.tests checks that a client gets the same replies whatever is hidden from them.
