@@ -8,6 +8,50 @@ import ./model {
 const history_size = 120
 pub const callers: List<Caller> = [none, 1, 2]
 
+// How often each kind of action is tried. A history begins with only the first few, and takes in
+// the others in this order.
+table UsualKind  | weight: Size {
+  draft          | 7
+  revise         | 1
+  discard        | 1
+  set_rates      | 2
+  send           | 12
+  withdraw       | 1
+  decline        | 1
+  accept         | 11
+  declare        | 6
+  withdraw_use   | 1
+  draft_again    | 2
+  approve_sketch | 6
+  approve_final  | 6
+  cancel         | 3
+  pay            | 22
+  confirm        | 6
+  reject         | 4
+  refund         | 5
+  wait_a_day     | 3
+}
+
+// A history with transfers has these too.
+table TransferKind   | weight: Size {
+  report             | 8
+  confirm            | 3
+  reject             | 5
+  cancel_with_credit | 4
+  refund             | 5
+}
+
+type Kind = usual(UsualKind) | transfer(TransferKind)
+
+// Each kind is there as many times as its weight.
+fn weighted_kinds(has_transfers: Bool) -> List<Kind> {
+  usual = UsualKind.all.flat_map(kind => List.filled(kind.weight, Kind.usual(kind)))
+  if not has_transfers { return usual }
+  usual + TransferKind.all.flat_map(kind => List.filled(kind.weight, Kind.transfer(kind)))
+}
+
+// ## Actions
+
 fn pick<T: Copy>(edit rng: Rng, items: [T]) -> T {
   rng.choice(items) else panic("there's something to pick")
 }
@@ -102,15 +146,15 @@ fn any_transfer(edit rng: Rng, state: Model) -> Action {
   )
 }
 
-fn any_transfer_action(edit rng: Rng, state: Model, kind: Int) -> Action {
+fn any_transfer_action(edit rng: Rng, state: Model, kind: TransferKind) -> Action {
   id = rng.between(1, state.transfers.size + 1)
   match kind {
-    0..=7 => any_transfer(edit rng, state)
-    8..=10 => :confirm_transfer(id)
-    11..=15 => :reject_transfer(id)
+    :report => any_transfer(edit rng, state)
+    :confirm => :confirm_transfer(id)
+    :reject => :reject_transfer(id)
 
     // Few cancellations add a line, and fewer still while there's credit to pay it.
-    16..=19 => {
+    :cancel_with_credit => {
       bill = rng.between(1, state.bills.size + 1)
       client = state.bills.get(bill - 1)?.client_id else 1
       if state.account(client).credit > 0 {
@@ -119,50 +163,57 @@ fn any_transfer_action(edit rng: Rng, state: Model, kind: Int) -> Action {
         :transfer(client, 2000, [], none)
       }
     }
-    else => :refund_transfer(id, any_amount(edit rng, state.transfers.get(id - 1)?.credit else 0))
+    :refund =>
+      :refund_transfer(id, any_amount(edit rng, state.transfers.get(id - 1)?.credit else 0))
   }
 }
 
-// `kind` is below 100, or 125 with transfers, and its ranges say how often each action is tried.
-fn any_action(edit rng: Rng, state: Model, kind: Int) -> Action {
-  if kind >= 100 { return any_transfer_action(edit rng, state, kind - 100) }
+fn any_usual_action(edit rng: Rng, state: Model, kind: UsualKind) -> Action {
   (quote, bill) = (rng.between(1, state.quotes.size + 1), rng.between(1, state.bills.size + 1))
   (payment, use) = (rng.between(1, state.payments.size + 1), rng.between(1, state.uses.size + 1))
   match kind {
-    0..=6 => :draft(any_picture(edit rng), rng.between(1, 2), any_offer(edit rng))
-    7 => :revise(quote, any_offer(edit rng))
-    8 => :discard(quote)
-    9..=10 => {
+    :draft => :draft(any_picture(edit rng), rng.between(1, 2), any_offer(edit rng))
+    :revise => :revise(quote, any_offer(edit rng))
+    :discard => :discard(quote)
+    :set_rates => {
       rates = Rates { country_year: any_fee(edit rng), world_year: any_fee(edit rng) }
       :set_rates(pick(edit rng, model.media), rates)
     }
-    11..=22 => :send(quote)
-    23 => :withdraw(quote)
-    24 => :decline(quote)
-    25..=35 => :accept(quote)
-    36..=41 => :declare(any_picture(edit rng), any_scope(edit rng))
-    42 => :withdraw_use(use)
-    43..=44 => :draft_again(use)
-    45..=50 => :approve_sketch(bill)
-    51..=56 => :approve_final(bill)
-    57..=59 => :cancel(bill)
-    60..=81 => any_payment(edit rng, state, bill)
-    82..=87 => :confirm(payment)
-    88..=91 => :reject(payment)
-    92..=96 => :refund(bill, any_amount(edit rng, state.bills.get(bill - 1)?.refund_due else 0))
-    else => :wait_a_day
+    :send => :send(quote)
+    :withdraw => :withdraw(quote)
+    :decline => :decline(quote)
+    :accept => :accept(quote)
+    :declare => :declare(any_picture(edit rng), any_scope(edit rng))
+    :withdraw_use => :withdraw_use(use)
+    :draft_again => :draft_again(use)
+    :approve_sketch => :approve_sketch(bill)
+    :approve_final => :approve_final(bill)
+    :cancel => :cancel(bill)
+    :pay => any_payment(edit rng, state, bill)
+    :confirm => :confirm(payment)
+    :reject => :reject(payment)
+    :refund => :refund(bill, any_amount(edit rng, state.bills.get(bill - 1)?.refund_due else 0))
+    :wait_a_day => :wait_a_day
   }
 }
+
+fn any_action(edit rng: Rng, state: Model, kind: Kind) -> Action {
+  match kind {
+    :usual(usual) => any_usual_action(edit rng, state, usual)
+    :transfer(transfer) => any_transfer_action(edit rng, state, transfer)
+  }
+}
+
+// ## Steps
 
 pub data Step { caller: Caller, action: Action, answer: Text }
 
 // Most requests at random would be from the wrong person, so this first picks how it should end.
-// Only the early kinds of action are tried at first, so that quotes pile up and compete.
-fn any_step(edit rng: Rng, state: Model, steps_taken: Int, kinds: Int) -> Step {
+fn any_step(edit rng: Rng, state: Model, kinds: [Kind]) -> Step {
   loop {
     ending = rng.below(10)
     for _ in 0..10 {
-      kind = rng.below(min(12 + steps_taken * 2, kinds))
+      kind = kinds[rng.below(kinds.size)]
       for _ in 0..20 {
         (caller, action) = (pick(edit rng, callers), any_action(edit rng, state, kind))
         answer = state.answer(caller, action)
@@ -208,14 +259,16 @@ fn move_or_cancel(edit rng: Rng, state: Model) -> Step {
 // Calls `visit` with each step, and the model before and after it. Credit leaves little to pay line
 // by line, so only some histories have transfers. Moves come between the other steps.
 pub fn go_through(seed: Int, has_transfers: Bool, visit: fn(Step, Model, Model)) -> Model {
-  var rng = random.new(seed), state = Model {}
-  var steps_taken = 0
+  kinds = weighted_kinds(has_transfers)
+  var rng = random.new(seed), state = Model {}, steps_taken = 0
   while steps_taken < history_size {
     step = if not state.bills.is_empty() and rng.chance(0.08) {
       move_or_cancel(edit rng, state)
     } else {
+      // Only the early kinds are tried at first, so that quotes pile up and compete.
+      so_far = kinds.first_items(12 + steps_taken * 2)
       steps_taken += 1
-      any_step(edit rng, state, steps_taken - 1, kinds: if has_transfers { 125 } else { 100 })
+      any_step(edit rng, state, so_far)
     }
 
     before = state
