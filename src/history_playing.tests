@@ -11,24 +11,57 @@ import ./model {
 }
 import ./studio { illustrator, new_client, new_picture, with_server }
 
-data Stage { directors: List<TestClient> }
+test "the server agrees with a plain model" (seed: sim.Seed)
+    with scenarios, Keys, keys.KeyChecks = studio.secrets() {
+  set_time_limit(5m)
+  play(seed, has_transfers: false)
+}
 
-fn Stage.client(self, caller: Caller) -> TestClient {
+test "the server agrees with a plain model of transfers" (seed: sim.Seed)
+    with scenarios, Keys, keys.KeyChecks = studio.secrets() {
+  set_time_limit(5m)
+  play(seed, has_transfers: true)
+}
+
+fn play(seed: Int, has_transfers: Bool) {
+  with_server(() => {
+    people = set_up()
+    var offered_with_fee = Set<Int>()
+    last = go_through(seed, has_transfers, (step, before, now) => {
+      sender = people.client(step.caller)
+      reply = match step.action {
+        :move(bill, _, _, _) =>
+          expect_harmless_move(bill, now.today, () => send(sender, step.action))
+        else => send(sender, step.action)
+      }
+
+      people.expect_as_modeled(step, reply, before, now)
+      offered_with_fee.extend(beside_a_commission(before))
+      people.expect_no_harm(step, reply, before, now, offered_with_fee)
+    })
+
+    people.expect_changes(Model {}, last)
+    people.expect_lists(last)
+  })
+}
+
+// ## Talking to the server
+
+data People { directors: List<TestClient> }
+
+fn People.client(self, caller: Caller) -> TestClient {
   @directors[(caller else return illustrator()) - 1]
 }
 
-fn set_stage() -> Stage {
+// Gives the server the media, pictures and clients that the model begins with.
+fn set_up() -> People {
   for medium in model.media {
     expect illustrator().put("/media/{medium}", `{"country_year":0,"world_year":0}`).status() == 204
   }
 
   for at in 0..model.picture_count { _ = new_picture("Picture {at + 1}") }
-  Stage {
-    directors: List.filled_by(
-      2,
-      at => new_client("Client {at + 1}", model.days_to_pay[at]).director,
-    ),
-  }
+  directors = List.filled_by(2, at => new_client("Client {at + 1}", model.days_to_pay[at]).director)
+  People { directors }
 }
 
 data NewQuote is Json {
@@ -111,8 +144,33 @@ fn ids(client: TestClient, path: Str) -> List<Int> {
   list<Listed>(client, path).map(item => item.id)
 }
 
+// ## Comparing with the model
+
+fn People.expect_as_modeled(self, step: Step, reply: Reply, before: Model, now: Model) {
+  expect answer_in(reply) == step.answer
+  if step.answer == "ok" { expect_reply(reply, step.action, now) }
+  @expect_changes(before, now)
+  if step.action is :wait_a_day { @expect_lists(now) }
+}
+
+// A reply shows its bill or its transfer as it is once credit has been spent.
+fn expect_reply(reply: Reply, action: Action, now: Model) {
+  match action {
+    :accept(_) | :approve_sketch(_) | :approve_final(_) | :cancel(_) | :refund(_, _) => {
+      expect now.bills.has(json.decode_strict<Bill>(reply.body))
+    }
+    :move(bill, line, _, _) => {
+      expect json.decode_strict<Holding>(reply.body) == now.holding(bill, line)
+    }
+    :transfer(_, _, _, _) | :confirm_transfer(_) | :reject_transfer(_) | :refund_transfer(_, _) => {
+      expect now.transfers.has(json.decode_strict<Transfer>(reply.body))
+    }
+    else => {}
+  }
+}
+
 // Compares the records that the last step changed.
-fn Stage.expect_changes(self, before: Model, now: Model) {
+fn People.expect_changes(self, before: Model, now: Model) {
   for quote in now.quotes_seen(none) {
     if not before.quotes.has(quote) {
       expect read<Quote>(illustrator(), "/quotes/{quote.id}") == quote
@@ -143,7 +201,7 @@ fn Stage.expect_changes(self, before: Model, now: Model) {
   }
 }
 
-fn Stage.expect_lists(self, now: Model) {
+fn People.expect_lists(self, now: Model) {
   for caller in callers {
     client = @client(caller)
     expect ids(client, "/pictures") == now.pictures_seen(caller)
@@ -160,8 +218,37 @@ fn Stage.expect_lists(self, now: Model) {
   }
 }
 
+// ## Harm that must never happen
+// These judge the server's replies by themselves, so they also catch a mistake that the model
+// shares.
+
+// `offered_with_fee` has each quote that has ever been on offer beside a creation fee.
+fn People.expect_no_harm(
+  self,
+  step: Step,
+  reply: Reply,
+  before: Model,
+  now: Model,
+  offered_with_fee: Set<Int>,
+) {
+  answer = answer_in(reply)
+  match step.action {
+    :pay(bill, _, amount) if answer is "ok" | "more_than_owed" =>
+      expect_fair_answer(step.caller, bill, amount, is_taken: answer == "ok")
+    :accept(id) if answer == "ok" and offered_with_fee.has(id) => expect_fee_not_skipped(reply)
+    :declare(_, _) | :draft_again(_) if drafted_use(step, before, now) is some(use) =>
+      expect_no_overcharge(use, now)
+    else => {}
+  }
+
+  for id in 1..=2 {
+    if answer == "ok" and now.transfers_seen(id).any(each => each.status == "confirmed") {
+      expect_credit_spent(@client(id), id)
+    }
+  }
+}
+
 // An account's balance is what the client has sent and not had back, less what they've been billed.
-// This and the next only use the server's replies.
 fn expect_no_money_lost(director: TestClient, id: Int) {
   bills = ids(director, "/bills").map(bill => read<Bill>(director, "/bills/{bill}"))
   (payments, transfers) =
@@ -195,8 +282,7 @@ fn billed(bill: Bill) -> Money {
 
 // Whatever a line allows, a payment never takes what the client has sent past all that they've been
 // billed, and a canceled bill refuses no other. Only the illustrator can go past that, on a
-// canceled bill where no report could be of the same money. This only uses the server's replies,
-// so it holds the model's rule to account too.
+// canceled bill where no report could be of the same money.
 fn expect_fair_answer(caller: Caller, bill_id: Int, amount: Money, is_taken: Bool) {
   bill = read<Bill>(illustrator(), "/bills/{bill_id}")
   payments = read<Page<Payment>>(illustrator(), "/payments?bill_id={bill_id}")
@@ -211,7 +297,16 @@ fn expect_fair_answer(caller: Caller, bill_id: Int, amount: Money, is_taken: Boo
   }
 }
 
-// What a move of a permission on this bill has to leave as it was, whether or not it's refused.
+// Whether or not it's refused, a move changes no money and no quote, and uncovers no used day.
+// Returns its reply.
+fn expect_harmless_move(bill: Int, today: Date, move: fn() -> Reply) -> Reply {
+  (kept, used) = (money_and_quotes(bill), covered_so_far(today))
+  reply = move()
+  expect money_and_quotes(bill) == kept
+  expect Set.of(covered_so_far(today)).has_all(Set.of(used))
+  reply
+}
+
 fn money_and_quotes(bill: Int) -> List<Text> {
   ["/bills/{bill}", "/payments?bill_id={bill}", "/quotes"].map(path => illustrator().get(path).body)
 }
@@ -239,6 +334,11 @@ fn expect_no_overcharge(use: Use, now: Model) {
   expect draft.permissions.sum(each => each.fee) <= now.rates_for(use).price(use.scope)
 }
 
+// What was ever offered beside a creation fee can't be had without one.
+fn expect_fee_not_skipped(accepted: Reply) {
+  expect json.decode_strict<Bill>(accepted.body).stage is not none
+}
+
 // The quotes that are on offer together with a commission for the same client and picture.
 fn beside_a_commission(now: Model) -> List<Int> {
   sent = now.quotes.filter(quote => quote.status == "sent")
@@ -246,76 +346,4 @@ fn beside_a_commission(now: Model) -> List<Int> {
     .filter(quote => quote.creation is not none)
     .map(quote => (quote.client_id, quote.picture_id))
   sent.filter(quote => commissions.has((quote.client_id, quote.picture_id))).map(quote => quote.id)
-}
-
-// A reply shows its bill or its transfer as it is once credit has been spent.
-fn expect_reply(reply: Reply, action: Action, now: Model) {
-  if action is :accept(_) | :approve_sketch(_) | :approve_final(_) | :cancel(_) | :refund(_, _) {
-    expect now.bills.has(json.decode_strict<Bill>(reply.body))
-  }
-
-  if action is :move(bill, line, _, _) {
-    expect json.decode_strict<Holding>(reply.body) == now.holding(bill, line)
-  }
-
-  if action is :transfer(_, _, _, _)
-      | :confirm_transfer(_)
-      | :reject_transfer(_)
-      | :refund_transfer(_, _) {
-    expect now.transfers.has(json.decode_strict<Transfer>(reply.body))
-  }
-}
-
-fn play(seed: Int, has_transfers: Bool) {
-  with_server(() => {
-    stage = set_stage()
-    var offered_with_fee = Set<Int>()
-    last = go_through(seed, has_transfers, (step, before, now) => {
-      kept = if step.action is :move(bill, _, _, _) { money_and_quotes(bill) } else { [] }
-      used = if step.action is :move(_, _, _, _) { covered_so_far(now.today) } else { [] }
-      reply = send(stage.client(step.caller), step.action)
-      if step.action is :move(bill, _, _, _) {
-        expect money_and_quotes(bill) == kept
-        expect Set.of(covered_so_far(now.today)).has_all(Set.of(used))
-      }
-
-      answer = answer_in(reply)
-      if step.action is :pay(bill, _, amount) and answer is "ok" | "more_than_owed" {
-        expect_fair_answer(step.caller, bill, amount, is_taken: answer == "ok")
-      }
-
-      // What was ever offered beside a creation fee can't be had without one.
-      offered_with_fee.extend(beside_a_commission(before))
-      if step.action is :accept(id) and answer == "ok" and offered_with_fee.has(id) {
-        expect json.decode_strict<Bill>(reply.body).stage is not none
-      }
-
-      expect answer == step.answer
-      if drafted_use(step, before, now) is some(use) { expect_no_overcharge(use, now) }
-      if answer == "ok" { expect_reply(reply, step.action, now) }
-      for id in 1..=2 {
-        if answer == "ok" and now.transfers_seen(id).any(each => each.status == "confirmed") {
-          expect_credit_spent(stage.client(id), id)
-        }
-      }
-
-      stage.expect_changes(before, now)
-      if step.action is :wait_a_day { stage.expect_lists(now) }
-    })
-
-    stage.expect_changes(Model {}, last)
-    stage.expect_lists(last)
-  })
-}
-
-test "the server agrees with a plain model" (seed: sim.Seed)
-    with scenarios, Keys, keys.KeyChecks = studio.secrets() {
-  set_time_limit(5m)
-  play(seed, has_transfers: false)
-}
-
-test "the server agrees with a plain model of transfers" (seed: sim.Seed)
-    with scenarios, Keys, keys.KeyChecks = studio.secrets() {
-  set_time_limit(5m)
-  play(seed, has_transfers: true)
 }
