@@ -36,10 +36,8 @@ pub fn in_medium(
   medium: Medium,
 ) -> List<PermissionLine> {
   tx.all<PermissionLine>("""
-    select * from {joined(party)}
-    where medium = {medium} and bill_id in (
-      select bill.id from {access.bills(party)}
-      where bill.picture_id = {picture_id} and bill.client_id = {client_id})
+    select found.* from {access.bills(party)} join {joined(party)} found on bill_id = bill.id
+    where picture_id = {picture_id} and client_id = {client_id} and medium = {medium}
     order by number
     """)
 }
