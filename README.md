@@ -147,7 +147,8 @@ These are proved of the functions that work out rights and money.
 - **A bill's money.** The money that a bill has received only changes by exactly a payment or a bounce,
   and until a cancellation only on the line that it's for. No line shows more paid than it charges, and a
   canceled bill owes back any excess. A bill's lines, `total` and `to_repay` are shown exactly, and so is
-  its `owed` less its `refund_due`. While it has something to repay, it has no money anywhere else.
+  its `owed` less its `refund_due`. While it has something to repay, no line has money on it and nothing is
+  owed back.
 - **Confirming.** Only the illustrator can make a payment or a transfer count. A bill never refuses a bounce
   of money that it has received, whatever has been refunded.
 - **Transfers.** A confirmed transfer's amount is exactly what it gave to lines, plus its `credit`,
@@ -169,17 +170,16 @@ the bill had received the money. At each commit, whichever program writes, Postg
 - A transfer agrees with its payments, only pays its own client's bills, and doesn't repeat another.
 
 ### Only tested
-Everything else is only tested, including the work around the proved functions:
-- That covers reading a request, telling who is calling and what they may see, finding the right rows, and
-  saving and showing the result. It also covers that a route hands over the right bill, stage, line and
-  amount, counts a payment or a bounce just once, and refuses nothing that it should allow.
-- For rights, it covers finding a bill's permissions and the uses that stand, that a move changes no money
-  and no other permission, which quotes are withdrawn with a commission, and a draft's parts and prices.
-- For payments, it covers which are refused as too large, due dates, overdue lines and accounts.
-- For transfers, it covers putting their payments on the bills and taking them off again, which of a
-  canceled bill's lines are left short, paying the account's `to_repay` first, and spending credit in each
-  request from the oldest transfer.
-- Refusing a body, the limits on sizes, retries and requests that come at once are only tested too.
+Everything else is only tested. That includes the work around each proof: reading a request, telling who is
+calling and what they may see, finding the right rows, and saving and showing the result. It also includes:
+- That a route hands over the right bill, stage, line and amount, counts a payment or a bounce just once,
+  and refuses nothing that it should allow.
+- That a move changes no money and no other permission, which quotes are withdrawn with a commission, and
+  a draft's parts and prices.
+- Which payments are refused as too large, and working out due dates, overdue lines and accounts.
+- Putting a transfer's payments on the bills and taking them off again, which of a canceled bill's lines
+  are left short, paying the account's `to_repay` first, and spending credit from the oldest transfer.
+- Refusing a body, the limits on sizes, retries, and requests that come at once.
 
 The broadest tests are these:
 - src/history_playing.tests plays 256 generated histories on the server and on a plain model, and compares
@@ -202,7 +202,7 @@ The broadest tests are these:
 - All copies of the server have to be upgraded together. Duplicate transfers and licenses on offer that an
   older build saved stay as they are, so they can still be confirmed or accepted.
 - Ids count up across all clients. So the gaps in a client's own tell how many other quotes, drafts, bills,
-  payments, transfers and uses were made, though not whose or for what. No test looks at what the time of a
-  reply tells.
+  payments, transfers and uses were made, though not whose or for what. Nothing checks whether the
+  time that a reply takes gives more away.
 - Postgres doesn't check that a payment's money is on the right line, so it wouldn't stop another program
   from putting it on the wrong one.
