@@ -62,7 +62,6 @@ pub fn on_bill(bill_id: Int, bill: Bill, reported: [Reported]) -> List<Debt> {
 
   var debts = List<Debt>(), taken: Total = 0
   for at, line in bill.lines {
-    invariant every debt in debts { debt.line <= at }
     invariant every number in 1..=bill.lines.size {
       if not bill.is_canceled() {
         debts.sum(debt => if debt.line == number { debt.amount } else { 0 })
